@@ -1,0 +1,161 @@
+// Splits a text into words, and notes what the punctuation around each one says about it.
+import unicode
+
+pub type Casing = lower | capital | all_capitals
+
+pub data Word {
+  written: Str,
+  // The form that words are compared by: in lower case, and with a plain apostrophe.
+  spelling: Text,
+  casing: Casing,
+  // False wherever a sentence may begin, and in headings, since any word gets a capital there.
+  is_mid_sentence: Bool,
+  // Only a space or a hyphen parts it from the word before, so the two can be in one phrase.
+  is_joined: Bool,
+}
+
+// These stay in lower case even in a heading.
+const small_words: Set<Text> = Set.of([
+  "a", "about", "an", "and", "as", "at", "but", "by", "for", "from", "in", "into", "nor", "of",
+  "on", "or", "the", "to", "with",
+])
+
+// The full stop after one of these doesn't end a sentence.
+const titles: Set<Text> = Set.of(["Mr", "Mrs", "Ms", "Dr", "Prof"])
+
+pub fn is_small_word(spelling: Str) -> Bool { small_words.has(spelling) }
+
+pub fn split(text: Str) -> List<Word> {
+  var found = List<Word>(), line_runs_on = false
+  for line in text.lines() {
+    first = found.size
+    line_runs_on = add_line(edit found, line, line_runs_on)
+    if is_heading(line, found[first..]) {
+      for edit word in found[first..] { word.is_mid_sentence = false }
+    }
+  }
+
+  found
+}
+
+// Returns true if a phrase can run on to the next line. Any line may begin a sentence, since
+// titles, list items and verses often end without a full stop.
+fn add_line(edit found: List<Word>, line: Str, last_line_runs_on: Bool) -> Bool {
+  from line
+
+  var rest = unicode.trim(line), is_first = true, is_mid_sentence = false, follows_word = false
+  loop {
+    (gap, after_gap) = unicode.split_prefix_where(rest, c => not is_letter_or_digit(c))
+    if after_gap.is_empty() { return follows_word and (gap.is_empty() or is_hyphen(gap)) }
+
+    (written, after_word) = split_word(after_gap)
+    casing = casing_of(written)
+    is_joined = if is_first {
+      last_line_runs_on and gap.is_empty() and casing is not :capital
+    } else {
+      follows_word and (is_hyphen(gap) or gap.chars.all(is_space))
+    }
+
+    is_mid_sentence = (is_mid_sentence and stays_in_sentence(gap))
+      or (follows_word and gap.trim_end() == "." and ends_with_title(found))
+    follows_word = not is_number(written)
+    if follows_word {
+      found.push(Word { written, spelling: spell(written), casing, is_mid_sentence, is_joined })
+      is_mid_sentence = true
+    }
+
+    rest = after_word
+    is_first = false
+  }
+}
+
+// Splits off the word or number that `text` starts with. It keeps the apostrophe in "don't", and
+// the inner full stop in "a.m.".
+fn split_word(text: Str) -> (Str, Str) {
+  var size = 0, is_initials = true
+  loop {
+    (part, after) = unicode.split_prefix_where(text[size..], is_inside_word)
+    size += part.size
+    is_initials = is_initials and part.size == 1
+    (mark, _) = after.bytes.decode_char(0) else break
+    beyond = after[mark.utf8_size()..]
+    if not (is_apostrophe(mark) and starts_with_letter(beyond))
+        and not (mark == '.' and is_initials and starts_with_initial(beyond)) {
+      break
+    }
+
+    size += mark.utf8_size()
+  }
+
+  (text[..size], text[size..])
+}
+
+fn starts_with_letter(text: Str) -> Bool {
+  text.bytes.decode_char(0) is some((c, _)) and unicode.is_letter(c)
+}
+
+fn starts_with_initial(text: Str) -> Bool {
+  starts_with_letter(text) and unicode.split_prefix_where(text, is_inside_word).0.size == 1
+}
+
+fn is_number(written: Str) -> Bool { not starts_with_letter(written) }
+
+fn is_letter_or_digit(c: Char) -> Bool {
+  (unicode.is_letter(c) or unicode.is_digit(c)) and not is_apostrophe(c)
+}
+
+fn is_inside_word(c: Char) -> Bool {
+  is_letter_or_digit(c) or c == soft_hyphen or unicode.category(c) is :nonspacing_mark
+}
+
+const soft_hyphen: Char = '\u{ad}'
+
+fn is_apostrophe(c: Char) -> Bool { c is '\'' | '’' | 'ʼ' }
+
+// A tab isn't one, since it parts the cells of a table.
+fn is_space(c: Char) -> Bool { unicode.category(c) is :space_separator }
+
+fn is_hyphen(gap: Str) -> Bool { gap is "-" | "\u{2010}" | "\u{2011}" }
+
+// Names what can't begin a sentence, so that unfamiliar punctuation never makes a name. A quote
+// closes speech if a space follows it, and otherwise opens it.
+fn stays_in_sentence(gap: Str) -> Bool {
+  (marks, spaces) = unicode.split_suffix_where(gap, is_space)
+  if spaces.is_empty() { return is_hyphen(gap) or gap is "," | "/" }
+  marks.chars.all(c => c is ',' | ';' | '"' | '”' or is_apostrophe(c))
+}
+
+// After a name, as in "Elm Dr.", it's a street and may well end the sentence.
+fn ends_with_title(found: [Word]) -> Bool {
+  last = found.last() else return false
+  follows_name = last.is_joined
+    and found.get(found.size - 2) is some(before)
+    and before.is_mid_sentence
+    and before.casing is :capital
+  titles.has(last.written) and not follows_name
+}
+
+fn is_heading(line: Str, words: [Word]) -> Bool {
+  (_, ending) = unicode.split_suffix_where(line, c => not is_letter_or_digit(c))
+  not ending.chars.any(c => c is '.' | '!' | ',' | ';')
+    and words.all(word => word.casing is not :lower or is_small_word(word.spelling))
+}
+
+fn casing_of(written: Str) -> Casing {
+  if not (written.bytes.decode_char(0) is some((c, _)) and unicode.is_upper(c)) { return :lower }
+  is_shouted = written.char_count() > 1 and not written.chars.any(unicode.is_lower)
+  if is_shouted { :all_capitals } else { :capital }
+}
+
+// NFKC joins accents to their letters, and undoes the ligatures in text that came from a PDF.
+pub fn spell(written: Str) -> Text {
+  if written.is_ascii() { return written.lower_ascii() }
+  var plain = ""
+  for c in written.chars {
+    if c != soft_hyphen {
+      plain.push_char(if is_apostrophe(c) { '\'' } else { c })
+    }
+  }
+
+  unicode.lower(unicode.nfkc(plain))
+}

@@ -1,0 +1,110 @@
+fn spellings(text: Str) -> Text { split(text).map(word => word.spelling).join(" ") }
+
+// The words whose capital isn't explained by where they stand.
+fn telling(text: Str) -> Text {
+  split(text)
+    .filter(word => word.is_mid_sentence and word.casing is :capital)
+    .map(word => word.written)
+    .join(" ")
+}
+
+fn joins(text: Str) -> Text {
+  split(text)
+    .map(word => if word.is_joined { "+{word.written}" } else { " {word.written}" })
+    .join("")
+}
+
+test "punctuation and numbers aren't words" {
+  expect spellings("\u{feff}Well—it's 3.5 (or 1,000) o’clock…") == "well it's or o'clock"
+  expect spellings("the 3rd mp3, the 1990's") == "the mp3 the"
+  expect spellings("'the boys' ball' well-known") == "the boys ball well known"
+  expect spellings("At 9 a.m. in the U.S.A.It ended.So") == "at a.m in the u.s.a it ended so"
+  expect spellings(" \n?! 42 ʼ") == ""
+}
+
+test "a word has one spelling however it was typed" {
+  expect spellings("Café CAFE\u{301} ﬁsh ex\u{ad}am donʼt") == "café café fish exam don't"
+}
+
+test "a capital inside a sentence is noticed" {
+  expect telling("We met Anna, Tom and Mary-Jane; Bo left.") == "Anna Tom Mary Jane Bo"
+  expect telling("\"Hello,\" Anna said. In 1999, Tom left.") == "Anna Tom"
+  expect telling("Mr. Brown met Dr. Lee.") == "Brown Dr Lee"
+  expect telling("Hello, Anna!") == "Anna"
+}
+
+test "a capital where a sentence may begin is passed over" {
+  before = each(
+    "",
+    "it ends. ",
+    "it ends.",
+    "does it? ",
+    "no! ",
+    "so… ",
+    "note: ",
+    "he said, \"",
+    "he said “",
+    "he said '",
+    "\"go.\" ",
+    "(it ends.) ",
+    "so (",
+    "a title\n",
+    "a title\r\n\r\n",
+    "a title\r",
+    "1. ",
+    "a) ",
+    "12 ",
+    "- ",
+    "so — ",
+    "so - ",
+    "• ",
+    "cell\t",
+    "it took 5 ms. ",
+    "it was 1999. ",
+  )
+  expect telling("{before}Wombats dig.") == ""
+}
+
+test "a street isn't a title" {
+  expect telling("It is on Elm Dr. Wombats dig there.") == "Elm Dr"
+}
+
+test "the capitals of a heading are passed over" {
+  expect telling("The Keeper of the Light\nHe met Anna") == "Anna"
+  expect telling("## Where Do Wombats Live?") == ""
+}
+
+test "only a space, a hyphen or a wrapped line joins two words" {
+  expect joins("give up, give-up. give  \n up") == " give+up give+up give+up"
+  expect joins("give\n\nup give 2 up give\nUp give\tup") == " give up+give up+give Up+give up"
+}
+
+test "any text splits into words that it holds" (text: Text) {
+  for word in split(text) {
+    expect not word.spelling.is_empty() and text.contains(word.written)
+  }
+}
+
+table Gap       | text: Str {
+  space         | " "
+  stop          | ". "
+  line          | "\n"
+  hyphen        | "-"
+  quote         | " '"
+  closing_quote | "’ "
+  dash          | "—"
+  number        | " 12 "
+}
+
+table Sample  | text: Str {
+  plain       | "cat"
+  capital     | "Mr"
+  contraction | "don’t"
+  accented    | "élan"
+  short       | "an"
+}
+
+test "no word is lost, cut or doubled" (pieces: List<(Sample, Gap)>) {
+  text = pieces.map(((sample, gap)) => "{sample.text}{gap.text}").join("")
+  expect split(text).map(word => word.written) == pieces.map(((sample, _)) => sample.text)
+}
