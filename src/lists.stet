@@ -1,0 +1,49 @@
+// The graded word lists.
+import ./entries { Entry }
+
+// The position of a list, where 0 is the easiest.
+pub type Level = Size
+
+// Words that a learner is taken to know together. One that no list holds has no level.
+pub data Family { headword: Text, level: Level? }
+
+pub type Lists {
+  pub readonly levels: List<Grade> = [],
+  pub readonly families: Map<Text, Family> = Map(),  // by the spelling of each word and phrase
+}
+
+pub data Grade { name: Text, family_count: Int }
+
+pub fn Lists.new() -> Lists { Lists {} }
+
+// Adds a list that's harder than all those before it.
+pub fn Lists.add_level(edit self, name: Str, text: Str) {
+  // A harder list never takes a word from an easier one.
+  claim every spelling, family in old @families { @families.get(spelling) == family }
+
+  new_entries = entries.lines(text).map(line => line.entry())
+  var family_count = 0
+  for entry in new_entries {
+    if add_family(edit @families, entry, @levels.size) { family_count += 1 }
+  }
+
+  @levels.push(Grade { name, family_count })
+}
+
+// The first line that lists a word keeps it, and the rest of this line become a family. Returns
+// false if there are none left.
+fn add_family(edit families: Map<Text, Family>, entry: Entry, level: Level) -> Bool {
+  claim every spelling, family in old families { families.get(spelling) == family }
+  claim every term in entry {
+    (old families).has(term.spelling)
+      or (families.get(term.spelling) is some(family) and family.level == level)
+  }
+
+  head = entry.first_where(term => not families.has(term.spelling)) else return false
+  family = Family { headword: head.written, level }
+  for term in entry {
+    if not families.has(term.spelling) { families[term.spelling] = family }
+  }
+
+  true
+}
