@@ -4,6 +4,7 @@ import ./words
 
 pub table Problem | message: Str {
   bad_term        | "expected a word or phrase, or a family such as \"happy: unhappy, happiness\""
+  bad_ending      | "expected an ending such as \"ing\", or one with its replacement, such as \"ies -> y\""
 }
 
 pub data Mistake { line_number: Int, problem: Problem }
