@@ -5,6 +5,7 @@ import ./words
 pub table Problem | message: Str {
   bad_term        | "expected a word or phrase, or a family such as \"happy: unhappy, happiness\""
   bad_ending      | "expected an ending such as \"ing\", or one with its replacement, such as \"ies -> y\""
+  bad_irregular   | "expected a word and its forms, such as \"go: went, gone\""
 }
 
 pub data Mistake { line_number: Int, problem: Problem }
@@ -13,6 +14,8 @@ pub data Line { number: Int, text: Str }
 
 // A word or a set phrase. A phrase's spelling has one space between its words.
 pub data Term { written: Text, spelling: Text }
+
+pub fn Term.is_phrase(self) -> Bool { @spelling.has(' ') }
 
 // The headword comes first.
 pub type Entry = List<Term> where it.size > 0

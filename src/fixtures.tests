@@ -1,13 +1,19 @@
 // Helpers that the tests of several modules share.
 import ./endings
+import ./irregular
 import ./lexicon { Lexicon }
 import ./lists { Lists }
 
 const english_endings: Str = embed "../english/endings.txt"
+const english_irregular: Str = embed "../english/irregular.txt"
 
 // Makes a lexicon with the English tables. Each list has semicolons between its lines.
 pub fn graded(levels: [Str]) -> Lexicon {
   var lists = Lists()
   for index, text in levels { lists.add_level("L{index + 1}", text.replace(";", "\n")) }
-  Lexicon { lists, endings: endings.read(english_endings) }
+  Lexicon {
+    lists,
+    endings: endings.read(english_endings),
+    irregular: irregular.read(english_irregular),
+  }
 }

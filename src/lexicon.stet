@@ -1,11 +1,12 @@
 // Finds the family that a word belongs to.
 import ./endings { Endings }
+import ./irregular { Irregular }
 import ./lists { Family, Lists }
 
 // Enough for "care-less-ness-es". A table whose endings lead in a circle needs some limit.
 const max_endings = 3
 
-pub data Lexicon { lists: Lists, endings: Endings }
+pub data Lexicon { lists: Lists, endings: Endings, irregular: Irregular }
 
 // Returns none if neither the word nor any base of it is listed.
 pub fn Lexicon.listed_family(self, spelling: Str) -> Family? {
@@ -27,11 +28,16 @@ pub fn Lexicon.forms(self, spelling: Str) -> List<Text> {
   var forms: List<Text> = [spelling], newest = 0
   if @lists.families.has(spelling) { return forms }
   for _ in 0..max_endings {
-    bases = forms[newest..].flat_map(form => @endings.stems(form))
+    bases = forms[newest..].flat_map(form => @bases(form))
     newest = forms.size
     for base in take bases { forms.push_unique(base) }
     if forms[newest..].any(form => @lists.families.has(form)) { break }
   }
 
   forms
+}
+
+// An irregular form has no ending to take off, so "better" doesn't come from "bet".
+fn Lexicon.bases(self, spelling: Str) -> List<Text> {
+  @irregular.bases.get(spelling) else @endings.stems(spelling)
 }

@@ -26,7 +26,7 @@ test "regular forms find their families" {
     ("knives", "knife"),
     ("i'm", "I"),
     ("carelessnesses", "care"),
-    ("is", "-"),
+    ("is", "be"),
     ("carpet", "-"),
   ] {
     expect lexicon.headword(form) == headword
@@ -40,4 +40,16 @@ test "a member's forms are in its family" {
 test "endings that lead in a circle, or grow, still end" {
   lexicon = Lexicon { ..graded(["cat"]), endings: endings.read("a -> o\no -> a\na -> aa") }
   expect lexicon.headword("panda") == "-"
+}
+
+test "irregular forms find their families, with or without an ending" {
+  lexicon = graded(["go; child; be; will; bet"])
+  expect ["went", "children's", "weren't", "won't", "better"].map(form => lexicon.headword(form))
+    == ["go", "child", "be", "will", "-"]
+}
+
+test "a listed word keeps its family even if it's an irregular form" {
+  lexicon = graded(["see", "saw"])
+  expect lexicon.headword(each("saw", "saws")) == "saw"
+  expect lexicon.headword("seen") == "see"
 }

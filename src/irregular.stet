@@ -1,0 +1,28 @@
+// The table of irregular forms.
+import ./entries
+
+// A form can have several bases, as "better" has "good" and "well". They're in the table's order.
+pub type Irregular { pub readonly bases: Map<Text, List<Text>> }
+
+pub fn read(text: Str) -> Irregular {
+  var bases = Map<Text, List<Text>>()
+  for line in entries.lines(text) {
+    entry = line.entry() catch _ { fail line.mistake(:bad_irregular) }
+    if entry.size < 2 or entry.any(term => term.is_phrase()) { fail line.mistake(:bad_irregular) }
+    for form in entry[1..] {
+      bases.get_or_insert(form.spelling, []).push_unique(entry[0].spelling)
+    }
+  }
+
+  Irregular { bases }
+}
+
+test "a form keeps each of its bases" {
+  expect read("good: better, best\nwell: better").bases
+    == Map.of_pairs([("better", ["good", "well"]), ("best", ["good"])])
+}
+
+test "a line has to give one word and its forms" {
+  line = each("went", "go went", "went -> go", "go: went gone", "go, went")
+  expect read(line) fails entries.Mistake { line_number: 1, problem: :bad_irregular }
+}
