@@ -13,7 +13,7 @@ pub data Mistake { line_number: Int, problem: Problem }
 pub data Line { number: Int, text: Str }
 
 // A word or a set phrase. A phrase's spelling has one space between its words.
-pub data Term { written: Text, spelling: Text }
+pub data Term { written: Text, spelling: Text, has_capital: Bool }
 
 pub fn Term.is_phrase(self) -> Bool { @spelling.has(' ') }
 
@@ -54,5 +54,6 @@ fn read_term(text: Str) -> Term? {
   is_bare = written.starts_with(first.written)
     and unicode.trim_where(written, c => c is '.' | '!' | '?').ends_with(last.written)
   if not is_bare or not parts[1..].all(part => part.is_joined) { return none }
-  Term { written, spelling: parts.map(part => part.spelling).join(" ") }
+  spelling = parts.map(part => part.spelling).join(" ")
+  Term { written, spelling, has_capital: first.casing is not :lower }
 }

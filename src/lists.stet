@@ -10,6 +10,7 @@ pub data Family { headword: Text, level: Level? }
 pub type Lists {
   pub readonly levels: List<Grade> = [],
   pub readonly families: Map<Text, Family> = Map(),  // by the spelling of each word and phrase
+  pub readonly with_capital: Set<Text> = Set(),      // spellings such as "english"
 }
 
 pub data Grade { name: Text, family_count: Int }
@@ -25,6 +26,9 @@ pub fn Lists.add_level(edit self, name: Str, text: Str) {
   var family_count = 0
   for entry in new_entries {
     if add_family(edit @families, entry, @levels.size) { family_count += 1 }
+    for term in entry {
+      if term.has_capital { @with_capital.add(term.spelling) }
+    }
   }
 
   @levels.push(Grade { name, family_count })

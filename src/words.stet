@@ -14,6 +14,14 @@ pub data Word {
   is_joined: Bool,
 }
 
+pub fn Word.bare(self) -> Str { without_contraction(@spelling) }
+
+// Turns "Anna's" and "Anna'll" into "Anna", but leaves "O'Brien" whole.
+pub fn without_contraction(spelling: Str) -> Str {
+  (before, after) = spelling.cut_last('\'')
+  if after is some("s" | "d" | "m" | "ll" | "re" | "ve") { before } else { spelling }
+}
+
 // These stay in lower case even in a heading.
 const small_words: Set<Text> = Set.of([
   "a", "about", "an", "and", "as", "at", "but", "by", "for", "from", "in", "into", "nor", "of",

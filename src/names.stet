@@ -1,0 +1,59 @@
+// Decides which words of a text are likely to be names.
+import ./lists { Lists }
+import ./words { Word }
+
+// English gives these a capital, but a learner still has to learn them.
+const always_capital: Set<Text> = Set.of([
+  "i", "monday", "tuesday", "wednesday", "thursday", "friday", "saturday", "sunday", "january",
+  "february", "march", "april", "may", "june", "july", "august", "september", "october",
+  "november", "december",
+])
+
+// Returns whether each word is a name. A capital in the middle of a sentence shows one. Any other
+// capital needs the text to show the same name elsewhere, and never to write it in lower case.
+pub fn find(text: [Word], lists: Lists) -> List<Bool> {
+  claim result.size == text.size
+
+  // A capital at the start of a sentence never makes a word a name by itself.
+  claim every at in 0..text.size {
+    if result[at] { is_capital_mid_sentence(text, text[at].bare()) }
+  }
+
+  claim every at in 0..text.size {
+    if text[at].casing is :lower { not result[at] }
+  }
+
+  var shown = Set<Text>(), in_lower_case = Set<Text>()
+  for word in text {
+    invariant every name in shown { is_capital_mid_sentence(text, name) }
+
+    if shows_name(word, lists) { shown.add(word.bare()) }
+    if word.casing is :lower { in_lower_case.add(word.bare()) }
+  }
+
+  text.map(word => {
+    shows_name(word, lists)
+      or (word.casing is not :lower
+        and shown.has(word.bare())
+        and not in_lower_case.has(word.bare()))
+  })
+}
+
+spec fn is_capital_mid_sentence(text: [Word], name: Str) -> Bool {
+  any word in text {
+    word.is_mid_sentence and word.casing is :capital and word.bare() == name
+  }
+}
+
+// A word in all capitals may only be stressed, so it shows nothing.
+fn shows_name(word: Word, lists: Lists) -> Bool {
+  word.is_mid_sentence
+    and word.casing is :capital
+    and not words.is_small_word(word.bare())
+    and not takes_capital(word.bare(), lists)
+    and not takes_capital(word.bare().trim_suffix("s"), lists)
+}
+
+fn takes_capital(spelling: Str, lists: Lists) -> Bool {
+  always_capital.has(spelling) or lists.with_capital.has(spelling)
+}
