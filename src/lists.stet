@@ -11,6 +11,8 @@ pub type Lists {
   pub readonly levels: List<Grade> = [],
   pub readonly families: Map<Text, Family> = Map(),  // by the spelling of each word and phrase
   pub readonly with_capital: Set<Text> = Set(),      // spellings such as "english"
+  // For each word that starts a phrase, the number of words in the longest one.
+  pub readonly longest_phrase: Map<Text, Int> = Map(),
 }
 
 pub data Grade { name: Text, family_count: Int }
@@ -28,6 +30,10 @@ pub fn Lists.add_level(edit self, name: Str, text: Str) {
     if add_family(edit @families, entry, @levels.size) { family_count += 1 }
     for term in entry {
       if term.has_capital { @with_capital.add(term.spelling) }
+      if term.is_phrase() {
+        edit longest = @longest_phrase.get_or_insert(term.spelling.cut(' ').0, 0)
+        longest = max(longest, term.spelling.count(" ") + 1)
+      }
     }
   }
 
