@@ -1,0 +1,40 @@
+// Sorts the words of one text into families, including those that no list holds.
+import ./lexicon { Lexicon }
+import ./lists { Family }
+import ./words
+
+// Returns the family of each spelling. Unlisted words are one family if they share a stem, as
+// "wandered" and "wandering" do.
+pub fn assign(spellings: Set<Text>, lexicon: Lexicon) -> Map<Text, Family> {
+  claim every spelling, family in result {
+    if lexicon.lists.families.get(spelling) is some(listed) { family == listed }
+  }
+
+  var families = Map<Text, Family>(), headwords_by_stem = Map<Text, Text>()
+  for spelling in spellings.keys().sorted_by(spelling => (spelling.size, spelling[..])) {
+    families[spelling] = lexicon.listed_family(spelling) else Family {
+      headword: join_unlisted(edit headwords_by_stem, spelling, lexicon),
+      level: none,
+    }
+  }
+
+  families
+}
+
+// Returns the headword of the family that the word joins or starts. A stem may be no word at all,
+// so a family is named after its shortest word, unless the table of irregular forms knows better.
+fn join_unlisted(edit headwords_by_stem: Map<Text, Text>, spelling: Str, lexicon: Lexicon) -> Text {
+  forms = lexicon.forms(spelling)
+  headword: Text = if forms.first_where(form => headwords_by_stem.has(form)) is some(stem) {
+    headwords_by_stem[stem]
+  } else {
+    bare = words.without_contraction(spelling)
+    lexicon.irregular.bases.get(bare)?.first() else bare
+  }
+
+  for form in forms {
+    if not headwords_by_stem.has(form) { headwords_by_stem[form] = headword }
+  }
+
+  headword
+}

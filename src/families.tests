@@ -1,0 +1,20 @@
+import ./fixtures { graded }
+
+fn headwords(spellings: List<Text>) -> List<Text> {
+  families = assign(Set.of(spellings), graded(["corn", "corner"]))
+  spellings.map(spelling => families[spelling].headword)
+}
+
+test "unlisted words that share a stem are one family, named after the shortest" {
+  expect headwords(["dragons", "dragon", "corners"]) == ["dragon", "dragon", "corner"]
+  expect headwords(["gliding", "glided"]) == ["glided", "glided"]
+  expect headwords(["pining", "pinning"]) == ["pining", "pinning"]
+}
+
+test "a headword is never a made-up stem" {
+  expect headwords(["herring", "wombat's"]) == ["herring", "wombat"]
+}
+
+test "an unlisted irregular form goes under its base" {
+  expect headwords(["swam", "swimming", "swum"]) == ["swim", "swim", "swim"]
+}
