@@ -39,7 +39,7 @@ pub fn find(text: [Word], lists: Lists) -> List<Bool> {
   })
 }
 
-spec fn is_capital_mid_sentence(text: [Word], name: Str) -> Bool {
+pub spec fn is_capital_mid_sentence(text: [Word], name: Str) -> Bool {
   any word in text {
     word.is_mid_sentence and word.casing is :capital and word.bare() == name
   }

@@ -1,0 +1,73 @@
+// Counts the words of a text by name and by family.
+import ./families
+import ./lexicon { Lexicon }
+import ./lists { Family }
+import ./names
+import ./phrases
+import ./words { Word }
+
+// What a word is counted as.
+pub type Group = name(Text) | family(Family)
+
+// `forms` are the ways in which the text has it. A phrase's `count` is of words, not of uses.
+pub data Usage { group: Group, count: Size, forms: Set<Text> }
+
+pub type Profile { pub readonly word_count: Size, pub readonly usages: List<Usage> }
+  // Every word is counted once.
+  claim @usages.sum(usage => usage.count) == @word_count
+
+// How one word is counted.
+data Reading { group: Group, form: Text, is_in_phrase: Bool = false }
+
+pub fn of(text: [Word], lexicon: Lexicon) -> Profile {
+  claim result.word_count == text.size
+
+  var usages = Map<Group, Usage>()
+  for reading in read_each(text, lexicon) {
+    edit usage = usages.get_or_insert_by(reading.group, () => {
+      Usage { group: reading.group, count: 0, forms: Set() }
+    })
+
+    usage.count += 1
+    usage.forms.add(reading.form)
+  }
+
+  Profile { word_count: text.size, usages: usages.values() }
+}
+
+// A phrase comes before a name, so that a listed "United Kingdom" is vocabulary.
+fn read_each(text: [Word], lexicon: Lexicon) -> List<Reading> {
+  claim result.size == text.size
+
+  // Outside names and phrases, a listed word is counted in the family that lists it.
+  claim every at in 0..text.size {
+    if lexicon.lists.families.get(text[at].spelling) is some(listed) {
+      result[at].is_in_phrase or result[at].group is :name(_) or result[at].group == :family(listed)
+    }
+  }
+
+  // Only a capital in the middle of a sentence can make a name.
+  claim every at in 0..text.size {
+    if result[at].group is :name(_) { names.is_capital_mid_sentence(text, text[at].bare()) }
+  }
+
+  in_phrase = phrases.find(text, lexicon)
+  is_name = names.find(text, lexicon.lists)
+  var spellings = Set<Text>()
+  for at, word in text {
+    if in_phrase[at] is none and not is_name[at] { spellings.add(word.spelling) }
+  }
+
+  family_of = families.assign(spellings, lexicon)
+  List.filled_by(text.size, at => {
+    word = text[at]
+    if in_phrase[at] is some(phrase) {
+      Reading { group: :family(phrase.family), form: phrase.form, is_in_phrase: true }
+    } else if is_name[at] {
+      form = words.without_contraction(word.written.replace("’", "'"))
+      Reading { group: :name(word.bare()), form }
+    } else {
+      Reading { group: :family(family_of[word.spelling]), form: word.spelling }
+    }
+  })
+}
