@@ -3,6 +3,8 @@ import ./endings
 import ./irregular
 import ./lexicon { Lexicon }
 import ./lists { Lists }
+import ./profile { Profile }
+import ./words
 
 const english_endings: Str = embed "../english/endings.txt"
 const english_irregular: Str = embed "../english/irregular.txt"
@@ -16,4 +18,9 @@ pub fn graded(levels: [Str]) -> Lexicon {
     endings: endings.read(english_endings),
     irregular: irregular.read(english_irregular),
   }
+}
+
+// Profiles a text against three small lists.
+pub fn animals(text: Str) -> Profile {
+  profile.of(words.split(text), graded(["cat; dog", "fox; owl; sea lion", "yak"]))
 }
