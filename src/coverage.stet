@@ -2,7 +2,7 @@
 import ./lists { Level }
 import ./profile { Profile, Usage }
 
-type Tenths = Decimal(1)
+pub type Tenths = Decimal(1)
 pub type Percent = Tenths where 0 <= it <= 100
 
 // A reader at a level knows that list and all the easier ones, and needn't learn names.

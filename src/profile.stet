@@ -1,7 +1,7 @@
 // Counts the words of a text by name and by family.
 import ./families
 import ./lexicon { Lexicon }
-import ./lists { Family }
+import ./lists { Family, Level }
 import ./names
 import ./phrases
 import ./words { Word }
@@ -11,6 +11,11 @@ pub type Group = name(Text) | family(Family)
 
 // `forms` are the ways in which the text has it. A phrase's `count` is of words, not of uses.
 pub data Usage { group: Group, count: Size, forms: Set<Text> }
+
+// Names and unlisted families have none.
+pub fn Usage.level(self) -> Level? {
+  if @group is :family(family) { family.level } else { none }
+}
 
 pub type Profile { pub readonly word_count: Size, pub readonly usages: List<Usage> }
   // Every word is counted once.

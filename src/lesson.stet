@@ -1,0 +1,43 @@
+// Chooses the fewest families that would unlock a text for a class.
+import ./coverage { Percent, is_known, known_count, percent, reaches }
+import ./lists { Level }
+import ./profile { Profile, Usage }
+
+// Returns the families to teach, most useful first. No word is in two families, so taking the most
+// frequent ones gives the shortest list.
+pub fn plan(text: Profile, class: Level, target: Percent) -> List<Usage> {
+  require text.word_count > 0
+
+  // It has only words from the text that the class doesn't know.
+  claim every usage in result { text.usages.has(usage) and not is_known(usage, class) }
+
+  // Teaching it unlocks the text, and stopping any sooner wouldn't.
+  claim reaches(known_count(text, class) + word_count(result), text.word_count, target)
+  claim every size in 0..result.size {
+    not reaches(known_count(text, class) + word_count(result[..size]), text.word_count, target)
+  }
+
+  // Nothing that's left out is more frequent than something in it.
+  claim every other in text.usages {
+    is_known(other, class)
+      or result.has(other)
+      or every usage in result { usage.count >= other.count }
+  }
+
+  unknown = most_useful_first(text.usages.filter(usage => not is_known(usage, class)))
+  var known = known_count(text, class), size = 0
+  while percent(known, text.word_count) < target {
+    known += unknown[size].count
+    size += 1
+  }
+
+  unknown[..size]
+}
+
+pub fn word_count(usages: [Usage]) -> Int { usages.sum(usage => usage.count) }
+
+// Of two families that are equally frequent, the one on the easier list is likelier to come up
+// again. After that, they stay in the order in which the reader meets them.
+pub fn most_useful_first(usages: [Usage]) -> List<Usage> {
+  usages.sorted_by(usage => (-usage.count, usage.level() is none, usage.level() else 0))
+}

@@ -1,0 +1,44 @@
+import ./fixtures { animals }
+
+fn taught(text: Str, class: Level, target: Percent) -> Text {
+  plan(animals(text), class, target).map(usage => usage.forms.keys()[0]).join(", ")
+}
+
+test "the most frequent families come first, and the list stops at the target" {
+  text = "cat cat cat dog fox wombat wombats wombat yak yaks"
+  expect taught(text, 0, 40) == ""
+  expect taught(text, 0, 70) == "wombat"
+  expect taught(text, 0, 70.1) == "wombat, yak"
+  expect taught(text, 0, 100) == "wombat, yak, fox"
+  expect taught(text, 2, 100) == "wombat"
+}
+
+test "a tie goes to the easier list, and then to the word that comes first" {
+  expect taught("wombat emu yak owl fox", 0, 100) == "owl, fox, yak, wombat, emu"
+}
+
+test "a phrase is worth all its words, and a name isn't taught" {
+  expect taught("fox, Anna, Anna, Anna, sea lion", 0, 100) == "sea lion, fox"
+}
+
+type Animal = cat | fox | owl | yak | emu | wombat
+type Class = Size where it < 3
+
+test "no other choice of fewer words unlocks the text" (
+  first: Animal,
+  rest: List<Animal>,
+  class: Class,
+  target: Percent,
+) {
+  text = [first] + rest
+  listed: List<Animal> = [:cat, :fox, :owl, :yak]
+  known = listed[..[1, 3, 4][class]]
+  var fewest = Animal.all.size
+  for choice in 0..(1 << 6) {
+    chosen = Animal.all.filter(animal => ((choice >> Int(animal)) & 1) == 1)
+    covered = text.count(animal => known.has(animal) or chosen.has(animal))
+    if covered * 1000 >= target.units * text.size { fewest = min(fewest, chosen.size) }
+  }
+
+  expect plan(animals(text.map(animal => animal.name).join(" ")), class, target).size == fewest
+}
