@@ -1,0 +1,44 @@
+// Assesses texts for a class, and puts them in order.
+import ./coverage { Percent, known_count, percent }
+import ./lesson
+import ./lists { Level }
+import ./profile { Profile, Usage }
+
+// The class knows the lists up to `class`, and should know `target` of a text's words.
+pub data Goal { class: Level, target: Percent }
+
+pub data Assessment {
+  title: Text,
+  text: Profile,
+  level: Level?,  // none if the text is beyond the lists
+  class_knows: Percent,
+  lesson: List<Usage>,
+}
+
+pub fn assess(title: Str, take text: Profile, level_count: Size, goal: Goal) -> Assessment {
+  require text.word_count > 0
+
+  Assessment {
+    title,
+    level: coverage.level_needed(text, level_count, goal.target),
+    class_knows: percent(known_count(text, goal.class), text.word_count),
+    lesson: lesson.plan(text, goal.class, goal.target),
+    text,
+  }
+}
+
+// Within a level, the text that the class knows more of comes first.
+pub fn rank(edit texts: List<Assessment>) {
+  claim is_permutation(texts, old texts)
+  claim every later in 0..texts.size {
+    every earlier in 0..later { not is_harder(texts[earlier].level, texts[later].level) }
+  }
+
+  texts.sort_by(
+    text => (text.level is none, text.level else 0, -text.class_knows.units, text.title[..])
+  )
+}
+
+spec fn is_harder(first: Level?, second: Level?) -> Bool {
+  second is some(low) and (first is none or (first is some(high) and high > low))
+}
