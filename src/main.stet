@@ -27,13 +27,18 @@ data Options {
   irregular: cli.File?,    // a table of irregular forms, in place of the built-in one
   coverage: Percent = 95,  // the share of a text's words that a reader has to know
   class: Text?,            // the hardest list that the class knows (default: the easiest)
+  teach: ListSize = 10,    // the most families to list for each text
 } where lists.size > 0, "--lists is needed"
+
+type ListSize = Int where it >= 1
 
 Options is cli.Cli {
   texts as "TEXTS",
   lists as "-l --lists PATH",
   coverage as "-c --coverage PERCENT",
   class as "--class LEVEL"
+
+  teach as "-t --teach COUNT"
 }
 
 fn main() -> u8 {
@@ -72,7 +77,7 @@ fn run(options: Options) -> u8 {
 
   if assessed.is_empty() { fail Unusable { message: "there is no text to profile" } }
   ranking.rank(edit assessed)
-  io.with_stdout(add => add(Report { levels, goal }.text(assessed)))
+  io.with_stdout(add => add(Report { levels, goal, max_to_teach: options.teach }.text(assessed)))
   if assessed.size < files.size { 1 } else { 0 }
 }
 

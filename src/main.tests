@@ -40,6 +40,32 @@ test "a folder of texts is ranked" with scenarios {
   })
 }
 
+test "each text has its levels, its names and a short list" with scenarios {
+  with_tool(() => {
+    write_file("story.txt", "ANNA! Anna's wombats gave up. A wombat saw Tom, Anna and the corner.")
+    expect run_command("story.txt -l lists -c 90").stdout.ends_with("""
+      1. story.txt
+         Level     Families  Words  Share  So far
+         names            2      4  30.7%   30.7%
+         1k               3      3  23.0%   53.8%
+         2k               2      3  23.0%   76.9%
+         unlisted         2      3  23.0%  100.0%
+
+         Likely names: Anna (3), Tom (1)
+
+         Teach first  Level     Words  Reaches  In the text
+         give up      2k            2    69.2%  gave up
+         wombat       unlisted      2    84.6%  wombat, wombats
+         corner       2k            1    92.3%  corner
+
+      """)
+    expect run_command("story.txt -l lists -c 90 --teach 1").stdout
+      .ends_with("gave up\n   It takes 2 more to reach the goal.\n")
+    expect run_command("story.txt -l lists -c 50").stdout
+      .ends_with("Tom (1)\n\n   The class can read this now.\n")
+  })
+}
+
 test "the teacher chooses the share, the class and the order of the lists" with scenarios {
   with_tool(() => {
     expect ranked("texts/corner.txt -l lists -c 57.1") == ["1 corner.txt 7 1k 8 57.1% 0"]
@@ -100,7 +126,9 @@ test "input that can't be used stops the run" with scenarios {
       == refusal("bad.txt:3: {entries.Problem.bad_ending.message}")
     expect run_command("texts -l lists --irregular bad.txt")
       == refusal("bad.txt:1: {entries.Problem.bad_irregular.message}")
-    for options in ["", "-l lists -c 100.1", "-l lists -c 95.55", "-l lists -c many"] {
+    for options in [
+      "", "-l lists -c 100.1", "-l lists -c 95.55", "-l lists -c many", "-l lists -t 0",
+    ] {
       result = run_command("texts {options}")
       expect result.exit_code == 2 and result.stdout == ""
     }

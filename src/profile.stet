@@ -12,6 +12,16 @@ pub type Group = name(Text) | family(Family)
 // `forms` are the ways in which the text has it. A phrase's `count` is of words, not of uses.
 pub data Usage { group: Group, count: Size, forms: Set<Text> }
 
+pub fn Usage.is_name(self) -> Bool { @group is :name(_) }
+
+// Small letters sort after capitals, so a name is shown as "Anna" even if the text has "ANNA" too.
+pub fn Usage.headword(self) -> Text {
+  match @group {
+    :name(_) => @forms.keys().max() else panic("a usage has at least one form")
+    :family(family) => family.headword
+  }
+}
+
 // Names and unlisted families have none.
 pub fn Usage.level(self) -> Level? {
   if @group is :family(family) { family.level } else { none }

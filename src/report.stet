@@ -1,13 +1,29 @@
 // Lays out the results for a terminal.
 import printf
 import unicode
-import ./coverage { Percent }
+import unicode/wrapping
+import ./coverage { Percent, known_count, percent }
+import ./lesson
 import ./lists { Grade, Level }
+import ./profile { Profile, Usage }
 import ./ranking { Assessment, Goal }
 
-pub data Report { levels: [Grade], goal: Goal }
+const line_width = 75.0
+const unlisted = "unlisted"
 
-pub fn Report.text(self, ranked: [Assessment]) -> Text { "{@heading()}\n{@ranking(ranked)}" }
+pub data Report { levels: [Grade], goal: Goal, max_to_teach: Int }
+
+pub fn Report.text(self, ranked: [Assessment]) -> Text {
+  var parts: List<Text> = [@heading(), @ranking(ranked)]
+  for index, assessed in ranked {
+    parts.push("{index + 1}. {shown(assessed.title)}\n{indented(@breakdown(assessed.text))}")
+    names = lesson.most_useful_first(assessed.text.usages.filter(usage => usage.is_name()))
+    if not names.is_empty() { parts.push(indented(word_list("Likely names", names))) }
+    parts.push(indented(@short_list(assessed)))
+  }
+
+  parts.join("\n")
+}
 
 fn Report.heading(self) -> Text {
   names = @levels.map(grade => shown(grade.name)).join(", ")
@@ -21,9 +37,9 @@ fn Report.ranking(self, ranked: [Assessment]) -> Text {
     ["Rank", "Text", "Words", "Level needed", "Vocabulary", "Class knows", "To teach"],
   ]
 
-  for index, each_text in ranked {
+  for index, assessed in ranked {
     hardest = @levels.size - 1
-    (level, vocabulary) = if each_text.level is some(needed) {
+    (level, vocabulary) = if assessed.level is some(needed) {
       (@level_name(needed), @vocabulary_size(needed).with_commas())
     } else {
       ("beyond {@level_name(hardest)}", "over {@vocabulary_size(hardest).with_commas()}")
@@ -31,17 +47,79 @@ fn Report.ranking(self, ranked: [Assessment]) -> Text {
 
     rows.push([
       "{index + 1}",
-      each_text.title,
-      each_text.text.word_count.with_commas(),
+      assessed.title,
+      assessed.text.word_count.with_commas(),
       level,
       vocabulary,
-      with_sign(each_text.class_knows),
-      each_text.lesson.size.with_commas(),
+      with_sign(assessed.class_knows),
+      assessed.lesson.size.with_commas(),
     ])
   }
 
   unicode.format_table(rows, [:right, :left, :right, :left, :right, :right, :right])
 }
+
+// Leaves out the levels that the text doesn't use.
+fn Report.breakdown(self, text: Profile) -> Text {
+  var rows: List<List<Text>> = [["Level", "Families", "Words", "Share", "So far"]], so_far = 0
+  for (label, usages) in @bands(text) {
+    count = lesson.word_count(usages)
+    so_far += count
+    rows.push([
+      label,
+      usages.size.with_commas(),
+      count.with_commas(),
+      with_sign(percent(count, text.word_count)),
+      with_sign(percent(so_far, text.word_count)),
+    ])
+  }
+
+  unicode.format_table(rows, [:left, :right, :right, :right, :right])
+}
+
+// Sorts a text's usages into names, each level in turn, and the unlisted ones.
+fn Report.bands(self, text: Profile) -> List<(Text, List<Usage>)> {
+  var bands: List<(Text, List<Usage>)> = [("names", text.usages.filter(usage => usage.is_name()))]
+  for level in 0..@levels.size {
+    bands.push((@level_name(level), text.usages.filter(usage => usage.level() == level)))
+  }
+
+  bands.push((unlisted, text.usages.filter(usage => not usage.is_name() and usage.level() is none)))
+  bands.retain(((_, usages)) => not usages.is_empty())
+  bands
+}
+
+// Says so if the list is cut short, since it then won't unlock the text.
+fn Report.short_list(self, assessed: Assessment) -> Text {
+  if assessed.lesson.is_empty() { return "The class can read this now.\n" }
+  first = assessed.lesson.first_items(@max_to_teach)
+  total = assessed.text.word_count
+  var rows: List<List<Text>> = [["Teach first", "Level", "Words", "Reaches", "In the text"]]
+  var known = known_count(assessed.text, @goal.class)
+  for usage in first {
+    known += usage.count
+    rows.push([
+      usage.headword(),
+      if usage.level() is some(level) { @level_name(level) } else { unlisted },
+      usage.count.with_commas(),
+      with_sign(percent(known, total)),
+      usage.forms.keys().sorted().join(", "),
+    ])
+  }
+
+  rest = assessed.lesson.size - first.size
+  unicode.format_table(rows, [:left, :left, :right, :right])
+    + if rest > 0 { "It takes {rest.with_commas()} more to reach the goal.\n" } else { "" }
+}
+
+fn word_list(label: Str, usages: [Usage]) -> Text {
+  items = usages.map(usage => "{usage.headword()} ({usage.count.with_commas()})").join(", ")
+  rows =
+    wrapping.at_spaces("{label}: {items}", line_width, word => F64(unicode.display_width(word)))
+  rows.join("\n  ") + "\n"
+}
+
+fn indented(block: Str) -> Text { block.lines().map(line => "   {line}\n").join("") }
 
 fn Report.level_name(self, level: Level) -> Text { shown(@levels[level].name) }
 
