@@ -28,6 +28,7 @@ data Options {
   coverage: Percent = 95,  // the share of a text's words that a reader has to know
   class: Text?,            // the hardest list that the class knows (default: the easiest)
   teach: ListSize = 10,    // the most families to list for each text
+  words: Bool,             // also list every family in each text
 } where lists.size > 0, "--lists is needed"
 
 type ListSize = Int where it >= 1
@@ -77,7 +78,8 @@ fn run(options: Options) -> u8 {
 
   if assessed.is_empty() { fail Unusable { message: "there is no text to profile" } }
   ranking.rank(edit assessed)
-  io.with_stdout(add => add(Report { levels, goal, max_to_teach: options.teach }.text(assessed)))
+  layout = Report { levels, goal, max_to_teach: options.teach, shows_all_words: options.words }
+  io.with_stdout(add => add(layout.text(assessed)))
   if assessed.size < files.size { 1 } else { 0 }
 }
 

@@ -66,6 +66,22 @@ test "each text has its levels, its names and a short list" with scenarios {
   })
 }
 
+test "--words shows how each word was counted" with scenarios {
+  with_tool(() => {
+    expect run_command("texts/corner.txt -l lists --words").stdout.ends_with("""
+      corner       2k         1   100.0%  corner
+
+         All words  Level  Words  In the text
+         the        1k         2  the
+         cat        1k         1  cats
+         in         1k         1  in
+         give up    2k         2  gave up
+         corner     2k         1  corner
+
+      """)
+  })
+}
+
 test "the teacher chooses the share, the class and the order of the lists" with scenarios {
   with_tool(() => {
     expect ranked("texts/corner.txt -l lists -c 57.1") == ["1 corner.txt 7 1k 8 57.1% 0"]

@@ -11,7 +11,7 @@ import ./ranking { Assessment, Goal }
 const line_width = 75.0
 const unlisted = "unlisted"
 
-pub data Report { levels: [Grade], goal: Goal, max_to_teach: Int }
+pub data Report { levels: [Grade], goal: Goal, max_to_teach: Int, shows_all_words: Bool }
 
 pub fn Report.text(self, ranked: [Assessment]) -> Text {
   var parts: List<Text> = [@heading(), @ranking(ranked)]
@@ -20,6 +20,7 @@ pub fn Report.text(self, ranked: [Assessment]) -> Text {
     names = lesson.most_useful_first(assessed.text.usages.filter(usage => usage.is_name()))
     if not names.is_empty() { parts.push(indented(word_list("Likely names", names))) }
     parts.push(indented(@short_list(assessed)))
+    if @shows_all_words { parts.push(indented(@all_words(assessed.text))) }
   }
 
   parts.join("\n")
@@ -103,7 +104,7 @@ fn Report.short_list(self, assessed: Assessment) -> Text {
       if usage.level() is some(level) { @level_name(level) } else { unlisted },
       usage.count.with_commas(),
       with_sign(percent(known, total)),
-      usage.forms.keys().sorted().join(", "),
+      forms(usage),
     ])
   }
 
@@ -111,6 +112,20 @@ fn Report.short_list(self, assessed: Assessment) -> Text {
   unicode.format_table(rows, [:left, :left, :right, :right])
     + if rest > 0 { "It takes {rest.with_commas()} more to reach the goal.\n" } else { "" }
 }
+
+// Lets a teacher check how each word was counted.
+fn Report.all_words(self, text: Profile) -> Text {
+  var rows: List<List<Text>> = [["All words", "Level", "Words", "In the text"]]
+  for (label, usages) in @bands(text) {
+    for usage in lesson.most_useful_first(usages) {
+      rows.push([usage.headword(), label, usage.count.with_commas(), forms(usage)])
+    }
+  }
+
+  unicode.format_table(rows, [:left, :left, :right])
+}
+
+fn forms(usage: Usage) -> Text { usage.forms.keys().sorted().join(", ") }
 
 fn word_list(label: Str, usages: [Usage]) -> Text {
   items = usages.map(usage => "{usage.headword()} ({usage.count.with_commas()})").join(", ")
