@@ -2,6 +2,7 @@
 import ./endings { Endings }
 import ./irregular { Irregular }
 import ./lists { Family, Lists }
+import ./words
 
 // Enough for "care-less-ness-es". A table whose endings lead in a circle needs some limit.
 const max_endings = 3
@@ -39,5 +40,12 @@ pub fn Lexicon.forms(self, spelling: Str) -> List<Text> {
 
 // An irregular form has no ending to take off, so "better" doesn't come from "bet".
 fn Lexicon.bases(self, spelling: Str) -> List<Text> {
-  @irregular.bases.get(spelling) else @endings.stems(spelling)
+  @irregular.bases.get(spelling)
+    else @endings.stems(spelling).filter(stem => spelling.has('\'') or @takes_endings(stem))
+}
+
+// Small words and irregular forms only take contractions, as in "weren't". So "offer" doesn't come
+// from "of", nor "bored" from "bear" by way of "bore".
+fn Lexicon.takes_endings(self, stem: Str) -> Bool {
+  not words.is_small_word(stem) and (@lists.families.has(stem) or not @irregular.bases.has(stem))
 }

@@ -53,3 +53,9 @@ test "a listed word keeps its family even if it's an irregular form" {
   expect lexicon.headword(each("saw", "saws")) == "saw"
   expect lexicon.headword("seen") == "see"
 }
+
+test "small words and irregular forms take no endings" {
+  lexicon = graded(["of; but; to; bear; rise; find; we"])
+  form = each("offer", "butter", "toes", "bored", "roses", "founder's", "uses")
+  expect lexicon.headword(form) == "-"
+}
