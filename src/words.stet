@@ -143,9 +143,12 @@ fn ends_with_title(found: [Word]) -> Bool {
   titles.has(last.written) and not follows_name
 }
 
+// A line of capitals that ends like a sentence, such as "Hello, Anna!", is one, unless it's
+// numbered.
 fn is_heading(line: Str, words: [Word]) -> Bool {
   (_, ending) = unicode.split_suffix_where(line, c => not is_letter_or_digit(c))
-  not ending.chars.any(c => c is '.' | '!' | ',' | ';')
+  is_marked = line.trim_start().get(0) is some('0'..='9' | '#')
+  (is_marked or not ending.chars.any(c => c is '.' | '!' | ',' | ';'))
     and words.all(word => word.casing is not :lower or is_small_word(word.spelling))
 }
 

@@ -72,6 +72,7 @@ test "a street isn't a title" {
 test "the capitals of a heading are passed over" {
   expect telling("The Keeper of the Light\nHe met Anna") == "Anna"
   expect telling("## Where Do Wombats Live?") == ""
+  expect telling("  1. Source Code.\n# Hello, Wombats!") == ""
 }
 
 test "only a space, a hyphen or a wrapped line joins two words" {
