@@ -51,7 +51,7 @@ test "each text has its levels, its names and a short list" with scenarios {
          2k               2      3  23.0%   76.9%
          unlisted         2      3  23.0%  100.0%
 
-         Likely names: Anna (3), Tom (1)
+         Likely names: Anna, Tom
 
          Teach first  Level     Words  Reaches  In the text
          give up      2k            2    69.2%  gave up
@@ -62,7 +62,7 @@ test "each text has its levels, its names and a short list" with scenarios {
     expect run_command("story.txt -l lists -c 90 --teach 1").stdout
       .ends_with("gave up\n   It takes 2 more to reach the goal.\n")
     expect run_command("story.txt -l lists -c 50").stdout
-      .ends_with("Tom (1)\n\n   The class can read this now.\n")
+      .ends_with("Tom\n\n   The class can read this now.\n")
   })
 }
 

@@ -18,7 +18,7 @@ pub fn Report.text(self, ranked: [Assessment]) -> Text {
   for index, assessed in ranked {
     parts.push("{index + 1}. {shown(assessed.title)}\n{indented(@breakdown(assessed.text))}")
     names = lesson.most_useful_first(assessed.text.usages.filter(usage => usage.is_name()))
-    if not names.is_empty() { parts.push(indented(word_list("Likely names", names))) }
+    if not names.is_empty() { parts.push(indented(name_list(names))) }
     parts.push(indented(@short_list(assessed)))
     if @shows_all_words { parts.push(indented(@all_words(assessed.text))) }
   }
@@ -127,11 +127,9 @@ fn Report.all_words(self, text: Profile) -> Text {
 
 fn forms(usage: Usage) -> Text { usage.forms.keys().sorted().join(", ") }
 
-fn word_list(label: Str, usages: [Usage]) -> Text {
-  items = usages.map(usage => "{usage.headword()} ({usage.count.with_commas()})").join(", ")
-  rows =
-    wrapping.at_spaces("{label}: {items}", line_width, word => F64(unicode.display_width(word)))
-  rows.join("\n  ") + "\n"
+fn name_list(names: [Usage]) -> Text {
+  line = "Likely names: {names.map(name => name.headword()).join(", ")}"
+  wrapping.at_spaces(line, line_width, word => F64(unicode.display_width(word))).join("\n  ")
 }
 
 fn indented(block: Str) -> Text { block.lines().map(line => "   {line}\n").join("") }
