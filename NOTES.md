@@ -12,3 +12,30 @@
 4. The level given for a text is the easiest one at which my class knows the share of its words that I chose. A text that falls short is never rounded up.
 5. The short list has nothing that my class already knows, and no shorter list would unlock the text.
 6. Every text is ranked, easiest first, or else I'm told why it was left out.
+
+## Other rules
+Words
+- Numbers, and anything else that starts with a digit, aren't words. "don't" and "a.m." are one word each. A hyphen parts two words, so a listed "well-known" is a phrase.
+- Case, the shape of an apostrophe, soft hyphens and ligatures make no difference to a word.
+
+Families
+- A word that's listed twice belongs to the first line that lists it. The rest of the later line is a family of its own.
+- An unlisted word joins the listed word that it reaches in the fewest steps, up to three, where a step is an ending or an irregular form. Ties go to the shorter ending, and then to the table's order.
+- An ending only comes off where English spelling would have put it on, so "caring" isn't "car", "bees" isn't "be" and "wing" isn't "we".
+- Small words such as "of", and irregular forms that aren't listed, take no endings but contractions. No ending is taken off an irregular form.
+- Unlisted words in one text that share a stem are one family, named after the shortest of them, or after its base if it's irregular.
+
+Phrases
+- The words of a phrase count at the phrase's level, and not at their own. The phrase that starts first wins, and then the longest. A phrase wins over a name.
+- A phrase's first word may be in any form. So may its last, unless it starts with a small word, as "of course" does.
+- A phrase's words have to be side by side, so "give it up" isn't found. It may cross a hyphen, or a line break that no capital follows.
+
+Names
+- A capital in the middle of a sentence makes a name, even of a listed word. The exceptions are "I", days, months, small words, and words that a list writes with a capital.
+- A capital shows nothing at the start of a line or of speech, in a heading, in a word that's all capitals, or after any punctuation but a comma, a semicolon, a closing quote, a hyphen, a slash or the full stop of Mr, Mrs, Ms, Dr or Prof.
+- Such a word is still a name if the same text shows it to be one elsewhere, and never has it in lower case. Other texts have no say.
+
+The report
+- Texts at the same level go by the share that the class knows, and then by name. Texts beyond the lists come last.
+- In a short list, a phrase is worth all its words. Ties go to the easier level, and then to the family that comes first in the text.
+- Hidden files are skipped silently, as is a table that's kept in the folder of lists or texts. Anything else that isn't a .txt file is named on standard error, and doesn't change the exit code.
