@@ -32,7 +32,7 @@ Phrases
 
 Names
 - A capital in the middle of a sentence makes a name, even of a listed word. The exceptions are "I", days, months, small words, and words that a list writes with a capital.
-- A capital shows nothing at the start of a line or of speech, in a heading, in a word that's all capitals, or after any punctuation but a comma, a semicolon, a closing quote, a hyphen, a slash or the full stop of Mr, Mrs, Ms, Dr or Prof.
+- A capital shows nothing at the start of a line or of speech, in a heading, in a word that's all capitals, or after any punctuation but a comma, a semicolon, a closing quote, a hyphen, a slash or the full stop of Mr, Mrs, Ms, Dr or Prof. That full stop does end a sentence in "Elm Dr." or "the Prof.".
 - Such a word is still a name if the same text shows it to be one elsewhere, and never has it in lower case. Other texts have no say.
 
 The report

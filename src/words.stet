@@ -133,18 +133,18 @@ fn stays_in_sentence(gap: Str) -> Bool {
   marks.chars.all(c => c is ',' | ';' | '"' | '”' or is_apostrophe(c))
 }
 
-// After a name, as in "Elm Dr.", it's a street and may well end the sentence.
+// In "Elm Dr." or "the Prof." no name follows, and the full stop may well end the sentence.
 fn ends_with_title(found: [Word]) -> Bool {
   last = found.last() else return false
-  follows_name = last.is_joined
-    and found.get(found.size - 2) is some(before)
-    and before.is_mid_sentence
-    and before.casing is :capital
-  titles.has(last.written) and not follows_name
+  if not titles.has(last.written) { return false }
+  before = found.get(found.size - 2) else return true
+  is_street = before.is_mid_sentence and before.casing is :capital
+  is_noun = before.spelling is "a" | "the" | "my" | "your" | "his" | "our" | "their"
+  not (last.is_joined and (is_street or is_noun))
 }
 
-// A line of capitals that ends like a sentence, such as "Hello, Anna!", is one, unless it's
-// numbered.
+// Punctuation at the end, as in "Hello, Anna!", shows a sentence, unless the line is numbered or
+// starts with #.
 fn is_heading(line: Str, words: [Word]) -> Bool {
   (_, ending) = unicode.split_suffix_where(line, c => not is_letter_or_digit(c))
   is_marked = line.trim_start().get(0) is some('0'..='9' | '#')

@@ -65,8 +65,9 @@ test "a capital where a sentence may begin is passed over" {
   expect telling("{before}Wombats dig.") == ""
 }
 
-test "a street isn't a title" {
+test "a title with no name after it can end a sentence" {
   expect telling("It is on Elm Dr. Wombats dig there.") == "Elm Dr"
+  expect telling("We asked the Prof. Suddenly he left.") == "Prof"
 }
 
 test "the capitals of a heading are passed over" {
