@@ -54,7 +54,7 @@ Proved, for every run that finishes:
 - A text's counts for names and families add up to its number of words, phrases included. Splitting the text into words, finding phrases, and adding each word to the right count are only tested.
 - Outside names and phrases, a listed word is given the family that lists it, and a harder list never takes a word from an easier one. Reading the lists, the families of unlisted forms such as "corners", and the words that fit a phrase are only tested.
 - A word is a name only if the text has it with a capital in the middle of a sentence. Telling where sentences begin, and that real names are found, are only tested.
-- The level needed is the easiest that reaches the goal, with no rounding, and shares are rounded down.
+- The level needed is the easiest that reaches the goal, with no rounding, and shares are rounded down. A harder level never knows less. Which families count as known at a level is only tested.
 - The families to teach are ones in the text that the class doesn't know. They're the most frequent of those, they reach the goal, and stopping sooner wouldn't. That no other list is shorter is tested against every choice on small texts.
 - Ranking loses no text, and never puts one before another that needs an easier level.
 

@@ -8,8 +8,9 @@ import ./profile { Profile, Usage }
 pub fn plan(text: Profile, class: Level, target: Percent) -> List<Usage> {
   require text.word_count > 0
 
-  // It has only words from the text that the class doesn't know.
+  // It has only words from the text that the class doesn't know, and repeats none.
   claim every usage in result { text.usages.has(usage) and not is_known(usage, class) }
+  claim every usage in result { result.count_of(usage) <= text.usages.count_of(usage) }
 
   // Teaching it unlocks the text, and stopping any sooner wouldn't.
   claim reaches(known_count(text, class) + word_count(result), text.word_count, target)
