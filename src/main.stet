@@ -37,8 +37,7 @@ Options is cli.Cli {
   texts as "TEXTS",
   lists as "-l --lists PATH",
   coverage as "-c --coverage PERCENT",
-  class as "--class LEVEL"
-
+  class as "--class LEVEL",
   teach as "-t --teach COUNT"
 }
 

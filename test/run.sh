@@ -37,3 +37,14 @@ expect_text err 'no such file or folder'
 
 expect_exit 0 "$PROGRAM" --help
 expect_text out usage
+
+# The examples in the README.
+sample=$(dirname "$0")/../sample
+expect_exit 0 "$PROGRAM" "$sample/texts" --lists "$sample/lists"
+expect_text out '1  farm.txt           51  A1                   101        98.0%         0'
+expect_text out '2  lighthouse.txt     71  B1                   144        57.7%        13'
+expect_text out '3  mangroves.txt      51  beyond B1       over 144        47.0%        18'
+expect_exit 0 "$PROGRAM" "$sample/texts/lighthouse.txt" --lists "$sample/lists" \
+  --class A2 --coverage 98
+expect_text out 'in spite of  B1            3    97.1%  in spite of'
+expect_text out 'lighthouse   unlisted      2   100.0%  lighthouse'
