@@ -27,9 +27,18 @@ pub fn Usage.level(self) -> Level? {
   if @group is :family(family) { family.level } else { none }
 }
 
-pub type Profile { pub readonly word_count: Size, pub readonly usages: List<Usage> }
+pub type Profile {
+  pub readonly word_count: Size,
+  pub readonly usages: List<Usage>,
+  pub readonly counted_as: ProofOnly<List<Group>>,  // for each word of the text, in order
+}
   // Every word is counted once.
-  claim @usages.sum(usage => usage.count) == @word_count
+  claim @usages.sum(usage => usage.count) == @word_count and @counted_as.size == @word_count
+
+  // Each name and family has one count, which is of its own words and no others.
+  claim @usages.all_distinct(usage => usage.group)
+  claim every usage in @usages { 0 < usage.count == @counted_as.count_of(usage.group) }
+  claim every group in @counted_as { @usages.any(usage => usage.group == group) }
 
 // How one word is counted.
 data Reading { group: Group, form: Text, is_in_phrase: Bool = false }
@@ -37,8 +46,21 @@ data Reading { group: Group, form: Text, is_in_phrase: Bool = false }
 pub fn of(text: [Word], lexicon: Lexicon) -> Profile {
   claim result.word_count == text.size
 
+  tally(read_each(text, lexicon))
+}
+
+fn tally(readings: [Reading]) -> Profile {
+  claim result.counted_as == readings.map(reading => reading.group)
+
+  spec groups = readings.map(reading => reading.group)
   var usages = Map<Group, Usage>()
-  for reading in read_each(text, lexicon) {
+  for at, reading in readings {
+    invariant every group, usage in usages {
+      usage.group == group and 0 < usage.count == groups[..at].count_of(group)
+    }
+
+    invariant every group in groups[..at] { usages.has(group) }
+
     edit usage = usages.get_or_insert_by(reading.group, () => {
       Usage { group: reading.group, count: 0, forms: Set() }
     })
@@ -47,7 +69,7 @@ pub fn of(text: [Word], lexicon: Lexicon) -> Profile {
     usage.forms.add(reading.form)
   }
 
-  Profile { word_count: text.size, usages: usages.values() }
+  Profile { word_count: readings.size, usages: usages.values(), counted_as: proof_only(groups) }
 }
 
 // A phrase comes before a name, so that a listed "United Kingdom" is vocabulary.
