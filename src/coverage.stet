@@ -1,12 +1,23 @@
 // Works out how much of a text a reader knows, and the level that the text demands.
 import ./lists { Level }
-import ./profile { Profile, Usage }
+import ./profile { Group, Profile, Usage }
 
 pub type Tenths = Decimal(1)
 pub type Percent = Tenths where 0 <= it <= 100
 
-// A reader at a level knows that list and all the easier ones, and needn't learn names.
+// A reader at a level knows that list and all the easier ones, and needn't learn names. Claims use
+// this and the code uses `is_known`, so that a slip in one can't change both.
+pub spec fn knows(level: Level, group: Group) -> Bool {
+  group is :name(_) or (group is :family(family) and any list in 0..=level { family.level == list })
+}
+
+pub spec fn words_known(text: Profile, level: Level) -> Int {
+  text.usages.sum(usage => if knows(level, usage.group) { usage.count } else { 0 })
+}
+
 pub fn is_known(usage: Usage, level: Level) -> Bool {
+  claim result == knows(level, usage.group)
+
   match usage.group {
     :name(_) => true
     :family(family) => family.level is some(listed_at) and listed_at <= level
@@ -14,16 +25,20 @@ pub fn is_known(usage: Usage, level: Level) -> Bool {
 }
 
 pub fn known_count(text: Profile, level: Level) -> Int {
-  claim result == text.usages.sum(usage => if is_known(usage, level) { usage.count } else { 0 })
+  claim result == words_known(text, level)
   claim 0 <= result <= text.word_count
 
   text.usages.filter(usage => is_known(usage, level)).sum(usage => usage.count)
 }
 
+pub spec fn is_rounded_down(share: Percent, count: Int, total: Int) -> Bool {
+  share.units * total <= count * 1000 < (share.units + 1) * total
+}
+
 // Rounds down, so a text that falls short of a target never looks as if it had reached it.
 pub fn percent(count: Int, total: Int) -> Percent {
   require 0 <= count <= total and total > 0
-  claim result.units * total <= count * 1000 < (result.units + 1) * total
+  claim is_rounded_down(result, count, total)
 
   Tenths.units(Int(i128(count) * 1000 / total))
 }
@@ -33,16 +48,26 @@ pub spec fn reaches(count: Int, total: Int, target: Percent) -> Bool {
   count * 1000 >= target.units * total
 }
 
+// It reaches the target, and no easier level does. It's none only if no level does.
+pub spec fn is_level_needed(
+  needed: Level?,
+  text: Profile,
+  level_count: Size,
+  target: Percent,
+) -> Bool {
+  (needed is none
+      or (needed is some(level)
+        and level < level_count
+        and reaches(words_known(text, level), text.word_count, target)))
+    and every easier in 0..(needed else level_count) {
+      not reaches(words_known(text, easier), text.word_count, target)
+    }
+}
+
 // Returns none if even the hardest list isn't enough.
 pub fn level_needed(text: Profile, level_count: Size, target: Percent) -> Level? {
   require text.word_count > 0
-  claim if result is some(level) {
-    level < level_count and reaches(known_count(text, level), text.word_count, target)
-  }
-
-  claim every easier in 0..(result else level_count) {
-    not reaches(known_count(text, easier), text.word_count, target)
-  }
+  claim is_level_needed(result, text, level_count, target)
 
   for level in 0..level_count {
     if percent(known_count(text, level), text.word_count) >= target { return level }
@@ -54,5 +79,5 @@ pub fn level_needed(text: Profile, level_count: Size, target: Percent) -> Level?
 // A reader never loses by learning another list.
 pub proof fn harder_level_knows_more(text: Profile, easier: Level, harder: Level) {
   require easier <= harder
-  claim known_count(text, easier) <= known_count(text, harder)
+  claim words_known(text, easier) <= words_known(text, harder)
 }

@@ -1,5 +1,5 @@
 // Chooses the fewest families that would unlock a text for a class.
-import ./coverage { Percent, is_known, known_count, percent, reaches }
+import ./coverage { Percent, is_known, known_count, knows, percent, reaches, words_known }
 import ./lists { Level }
 import ./profile { Profile, Usage }
 
@@ -9,18 +9,26 @@ pub fn plan(text: Profile, class: Level, target: Percent) -> List<Usage> {
   require text.word_count > 0
 
   // It has only words from the text that the class doesn't know, and repeats none.
-  claim every usage in result { text.usages.has(usage) and not is_known(usage, class) }
+  claim every usage in result { text.usages.has(usage) and not knows(class, usage.group) }
   claim every usage in result { result.count_of(usage) <= text.usages.count_of(usage) }
 
   // Teaching it unlocks the text, and stopping any sooner wouldn't.
-  claim reaches(known_count(text, class) + word_count(result), text.word_count, target)
+  claim reaches(
+    words_known(text, class) + result.sum(usage => usage.count),
+    text.word_count,
+    target,
+  )
   claim every size in 0..result.size {
-    not reaches(known_count(text, class) + word_count(result[..size]), text.word_count, target)
+    not reaches(
+      words_known(text, class) + result[..size].sum(usage => usage.count),
+      text.word_count,
+      target,
+    )
   }
 
   // Nothing that's left out is more frequent than something in it.
   claim every other in text.usages {
-    is_known(other, class)
+    knows(class, other.group)
       or result.has(other)
       or every usage in result { usage.count >= other.count }
   }

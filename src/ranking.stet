@@ -17,6 +17,13 @@ pub data Assessment {
 
 pub fn assess(title: Str, take text: Profile, level_count: Size, goal: Goal) -> Assessment {
   require text.word_count > 0
+  claim result.title == title and identical(result.text, old text)
+  claim coverage.is_level_needed(result.level, result.text, level_count, goal.target)
+  claim coverage.is_rounded_down(
+    result.class_knows,
+    coverage.words_known(result.text, goal.class),
+    result.text.word_count,
+  )
 
   Assessment {
     title,
