@@ -1,16 +1,36 @@
 // Chooses the fewest families that would unlock a text for a class.
 import ./coverage { Percent, is_known, known_count, knows, percent, reaches, words_known }
 import ./lists { Level }
-import ./profile { Profile, Usage }
+import ./profile { Group, Profile, Usage }
+
+part proofs/lesson
+
+// Whether a class would reach the target if it were also taught these families.
+pub spec fn unlocks(taught: [Group], text: Profile, class: Level, target: Percent) -> Bool {
+  known = text.usages.sum(usage => {
+    if knows(class, usage.group) or taught.has(usage.group) { usage.count } else { 0 }
+  })
+
+  reaches(known, text.word_count, target)
+}
+
+// It has nothing that the class knows, it unlocks the text, and no shorter list of any kind would.
+pub spec fn is_shortest(lesson: [Usage], text: Profile, class: Level, target: Percent) -> Bool {
+  (every usage in lesson { text.usages.has(usage) and not knows(class, usage.group) })
+    and unlocks(lesson.map(usage => usage.group), text, class, target)
+    and every other: List<Group> {
+      if unlocks(other, text, class, target) { other.size >= lesson.size }
+    }
+}
 
 // Returns the families to teach, most useful first. No word is in two families, so taking the most
 // frequent ones gives the shortest list.
 pub fn plan(text: Profile, class: Level, target: Percent) -> List<Usage> {
   require text.word_count > 0
+  claim is_shortest(result, text, class, target)
 
-  // It has only words from the text that the class doesn't know, and repeats none.
-  claim every usage in result { text.usages.has(usage) and not knows(class, usage.group) }
-  claim every usage in result { result.count_of(usage) <= text.usages.count_of(usage) }
+  // It repeats no family.
+  claim result.all_distinct(usage => usage.group)
 
   // Teaching it unlocks the text, and stopping any sooner wouldn't.
   claim reaches(
@@ -38,6 +58,16 @@ pub fn plan(text: Profile, class: Level, target: Percent) -> List<Usage> {
   while percent(known, text.word_count) < target {
     known += unknown[size].count
     size += 1
+  }
+
+  proof same_gain(unknown[..size].map(usage => usage.group), unknown, text, class)
+  proof gain_of_prefix(unknown, size)
+  prove unlocks(unknown[..size].map(usage => usage.group), text, class, target)
+  prove every other: List<Group> {
+    if unlocks(other, text, class, target) { other.size >= size }
+  } by {
+    same_gain(other, unknown, text, class)
+    if other.size < size { no_choice_gains_more(other, unknown, size - 1) }
   }
 
   unknown[..size]

@@ -25,6 +25,8 @@ pub fn assess(title: Str, take text: Profile, level_count: Size, goal: Goal) -> 
     result.text.word_count,
   )
 
+  claim lesson.is_shortest(result.lesson, result.text, goal.class, goal.target)
+
   Assessment {
     title,
     level: coverage.level_needed(text, level_count, goal.target),
