@@ -10,8 +10,17 @@ pub fn assign(spellings: Set<Text>, lexicon: Lexicon) -> Map<Text, Family> {
     if lexicon.lists.families.get(spelling) is some(listed) { family == listed }
   }
 
+  // An unlisted family never bears the name of a listed word, which the class may well know.
+  claim every spelling, family in result {
+    if lexicon.listed_family(spelling) is none {
+      family.level is none and not lexicon.lists.families.has(family.headword)
+    }
+  }
+
   var families = Map<Text, Family>(), headwords_by_stem = Map<Text, Text>()
   for spelling in spellings.keys().sorted_by(spelling => (spelling.size, spelling[..])) {
+    invariant every _, headword in headwords_by_stem { not lexicon.lists.families.has(headword) }
+
     families[spelling] = lexicon.listed_family(spelling) else Family {
       headword: join_unlisted(edit headwords_by_stem, spelling, lexicon),
       level: none,
@@ -29,7 +38,10 @@ fn join_unlisted(edit headwords_by_stem: Map<Text, Text>, spelling: Str, lexicon
     headwords_by_stem[stem]
   } else {
     bare = words.without_contraction(spelling)
-    lexicon.irregular.bases.get(bare)?.first() else bare
+    base: Text = lexicon.irregular.bases.get(bare)?.first() else bare
+
+    // If the teacher's endings leave out 's, then "cat's" is unlisted though "cat" is listed.
+    if lexicon.lists.families.has(base) { spelling } else { base }
   }
 
   for form in forms {

@@ -1,3 +1,4 @@
+import ./endings
 import ./fixtures { graded }
 
 fn headwords(spellings: List<Text>) -> List<Text> {
@@ -17,4 +18,10 @@ test "a headword is never a made-up stem" {
 
 test "an unlisted irregular form goes under its base" {
   expect headwords(["swam", "swimming", "swum"]) == ["swim", "swim", "swim"]
+}
+
+test "a form that the tables can't reach isn't named after a listed word" {
+  lexicon = Lexicon { ..graded(["cat; child"]), endings: endings.read("s") }
+  spelling = each("cat's", "children's")
+  expect assign(Set.of([spelling]), lexicon)[spelling] == Family { headword: spelling, level: none }
 }
