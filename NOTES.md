@@ -23,11 +23,12 @@ Families
 - An unlisted word joins the listed word that it reaches in the fewest steps, up to three, where a step is an ending or an irregular form. Ties go to the shorter ending, and then to the table's order.
 - An ending only comes off where English spelling would have put it on, so "caring" isn't "car", "bees" isn't "be" and "wing" isn't "we".
 - Small words such as "of", and irregular forms that aren't listed, take no endings but contractions. No ending is taken off an irregular form.
-- Unlisted words in one text that share a stem are one family, named after the shortest of them, or after its base if it's irregular.
+- Unlisted words in one text that share a stem are one family, named after the shortest of them, or after its base if it's irregular. It's never named after a listed word.
 
 Phrases
 - The words of a phrase count at the phrase's level, and not at their own. The phrase that starts first wins, and then the longest. A phrase wins over a name.
 - A phrase's first word may be in any form. So may its last, unless it starts with a small word, as "of course" does.
+- A form of a listed word isn't cut shorter than that word to fit a phrase, so "law suites" isn't "law suit" if "suite" is listed. It may be read as another word, as in "tea leaves".
 - A phrase's words have to be side by side, so "give it up" isn't found. It may cross a hyphen, or a line break that no capital follows.
 
 Names

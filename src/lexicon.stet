@@ -14,6 +14,17 @@ pub fn Lexicon.listed_family(self, spelling: Str) -> Family? {
   // A listed word is never stripped down to another family.
   claim if @lists.families.has(spelling) { result == @lists.families.get(spelling) }
 
+  // A form stops at the first listed word that's one step away, so "corners" stays with "corner".
+  claim if not @lists.families.has(spelling)
+      and @bases(spelling).first_where(base => @lists.families.has(base)) is some(base) {
+    result == @lists.families.get(base)
+  }
+
+  claim match @forms(spelling).first_where(form => @lists.families.has(form)) {
+    some(form) => result == @lists.families.get(form)
+    none => result is none
+  }
+
   for form in @forms(spelling) {
     if @lists.families.get(form) is some(family) { return family }
   }
@@ -25,13 +36,53 @@ pub fn Lexicon.listed_family(self, spelling: Str) -> Family? {
 // than it needs to reach a listed word.
 pub fn Lexicon.forms(self, spelling: Str) -> List<Text> {
   claim if @lists.families.has(spelling) { result == [spelling] }
+  claim result.first() == spelling
+  claim if not @lists.families.has(spelling) {
+    result.first_where(form => @lists.families.has(form))
+        == @bases(spelling).first_where(base => @lists.families.has(base))
+      or not @bases(spelling).any(base => @lists.families.has(base))
+  }
+
+  // Nothing is reached by way of a listed word.
+  claim every form in result {
+    form == spelling
+      or any longer in result { not @lists.families.has(longer) and @bases(longer).has(form) }
+  }
 
   var forms: List<Text> = [spelling], newest = 0
   if @lists.families.has(spelling) { return forms }
-  for _ in 0..max_endings {
+  for step in 0..max_endings {
+    invariant 0 <= newest <= forms.size and forms.first() == spelling
+    invariant every form in forms { not @lists.families.has(form) }
+    invariant if step == 0 {
+      forms == [spelling] and newest == 0
+    } else {
+      not @bases(spelling).any(base => @lists.families.has(base))
+    }
+
+    invariant every form in forms {
+      form == spelling
+        or any longer in forms { not @lists.families.has(longer) and @bases(longer).has(form) }
+    }
+
     bases = forms[newest..].flat_map(form => @bases(form))
     newest = forms.size
-    for base in take bases { forms.push_unique(base) }
+    spec earlier = forms
+    spec added = bases
+    for at, base in take bases {
+      invariant earlier.is_prefix_of(forms)
+      invariant every form in forms { earlier.has(form) or added.has(form) }
+      invariant forms.first_where(form => @lists.families.has(form))
+        == added[..at].first_where(form => @lists.families.has(form))
+
+      forms.push_unique(base)
+    }
+
+    prove if step == 0 { added == @bases(spelling) }
+    prove every base in added {
+      any longer in earlier { @bases(longer).has(base) }
+    }
+
     if forms[newest..].any(form => @lists.families.has(form)) { break }
   }
 

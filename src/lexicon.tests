@@ -59,3 +59,55 @@ test "small words and irregular forms take no endings" {
   form = each("offer", "butter", "toes", "bored", "roses", "founder's", "uses")
   expect lexicon.headword(form) == "-"
 }
+
+type Suffix = s | er | ers | ness | ly
+type Suffixes = List<Suffix> where it.size <= 4
+type TableRows = List<Suffix> where it.size <= 8
+
+fn corn_with(suffixes: [Suffix]) -> Text { "corn" + suffixes.map(suffix => suffix.name).join("") }
+
+// Tries every way to take off exactly `steps` endings, with the shorter ones first.
+fn listed_after(steps: Int, word: Str, listed: [Text], endings: [Suffix]) -> Text? {
+  if steps == 0 {
+    return if listed.has(word) { word } else { none }
+  }
+
+  for ending in endings.sorted_by(ending => ending.name.size) {
+    stem = word.strip_suffix(ending.name) else continue
+    if ending is :s and stem.ends_with("s") { continue }
+    if listed_after(steps - 1, stem, listed, endings) is some(found) { return found }
+    is_doubled = ending is :er | :ers and stem.ends_with("ss")
+    if is_doubled
+        and listed_after(steps - 1, stem[..stem.size - 1], listed, endings) is some(found) {
+      return found
+    }
+  }
+
+  none
+}
+
+test "with any lists and endings, a word joins the nearest listed one" (
+  word: Suffixes,
+  table_rows: TableRows,
+  unrelated: (Suffixes, Suffixes),
+) {
+  // Each bit of `choice` says whether one of the words on the way down to "corn" is listed.
+  for choice in 0..(1 << (word.size + 1)) {
+    var listed = [unrelated.0, unrelated.1].map(suffixes => corn_with(suffixes))
+    for size in 0..=word.size {
+      if ((choice >> size) & 1) == 1 { listed.push(corn_with(word[..size])) }
+    }
+
+    var lists = Lists()
+    lists.add_level("A1", listed.join("\n"))
+    lexicon = Lexicon {
+      lists,
+      endings: endings.read(table_rows.map(ending => ending.name).join("\n")),
+      irregular: irregular.read(""),
+    }
+
+    spelling = corn_with(word)
+    nearest = [0, 1, 2, 3].filter_map(steps => listed_after(steps, spelling, listed, table_rows))
+    expect lexicon.headword(spelling) == (nearest.first() else "-")
+  }
+}

@@ -63,12 +63,12 @@ fn longest_match(text: [Word], openings: [Text], lexicon: Lexicon) -> Match? {
 }
 
 // The spellings that a word may stand for in a phrase. A listed word never leaves its family, so a
-// "corner field" isn't a "corn field".
+// "corner field" isn't a "corn field". Nor is a form of one cut any shorter, even by a table that
+// has "ers", but "tea leaves" is a "tea leaf" though "leave" is listed.
 fn variants(spelling: Str, lexicon: Lexicon) -> List<Text> {
   var forms = lexicon.forms(spelling)
-  if lexicon.listed_family(spelling) is some(family) {
-    forms.push_unique(words.spell(family.headword))
-  }
-
+  listed: Text = forms.first_where(form => lexicon.lists.families.has(form)) else return forms
+  forms.retain(form => form == listed or not listed.starts_with(form))
+  forms.push_unique(words.spell(lexicon.lists.families[listed].headword))
   forms
 }

@@ -1,3 +1,4 @@
+import ./endings
 import ./fixtures { graded }
 
 // Gives each word's phrase, or a dash.
@@ -25,6 +26,16 @@ test "a phrase is found in its other forms" {
 
 test "a listed word isn't stripped down to fit a phrase" {
   expect phrases_in("corner field") == "-|-"
+}
+
+test "nor is a form of one, though it may be read as another word altogether" {
+  lexicon = Lexicon {
+    ..graded(["corn; corner; suit; suite; leaf; leave", "corn field; law suit; tea leaf"]),
+    endings: endings.read("s\nes\ners\nves -> f"),
+  }
+
+  expect find(words.split(each("corners field", "law suites")), lexicon) == [none, none]
+  expect find(words.split("tea leaves"), lexicon)[0]?.family.headword == "tea leaf"
 }
 
 test "a phrase crosses a wrapped line, but not punctuation or a paragraph" {
