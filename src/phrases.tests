@@ -38,6 +38,11 @@ test "nor is a form of one, though it may be read as another word altogether" {
   expect find(words.split("tea leaves"), lexicon)[0]?.family.headword == "tea leaf"
 }
 
+test "a word fits a phrase as it's written, even if its listed base is longer" {
+  lexicon = graded(["bite; bit by bit"])
+  expect find(words.split("bit by bit"), lexicon).all(phrase => phrase is not none)
+}
+
 test "a phrase crosses a wrapped line, but not punctuation or a paragraph" {
   expect phrases_in("give\nup") == "give up|give up"
   expect phrases_in(each("give. Up", "give, up", "give\n\nup", "give 2 up", "give—up")) == "-|-"
