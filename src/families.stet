@@ -3,6 +3,16 @@ import ./lexicon { Lexicon }
 import ./lists { Family }
 import ./words
 
+// A word belongs to the family that lists it, or else to that of its nearest listed base. Failing
+// that it's unlisted, and its family never bears the name of a listed word, which a class may know.
+pub spec fn belongs_to(spelling: Str, family: Family, lexicon: Lexicon) -> Bool {
+  opaque
+
+  if lexicon.lists.families.get(spelling) is some(listed) { return family == listed }
+  if lexicon.listed_family(spelling) is some(listed) { return family == listed }
+  family.level is none and not lexicon.lists.families.has(family.headword)
+}
+
 // Returns the family of each spelling. Unlisted words are one family if they share a stem, as
 // "wandered" and "wandering" do.
 pub fn assign(spellings: Set<Text>, lexicon: Lexicon) -> Map<Text, Family> {
@@ -10,12 +20,7 @@ pub fn assign(spellings: Set<Text>, lexicon: Lexicon) -> Map<Text, Family> {
     if lexicon.lists.families.get(spelling) is some(listed) { family == listed }
   }
 
-  // An unlisted family never bears the name of a listed word, which the class may well know.
-  claim every spelling, family in result {
-    if lexicon.listed_family(spelling) is none {
-      family.level is none and not lexicon.lists.families.has(family.headword)
-    }
-  }
+  claim every spelling, family in result { belongs_to(spelling, family, lexicon) }
 
   var families = Map<Text, Family>(), headwords_by_stem = Map<Text, Text>()
   for spelling in spellings.keys().sorted_by(spelling => (spelling.size, spelling[..])) {

@@ -41,10 +41,45 @@ pub type Profile {
   claim every group in @counted_as { @usages.any(usage => usage.group == group) }
 
 // How one word is counted.
-data Reading { group: Group, form: Text, is_in_phrase: Bool = false }
+data Reading { group: Group, form: Text }
+
+// Whether the word at `at` is one of a run that spells a phrase, and is all counted for that
+// phrase.
+pub spec fn is_counted_in_phrase(groups: [Group], at: Int, text: [Word], lexicon: Lexicon) -> Bool {
+  groups.get(at) is some(:family(family)) and any start in 0..=at {
+    any end in at + 1..=min(text.size, groups.size) {
+      phrases.spells(text[start..end], family, lexicon)
+        and every other in start..end { groups[other] == groups[at] }
+    }
+  }
+}
+
+// Only a capital in the middle of a sentence can make a name. Any other word is counted in its own
+// family, or for a phrase that it's part of.
+pub spec fn is_counted_rightly(groups: [Group], at: Int, text: [Word], lexicon: Lexicon) -> Bool {
+  word = text.get(at) else return false
+  match groups.get(at) {
+    some(:name(name)) => name == word.bare()
+      and word.casing is not :lower
+      and names.is_capital_mid_sentence(text, name)
+    some(:family(family)) => families.belongs_to(word.spelling, family, lexicon)
+      or is_counted_in_phrase(groups, at, text, lexicon)
+    none => false
+  }
+}
 
 pub fn of(text: [Word], lexicon: Lexicon) -> Profile {
   claim result.word_count == text.size
+  claim every at in 0..text.size { is_counted_rightly(result.counted_as, at, text, lexicon) }
+
+  // Outside names and phrases, a listed word is counted in the family that lists it.
+  claim every at, word in text {
+    if lexicon.lists.families.get(word.spelling) is some(listed) {
+      result.counted_as[at] is :name(_)
+        or result.counted_as[at] == :family(listed)
+        or is_counted_in_phrase(result.counted_as, at, text, lexicon)
+    }
+  }
 
   tally(read_each(text, lexicon))
 }
@@ -75,17 +110,8 @@ fn tally(readings: [Reading]) -> Profile {
 // A phrase comes before a name, so that a listed "United Kingdom" is vocabulary.
 fn read_each(text: [Word], lexicon: Lexicon) -> List<Reading> {
   claim result.size == text.size
-
-  // Outside names and phrases, a listed word is counted in the family that lists it.
   claim every at in 0..text.size {
-    if lexicon.lists.families.get(text[at].spelling) is some(listed) {
-      result[at].is_in_phrase or result[at].group is :name(_) or result[at].group == :family(listed)
-    }
-  }
-
-  // Only a capital in the middle of a sentence can make a name.
-  claim every at in 0..text.size {
-    if result[at].group is :name(_) { names.is_capital_mid_sentence(text, text[at].bare()) }
+    is_counted_rightly(result.map(reading => reading.group), at, text, lexicon)
   }
 
   in_phrase = phrases.find(text, lexicon)
@@ -99,7 +125,7 @@ fn read_each(text: [Word], lexicon: Lexicon) -> List<Reading> {
   List.filled_by(text.size, at => {
     word = text[at]
     if in_phrase[at] is some(phrase) {
-      Reading { group: :family(phrase.family), form: phrase.form, is_in_phrase: true }
+      Reading { group: :family(phrase.family), form: phrase.form }
     } else if is_name[at] {
       form = words.without_contraction(word.written.replace("’", "'"))
       Reading { group: :name(word.bare()), form }
