@@ -80,7 +80,7 @@ fn add_line(edit found: List<Word>, line: Str, last_line_runs_on: Bool) -> Bool 
 // Splits off the word or number that `text` starts with. It keeps the apostrophe in "don't", and
 // the inner full stop in "a.m.".
 fn split_word(text: Str) -> (Str, Str) {
-  var size = 0, is_initials = true
+  var size = 0, is_initials = starts_with_letter(text)
   loop {
     (part, after) = unicode.split_prefix_where(text[size..], is_inside_word)
     size += part.size

@@ -22,6 +22,10 @@ test "punctuation and numbers aren't words" {
   expect spellings(" \n?! 42 ʼ") == ""
 }
 
+test "a word of one letter isn't lost in the number before it" {
+  expect spellings("1.A cat sat.\n2.I was 5.I ran.") == "a cat sat i was i ran"
+}
+
 test "a word has one spelling however it was typed" {
   expect spellings("Café CAFE\u{301} ﬁsh ex\u{ad}am donʼt") == "café café fish exam don't"
 }
@@ -96,6 +100,7 @@ table Gap       | text: Str {
   closing_quote | "’ "
   dash          | "—"
   number        | " 12 "
+  item          | "\n1."
 }
 
 table Sample  | text: Str {
@@ -104,6 +109,7 @@ table Sample  | text: Str {
   contraction | "don’t"
   accented    | "élan"
   short       | "an"
+  letter      | "I"
 }
 
 test "no word is lost, cut or doubled" (pieces: List<(Sample, Gap)>) {
