@@ -35,13 +35,58 @@ test "headings and stressed words aren't names" {
   expect names_in("The Old Lighthouse\nIt was ENORMOUS, like The Hague.") == "Hague"
 }
 
-table Start | text: Str {
-  stop      | ". "
-  question  | "?\" "
-  speech    | ", “"
-  colon     | ": "
-  line      | "\n"
-  item      | "\n3) "
+test "a title after a heading starts a name, and doesn't end a street's" {
+  expect names_in("Life on Elm\nDr. Lee came.") == "Lee"
+}
+
+// How a sentence can end, with the mark or space that follows it.
+table End       | text: Str {
+  stop          | ". "
+  tight_stop    | "."
+  question      | "? "
+  shout         | "! "
+  dots          | "... "
+  ellipsis      | "… "
+  colon         | ": "
+  speech        | ", “"
+  dash          | " — "
+  double_quoted | "?\" "
+  single_quoted | ".' "
+  curly_quoted  | "!’ "
+  bracketed     | ".) "
+  footnote      | ".12 "
+  year          | " 1999. "
+  time          | " at 9 a.m. "
+  unit          | " in 5 ms. "
+  noun_title    | " the Prof. "
+  wrapped_title | " the\nProf. "
+  street        | " on Elm Dr. "
+  wrapped_road  | " lives on Elm\nDr. "
+  title_line    | " Mr.\n"
+  title_cell    | " Mr.\t"
+  title_return  | " Mr.\r"
+  line          | "\n"
+  comma_line    | ",\r\n"
+  cell          | "\t"
+  heading       | ".\nThe Rose and the Wombat\n"
+  marked        | ".\n## Is Anna a Wombat?\n\n"
+  numbered      | ".\n2. Wild Rose.\n"
+}
+
+// What can stand before a sentence's first word.
+table Opening   | text: Str {
+  nothing       | ""
+  double_quote  | "\""
+  single_quote  | "'"
+  curly_double  | "“"
+  curly_single  | "‘"
+  nested_quotes | "\"'"
+  guillemet     | "« "
+  round_bracket | "("
+  square        | "["
+  emphasis      | "*"
+  bullet        | "- "
+  item          | "3) "
 }
 
 table Plain | lower: Str | capital: Str {
@@ -50,14 +95,45 @@ table Plain | lower: Str | capital: Str {
   anna      | "anna's"   | "Anna's"
 }
 
+// "Elm Dr" and the titles have capitals inside their sentences.
+fn other_names_in(text: Str) -> List<Text> {
+  names_in(text)
+    .words()
+    .filter(name => name is not "Elm" | "Dr" | "Mr" | "Prof")
+    .map(name => "{name}")
+}
+
+test "no way to end one sentence and open the next makes a name" {
+  end = each(End.all)
+  for opening in Opening.all {
+    expect other_names_in("they saw it{end.text}{opening.text}Wombats dig.") == []
+  }
+}
+
+test "nor does speech that opens inside a sentence" {
+  before = each(" ", ", ", "; ", ",")
+  for opening in Opening.all[1..] {
+    expect names_in("he said{before}{opening.text}Wombats dig.") == ""
+  }
+}
+
 test "a text whose only capitals start sentences has no names" (
-  sentences: List<(Start, Plain, List<Plain>)>,
+  sentences: List<(Opening, Plain, List<Plain>, End)>,
 ) {
   var text = ""
-  for (start, first, rest) in sentences {
-    text.add("{start.text}{first.capital}")
+  for (opening, first, rest, end) in sentences {
+    text.add("{opening.text}{first.capital}")
     for word in rest { text.add(" {word.lower}") }
+    text.add(end.text)
   }
 
-  expect names_in(text) == ""
+  expect other_names_in(text) == []
+}
+
+test "a name inside a sentence is found, whatever comes before that sentence" {
+  end = each(End.all)
+  for opening in Opening.all {
+    text = "they saw it{end.text}{opening.text}Wombats met Tom there."
+    expect other_names_in(text) == ["Tom"]
+  }
 }

@@ -52,20 +52,23 @@ fn add_line(edit found: List<Word>, line: Str, last_line_runs_on: Bool) -> Bool 
   from line
 
   var rest = unicode.trim(line), is_first = true, is_mid_sentence = false, follows_word = false
+  var last_is_adjacent = false
   loop {
     (gap, after_gap) = unicode.split_prefix_where(rest, c => not is_letter_or_digit(c))
     if after_gap.is_empty() { return follows_word and (gap.is_empty() or is_hyphen(gap)) }
 
     (written, after_word) = split_word(after_gap)
     casing = casing_of(written)
-    is_joined = if is_first {
-      last_line_runs_on and gap.is_empty() and casing is not :capital
+    is_adjacent = if is_first {
+      last_line_runs_on and gap.is_empty()
     } else {
       follows_word and (is_hyphen(gap) or gap.chars.all(is_space))
     }
 
+    is_joined = is_adjacent and not (is_first and casing is :capital)
     is_mid_sentence = (is_mid_sentence and stays_in_sentence(gap))
-      or (follows_word and gap.trim_end() == "." and ends_with_title(found))
+      or (follows_word and is_full_stop(gap) and ends_with_title(found, last_is_adjacent))
+    last_is_adjacent = is_adjacent
     follows_word = not is_number(written)
     if follows_word {
       found.push(Word { written, spelling: spell(written), casing, is_mid_sentence, is_joined })
@@ -133,14 +136,19 @@ fn stays_in_sentence(gap: Str) -> Bool {
   marks.chars.all(c => c is ',' | ';' | '"' | '”' or is_apostrophe(c))
 }
 
-// In "Elm Dr." or "the Prof." no name follows, and the full stop may well end the sentence.
-fn ends_with_title(found: [Word]) -> Bool {
+fn is_full_stop(gap: Str) -> Bool {
+  gap.strip_prefix(".") is some(spaces) and spaces.chars.all(is_space)
+}
+
+// In "Elm Dr." or "the Prof." no name follows, and the full stop may well end the sentence. That's
+// so even if the line wraps before the title.
+fn ends_with_title(found: [Word], last_is_adjacent: Bool) -> Bool {
   last = found.last() else return false
   if not titles.has(last.written) { return false }
   before = found.get(found.size - 2) else return true
   is_street = before.is_mid_sentence and before.casing is :capital
   is_noun = before.spelling is "a" | "the" | "my" | "your" | "his" | "our" | "their"
-  not (last.is_joined and (is_street or is_noun))
+  not (last_is_adjacent and (is_street or is_noun))
 }
 
 // Punctuation at the end, as in "Hello, Anna!", shows a sentence, unless the line is numbered or

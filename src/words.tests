@@ -34,6 +34,7 @@ test "a capital inside a sentence is noticed" {
   expect telling("We met Anna, Tom and Mary-Jane; Bo left.") == "Anna Tom Mary Jane Bo"
   expect telling("\"Hello,\" Anna said. In 1999, Tom left.") == "Anna Tom"
   expect telling("Mr. Brown met Dr. Lee.") == "Brown Dr Lee"
+  expect telling("Mr.\u{a0}Brown met\nDr. Lee.") == "Brown Lee"
   expect telling("Hello, Anna!") == "Anna"
 }
 
@@ -72,6 +73,8 @@ test "a capital where a sentence may begin is passed over" {
 test "a title with no name after it can end a sentence" {
   expect telling("It is on Elm Dr. Wombats dig there.") == "Elm Dr"
   expect telling("We asked the Prof. Suddenly he left.") == "Prof"
+  expect telling("We asked the\nProf. Suddenly he left.") == ""
+  expect telling("It is on Elm\nDr. Wombats dig there.") == "Elm"
 }
 
 test "the capitals of a heading are passed over" {
