@@ -1,6 +1,8 @@
 // Splits a text into words, and notes what the punctuation around each one says about it.
 import unicode
 
+part proofs/words
+
 pub type Casing = lower | capital | all_capitals
 
 pub data Word {
@@ -12,6 +14,8 @@ pub data Word {
   is_mid_sentence: Bool,
   // Only a space or a hyphen parts it from the word before, so the two can be in one phrase.
   is_joined: Bool,
+  // What its line has between the word before and this one: a gap, or gaps with numbers between.
+  lead: ProofOnly<List<Text>>,
 }
 
 pub fn Word.bare(self) -> Str { without_contraction(@spelling) }
@@ -33,13 +37,91 @@ const titles: Set<Text> = Set.of(["Mr", "Mrs", "Ms", "Dr", "Prof"])
 
 pub fn is_small_word(spelling: Str) -> Bool { small_words.has(spelling) }
 
+spec fn is_spaces(text: Str) -> Bool {
+  every c in text.chars { unicode.category(c) is :space_separator }
+}
+
+// A hyphen, a slash or a comma alone, or else spaces after any commas, semicolons and closing
+// quotes.
+spec fn is_inner_gap(gap: Str) -> Bool {
+  opaque
+
+  gap is "-" | "\u{2010}" | "\u{2011}" | "/" | "," or any marks: Text, spaces: Text {
+    gap.bytes == marks.bytes + spaces.bytes
+      and (every c in marks.chars { c is ',' | ';' | '"' | '”' | '\'' | '’' | 'ʼ' })
+      and spaces.size > 0
+      and is_spaces(spaces)
+  }
+}
+
+spec fn is_after_title(gap: Str, before: Str) -> Bool {
+  opaque
+
+  before is "Mr" | "Mrs" | "Ms" | "Dr" | "Prof"
+    and any spaces: Text { gap.bytes == ['.'] + spaces.bytes and is_spaces(spaces) }
+}
+
+// Whether no sentence can start in this lead, given the word before it.
+spec fn goes_on(lead: [Text], before: Str) -> Bool {
+  every at in 0..lead.size by 2 {
+    is_inner_gap(lead[at]) or (at == 0 and is_after_title(lead[at], before))
+  }
+}
+
+spec fn as_printed(word: Word) -> [u8] {
+  word.lead.flat_map(piece => piece.bytes) + word.written.bytes
+}
+
+// Whether the line begins with just these words, each after its lead.
+spec fn opens_line(run: [Word], line: Str) -> Bool {
+  opaque
+
+  run.flat_map(word => as_printed(word)).is_prefix_of(unicode.trim(line).bytes)
+}
+
+// The word stands in a line of the text, and is only mid-sentence if it goes on from the word
+// before it in that line.
+spec fn is_read_rightly(found: [Word], at: Int, lines: [Str]) -> Bool {
+  opaque
+
+  0 <= at < found.size and any first in 0..=at {
+    any end in at + 1..=found.size {
+      (any line in lines { opens_line(found[first..end], line) })
+        and (not found[at].is_mid_sentence
+          or (first < at and goes_on(found[at].lead, found[at - 1].written)))
+    }
+  }
+}
+
 pub fn split(text: Str) -> List<Word> {
+  claim every at in 0..result.size { is_read_rightly(result, at, text.lines()) }
+
   var found = List<Word>(), line_runs_on = false
   for line in text.lines() {
+    invariant every at in 0..found.size { is_read_rightly(found, at, text.lines()) }
+
     first = found.size
+    spec earlier = found
     line_runs_on = add_line(edit found, line, line_runs_on)
+    spec added = found
     if is_heading(line, found[first..]) {
       for edit word in found[first..] { word.is_mid_sentence = false }
+    }
+
+    prove found.size == added.size and earlier.is_prefix_of(found)
+    prove every at in first..found.size {
+      found[at].written == added[at].written
+        and found[at].lead == added[at].lead
+        and (added[at].is_mid_sentence or not found[at].is_mid_sentence)
+    }
+
+    proof opens_the_same(added[first..], found[first..], line)
+    prove every at in 0..found.size { is_read_rightly(found, at, text.lines()) } by {
+      if at < first {
+        stays_read_rightly(earlier, found, at, text.lines())
+      } else {
+        read_in_line(found, first, at, line, text.lines())
+      }
     }
   }
 
@@ -50,10 +132,37 @@ pub fn split(text: Str) -> List<Word> {
 // titles, list items and verses often end without a full stop.
 fn add_line(edit found: List<Word>, line: Str, last_line_runs_on: Bool) -> Bool {
   from line
+  claim (old found).is_prefix_of(found)
+  claim every at in old found.size..found.size {
+    if found[at].is_mid_sentence {
+      at > old found.size and goes_on(found[at].lead, found[at - 1].written)
+    }
+  }
+
+  claim opens_line(found[old found.size..], line)
 
   var rest = unicode.trim(line), is_first = true, is_mid_sentence = false, follows_word = false
   var last_is_adjacent = false
+  spec var lead: List<Text> = []
   loop {
+    invariant (old found).is_prefix_of(found)
+    invariant every at in old found.size..found.size {
+      if found[at].is_mid_sentence {
+        at > old found.size and goes_on(found[at].lead, found[at - 1].written)
+      }
+    }
+
+    invariant lead.size % 2 == 0
+    invariant if follows_word { lead.size == 0 and found.size > old found.size }
+    invariant if is_mid_sentence {
+      found.size > old found.size and goes_on(lead, found[found.size - 1].written)
+    }
+
+    invariant found[old found.size..].flat_map(word => as_printed(word))
+        + lead.flat_map(piece => piece.bytes)
+        + rest.bytes
+      == unicode.trim(line).bytes
+
     (gap, after_gap) = unicode.split_prefix_where(rest, c => not is_letter_or_digit(c))
     if after_gap.is_empty() { return follows_word and (gap.is_empty() or is_hyphen(gap)) }
 
@@ -69,10 +178,25 @@ fn add_line(edit found: List<Word>, line: Str, last_line_runs_on: Bool) -> Bool 
     is_mid_sentence = (is_mid_sentence and stays_in_sentence(gap))
       or (follows_word and is_full_stop(gap) and ends_with_title(found, last_is_adjacent))
     last_is_adjacent = is_adjacent
+    prove if is_mid_sentence {
+      found.size > old found.size and goes_on(lead + [gap], found[found.size - 1].written)
+    }
+
     follows_word = not is_number(written)
     if follows_word {
-      found.push(Word { written, spelling: spell(written), casing, is_mid_sentence, is_joined })
+      found.push(Word {
+        written,
+        spelling: spell(written),
+        casing,
+        is_mid_sentence,
+        is_joined,
+        lead: proof_only(lead + [gap]),
+      })
+
       is_mid_sentence = true
+      spec lead = []
+    } else {
+      spec lead = lead + [gap, written]
     }
 
     rest = after_word
@@ -83,6 +207,8 @@ fn add_line(edit found: List<Word>, line: Str, last_line_runs_on: Bool) -> Bool 
 // Splits off the word or number that `text` starts with. It keeps the apostrophe in "don't", and
 // the inner full stop in "a.m.".
 fn split_word(text: Str) -> (Str, Str) {
+  claim result.0.bytes + result.1.bytes == text.bytes
+
   var size = 0, is_initials = starts_with_letter(text)
   loop {
     (part, after) = unicode.split_prefix_where(text[size..], is_inside_word)
@@ -131,9 +257,12 @@ fn is_hyphen(gap: Str) -> Bool { gap is "-" | "\u{2010}" | "\u{2011}" }
 // Names what can't begin a sentence, so that unfamiliar punctuation never makes a name. A quote
 // closes speech if a space follows it, and otherwise opens it.
 fn stays_in_sentence(gap: Str) -> Bool {
-  (marks, spaces) = unicode.split_suffix_where(gap, is_space)
+  claim if result { is_inner_gap(gap) }
+
+  (marks, spaces) = unicode.split_prefix_where(gap, c => not is_space(c))
   if spaces.is_empty() { return is_hyphen(gap) or gap is "," | "/" }
   marks.chars.all(c => c is ',' | ';' | '"' | '”' or is_apostrophe(c))
+    and spaces.chars.all(is_space)
 }
 
 fn is_full_stop(gap: Str) -> Bool {
@@ -143,6 +272,10 @@ fn is_full_stop(gap: Str) -> Bool {
 // In "Elm Dr." or "the Prof." no name follows, and the full stop may well end the sentence. That's
 // so even if the line wraps before the title.
 fn ends_with_title(found: [Word], last_is_adjacent: Bool) -> Bool {
+  claim if result {
+    found.last() is some(last) and last.written is "Mr" | "Mrs" | "Ms" | "Dr" | "Prof"
+  }
+
   last = found.last() else return false
   if not titles.has(last.written) { return false }
   before = found.get(found.size - 2) else return true

@@ -1,0 +1,39 @@
+// Why what holds for the words of each line holds for a whole text.
+part of words
+
+proof fn opens_the_same(run: [Word], other: [Word], line: Str) {
+  require opens_line(run, line), run.size == other.size
+  require every at in 0..run.size {
+    run[at].written == other[at].written and run[at].lead == other[at].lead
+  }
+
+  claim opens_line(other, line)
+
+  printed_the_same(run, other)
+}
+
+proof fn printed_the_same(run: [Word], other: [Word]) {
+  require run.size == other.size
+  require every at in 0..run.size { as_printed(run[at]) == as_printed(other[at]) }
+  claim run.flat_map(word => as_printed(word)) == other.flat_map(word => as_printed(word))
+
+  if run.size > 0 { printed_the_same(run[..run.size - 1], other[..run.size - 1]) }
+}
+
+proof fn stays_read_rightly(before: [Word], after: [Word], at: Int, lines: [Str]) {
+  require before.is_prefix_of(after), is_read_rightly(before, at, lines)
+  claim is_read_rightly(after, at, lines)
+
+  prove every first in 0..=at {
+    every end in at + 1..=before.size { after[first..end] == before[first..end] }
+  }
+}
+
+proof fn read_in_line(found: [Word], first: Int, at: Int, line: Str, lines: [Str]) {
+  require 0 <= first <= at < found.size, lines.has(line), opens_line(found[first..found.size], line)
+  require if found[at].is_mid_sentence {
+    first < at and goes_on(found[at].lead, found[at - 1].written)
+  }
+
+  claim is_read_rightly(found, at, lines)
+}
