@@ -14,6 +14,7 @@ pub type Lists {
   // For each word that starts a phrase, the number of words in the longest one.
   pub readonly longest_phrase: Map<Text, Int> = Map(),
 }
+  claim every _, family in @families { family.level is some(level) and level < @levels.size }
 
 pub data Grade { name: Text, family_count: Int }
 
@@ -24,9 +25,24 @@ pub fn Lists.add_level(edit self, name: Str, text: Str) {
   // A harder list never takes a word from an easier one.
   claim every spelling, family in old @families { @families.get(spelling) == family }
 
+  // Every word that it reads is listed, and those that are new have this list's level.
+  claim if succeeds {
+    @levels.size == old @levels.size + 1 and every line in entries.lines(text) {
+      every term in line.entry() { @families.has(term.spelling) }
+    }
+  }
+
+  claim every spelling, family in @families {
+    (old @families).has(spelling) or family.level == old @levels.size
+  }
+
   new_entries = entries.lines(text).map(line => line.entry())
   var family_count = 0
-  for entry in new_entries {
+  for at, entry in new_entries {
+    invariant every done in new_entries[..at] {
+      every term in done { @families.has(term.spelling) }
+    }
+
     if add_family(edit @families, entry, @levels.size) { family_count += 1 }
     for term in entry {
       if term.has_capital { @with_capital.add(term.spelling) }
@@ -37,6 +53,7 @@ pub fn Lists.add_level(edit self, name: Str, text: Str) {
     }
   }
 
+  prove every at, line in entries.lines(text) { line.entry() == new_entries[at] }
   @levels.push(Grade { name, family_count })
 }
 
@@ -44,6 +61,7 @@ pub fn Lists.add_level(edit self, name: Str, text: Str) {
 // false if there are none left.
 fn add_family(edit families: Map<Text, Family>, entry: Entry, level: Level) -> Bool {
   claim every spelling, family in old families { families.get(spelling) == family }
+  claim every spelling, family in families { (old families).has(spelling) or family.level == level }
   claim every term in entry {
     (old families).has(term.spelling)
       or (families.get(term.spelling) is some(family) and family.level == level)

@@ -40,6 +40,12 @@ pub type Profile {
   claim every usage in @usages { 0 < usage.count == @counted_as.count_of(usage.group) }
   claim every group in @counted_as { @usages.any(usage => usage.group == group) }
 
+pub spec fn Profile.is_within(self, level_count: Int) -> Bool {
+  every usage in @usages {
+    if usage.group is :family(family) and family.level is some(level) { level < level_count }
+  }
+}
+
 // How one word is counted.
 data Reading { group: Group, form: Text }
 
@@ -80,6 +86,9 @@ pub fn of(text: [Word], lexicon: Lexicon) -> Profile {
         or is_counted_in_phrase(result.counted_as, at, text, lexicon)
     }
   }
+
+  // No family has a level beyond the lists.
+  claim result.is_within(lexicon.lists.levels.size)
 
   tally(read_each(text, lexicon))
 }
