@@ -1,0 +1,190 @@
+// Runs the real main on drawn lists and texts, and compares all that it prints with a model. The
+// model counts word by word, and calls none of the program's code.
+import server/scenarios { run_command, write_file }
+import ./coverage { Percent }
+import ./main
+
+type Animal = cat | elk | emu | fox | owl | yak
+
+// A word of a text. Anna is always a name, since each text is one sentence that an animal opens.
+type Token = one(Animal) | possessive(Animal) | anna
+
+type Content = story(Animal, Tokens) | wordless | not_utf8 | not_txt | hidden
+
+type Tokens = List<Token> where it.size <= 24
+type WordList = List<Animal> where it.size <= 4
+type WordLists = List<WordList> where 1 <= it.size <= 3
+type Contents = List<Content> where it.size <= 4
+type Class = Size where it < 3
+type Teach = Int where 1 <= it <= 4
+
+const unlisted = 9
+
+data Model { lists: WordLists, class: Int, target: Percent, teach: Int }
+
+fn Token.animal(self) -> Animal? {
+  if self is :one(animal) | :possessive(animal) { animal } else { none }
+}
+
+fn Token.written(self) -> Text {
+  match self {
+    :one(animal) => animal.name
+    :possessive(animal) => "{animal.name}'s"
+    :anna => "Anna"
+  }
+}
+
+fn share(count: Int, total: Int) -> Text { "{count * 100 / total}.{count * 1000 / total % 10}%" }
+
+fn label(level: Int) -> Text {
+  if level == unlisted { "unlisted" } else { "L{level}" }
+}
+
+fn Model.level(self, animal: Animal) -> Int {
+  @lists.find_where(list => list.has(animal)) else unlisted
+}
+
+fn Model.known(self, text: [Token], level: Int, taught: [Animal] = []) -> Int {
+  text.count(
+    token => token.animal() is not some(animal) or @level(animal) <= level or taught.has(animal)
+  )
+}
+
+fn Model.is_enough(self, known: Int, text: [Token]) -> Bool {
+  known * 1000 >= @target.units * text.size
+}
+
+fn Model.needed(self, text: [Token]) -> Int {
+  for level in 0..@lists.size {
+    if @is_enough(@known(text, level), text) { return level }
+  }
+
+  unlisted
+}
+
+fn Model.lesson(self, text: [Token]) -> List<Animal> {
+  var taught = List<Animal>()
+  while not @is_enough(@known(text, @class, taught), text) {
+    best = text
+      .filter_map(token => token.animal())
+      .filter(animal => @level(animal) > @class and not taught.has(animal))
+      .min_by(animal => (-text.count(token => token.animal() == animal), @level(animal)))
+    taught.push(best else panic("a class that knows every word has reached any goal"))
+  }
+
+  taught
+}
+
+fn Model.ranking_row(self, text: [Token]) -> Text {
+  needed = @needed(text)
+  level = min(needed, @lists.size - 1)
+  vocabulary = Animal.all.count(animal => @level(animal) <= level)
+  demand = if needed == unlisted {
+    "beyond L{level} over {vocabulary}"
+  } else {
+    "L{level} {vocabulary}"
+  }
+
+  "{text.size} {demand} {share(@known(text, @class), text.size)} {@lesson(text).size}"
+}
+
+fn Model.breakdown(self, text: [Token]) -> List<Text> {
+  var lines: List<Text> = ["Level Families Words Share So far"]
+  names = text.count(token => token is :anna)
+  if names > 0 {
+    lines.push("names 1 {names} {share(names, text.size)} {share(names, text.size)}")
+  }
+
+  for level in 0..=unlisted {
+    animals = text.filter_map(token => token.animal()).filter(animal => @level(animal) == level)
+    if animals.is_empty() { continue }
+    shares = "{share(animals.size, text.size)} {share(@known(text, level), text.size)}"
+    lines.push("{label(level)} {Set.of(animals).size} {animals.size} {shares}")
+  }
+
+  if names > 0 { lines.push("Likely names: Anna") }
+  lines
+}
+
+fn Model.short_list(self, text: [Token]) -> List<Text> {
+  lesson = @lesson(text)
+  if lesson.is_empty() { return ["The class can read this now."] }
+  var lines: List<Text> = ["Teach first Level Words Reaches In the text"]
+  for at, animal in lesson.first_items(@teach) {
+    tokens = text.filter(token => token.animal() == animal)
+    forms = Set.of(tokens.map(token => token.written())).keys().sorted().join(", ")
+    reached = share(@known(text, @class, lesson[..=at]), text.size)
+    lines.push("{animal.name} {label(@level(animal))} {tokens.size} {reached} {forms}")
+  }
+
+  if lesson.size > @teach {
+    lines.push("It takes {lesson.size - @teach} more to reach the goal.")
+  }
+
+  lines
+}
+
+// All but the two lines of the heading.
+fn Model.report(self, texts: [(Text, List<Token>)]) -> List<Text> {
+  ranked = texts.sorted_by(((name, text)) => {
+    (@needed(text), -(@known(text, @class) * 1000 / text.size), name[..])
+  })
+
+  var lines: List<Text> = ["Rank Text Words Level needed Vocabulary Class knows To teach"]
+  for at, (name, text) in ranked { lines.push("{at + 1} {name} {@ranking_row(text)}") }
+  for at, (name, text) in ranked {
+    lines.push("{at + 1}. {name}")
+    lines += @breakdown(text) + @short_list(text)
+  }
+
+  lines
+}
+
+fn without_layout(output: Str) -> List<Text> {
+  output.lines().filter(line => not line.is_blank()).map(line => line.words().list().join(" "))
+}
+
+test "every file is ranked with the model's figures, or else is named" (
+  lists: WordLists,
+  first: (Animal, Tokens),
+  others: Contents,
+  class: Class,
+  target: Percent,
+  teach: Teach,
+) with scenarios {
+  model = Model { lists, class: class % lists.size, target, teach }
+  scenarios.run(main.main, autostart: false, () => {
+    for level, list in lists {
+      write_file("lists/L{level}.txt", list.map(animal => animal.name).join("\n"))
+    }
+
+    var texts = List<(Text, List<Token>)>(), passed_over = List<Text>(), left_out = List<Text>()
+    for at, content in others + [Content.story(first.0, first.1)] {
+      match content {
+        :story(opening, rest) => {
+          text: List<Token> = [Token.one(opening)] + rest
+          write_file("texts/{at}.txt", text.map(token => token.written()).join(" ") + ".")
+          texts.push(("{at}.txt", text))
+        }
+        :wordless => {
+          write_file("texts/{at}.txt", "1, 2, 3!")
+          left_out.push("vocab-load: left out texts/{at}.txt: it has no words")
+        }
+        :not_utf8 => {
+          write_file("texts/{at}.txt", [0x63, 0xe9])
+          left_out.push("vocab-load: left out texts/{at}.txt: it isn't UTF-8 text")
+        }
+        :not_txt => {
+          write_file("texts/{at}.doc", "cat")
+          passed_over.push("vocab-load: passed over {at}.doc in texts: not a .txt file")
+        }
+        :hidden => write_file("texts/.{at}.txt", "cat")
+      }
+    }
+
+    result = run_command("texts -l lists --class L{model.class} -c {target} -t {teach}")
+    expect without_layout(result.stderr) == passed_over + left_out
+    expect result.exit_code == if left_out.is_empty() { 0 } else { 1 }
+    expect without_layout(result.stdout)[2..] == model.report(texts)
+  })
+}
