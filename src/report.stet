@@ -2,7 +2,8 @@
 import printf
 import unicode
 import unicode/wrapping
-import ./coverage { Percent, known_count, percent }
+import ./coverage { Percent }
+import ./figures { Kind }
 import ./lesson
 import ./lists { Grade, Level }
 import ./profile { Profile, Usage }
@@ -60,50 +61,41 @@ fn Report.ranking(self, ranked: [Assessment]) -> Text {
   unicode.format_table(rows, [:right, :left, :right, :left, :right, :right, :right])
 }
 
-// Leaves out the levels that the text doesn't use.
 fn Report.breakdown(self, text: Profile) -> Text {
-  var rows: List<List<Text>> = [["Level", "Families", "Words", "Share", "So far"]], so_far = 0
-  for (label, usages) in @bands(text) {
-    count = lesson.word_count(usages)
-    so_far += count
+  var rows: List<List<Text>> = [["Level", "Families", "Words", "Share", "So far"]]
+  for band in figures.bands(text, @levels.size) {
     rows.push([
-      label,
-      usages.size.with_commas(),
-      count.with_commas(),
-      with_sign(percent(count, text.word_count)),
-      with_sign(percent(so_far, text.word_count)),
+      @label(band.kind),
+      band.usages.size.with_commas(),
+      band.count.with_commas(),
+      with_sign(band.share),
+      with_sign(band.so_far),
     ])
   }
 
   unicode.format_table(rows, [:left, :right, :right, :right, :right])
 }
 
-// Sorts a text's usages into names, each level in turn, and the unlisted ones.
-fn Report.bands(self, text: Profile) -> List<(Text, List<Usage>)> {
-  var bands: List<(Text, List<Usage>)> = [("names", text.usages.filter(usage => usage.is_name()))]
-  for level in 0..@levels.size {
-    bands.push((@level_name(level), text.usages.filter(usage => usage.level() == level)))
+fn Report.label(self, kind: Kind) -> Text {
+  match kind {
+    :names => "names"
+    :listed(level) => @level_name(level)
+    :unlisted => unlisted
   }
-
-  bands.push((unlisted, text.usages.filter(usage => not usage.is_name() and usage.level() is none)))
-  bands.retain(((_, usages)) => not usages.is_empty())
-  bands
 }
 
 // Says so if the list is cut short, since it then won't unlock the text.
 fn Report.short_list(self, assessed: Assessment) -> Text {
   if assessed.lesson.is_empty() { return "The class can read this now.\n" }
   first = assessed.lesson.first_items(@max_to_teach)
-  total = assessed.text.word_count
+  reached = figures.progress(assessed.text, @goal.class, first)
   var rows: List<List<Text>> = [["Teach first", "Level", "Words", "Reaches", "In the text"]]
-  var known = known_count(assessed.text, @goal.class)
-  for usage in first {
-    known += usage.count
+  for at, usage in first {
     rows.push([
       usage.headword(),
       if usage.level() is some(level) { @level_name(level) } else { unlisted },
       usage.count.with_commas(),
-      with_sign(percent(known, total)),
+      with_sign(reached[at]),
       forms(usage),
     ])
   }
@@ -116,8 +108,9 @@ fn Report.short_list(self, assessed: Assessment) -> Text {
 // Lets a teacher check how each word was counted.
 fn Report.all_words(self, text: Profile) -> Text {
   var rows: List<List<Text>> = [["All words", "Level", "Words", "In the text"]]
-  for (label, usages) in @bands(text) {
-    for usage in lesson.most_useful_first(usages) {
+  for band in figures.bands(text, @levels.size) {
+    label = @label(band.kind)
+    for usage in lesson.most_useful_first(band.usages) {
       rows.push([usage.headword(), label, usage.count.with_commas(), forms(usage)])
     }
   }
