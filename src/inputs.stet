@@ -12,6 +12,17 @@ pub data Found { files: List<File>, passed_over: List<Text> = [] }
 
 // Returns the .txt files in a folder, with 2.txt before 10.txt, or else the one file that's named.
 pub fn find(place: Path, as_given: Str) -> Found {
+  // Only a hidden file is dropped without a word.
+  claim if succeeds {
+    every io.list_names(_) returned names {
+      every name in names {
+        name.starts_with(".")
+          or result.passed_over.has(name)
+          or result.files.any(file => file.name == name)
+      }
+    }
+  }
+
   if io.stat(place)?.kind != :folder {
     _ = io.stat(place) else fail io.error(place, :missing)
     return Found { files: [File { name: as_given.cut_last('/').1 else as_given, path: place }] }

@@ -8,6 +8,7 @@ import ./endings
 import ./entries
 import ./inputs { Unusable }
 import ./irregular
+import ./lesson
 import ./lexicon { Lexicon }
 import ./lists { Level, Lists }
 import ./profile
@@ -55,31 +56,56 @@ fn main() -> u8 {
 
 // Returns 1 if a text had to be left out.
 fn run(options: Options) -> u8 {
+  claim if succeeds { (result == 0) == (leave_out.calls.size == 0) }
+  claim before Report.text(_, ranked) {
+    any assess_each(_, _, _) returned assessed { is_permutation(ranked, assessed) }
+  }
+
   lexicon = read_lexicon(options)
   levels = lexicon.lists.levels
   goal = Goal { class: class_level(options.class, lexicon.lists), target: options.coverage }
   files = files_in(options.texts, options)
-  var assessed = List<Assessment>()
-  for file in files {
-    contents = inputs.read(file.path) catch e {
-      complain("left out {e.unquoted()}")
-      continue
-    }
-
-    text = profile.of(words.split(contents), lexicon)
-    if text.word_count == 0 {
-      complain("left out {file.path}: it has no words")
-      continue
-    }
-
-    assessed.push(ranking.assess(file.name, text, levels.size, goal))
-  }
-
+  var assessed = assess_each(files, lexicon, goal)
   if assessed.is_empty() { fail Unusable { message: "there is no text to profile" } }
   ranking.rank(edit assessed)
   layout = Report { levels, goal, max_to_teach: options.teach, shows_all_words: options.words }
   io.with_stdout(add => add(layout.text(assessed)))
   if assessed.size < files.size { 1 } else { 0 }
+}
+
+fn assess_each(files: [inputs.File], lexicon: Lexicon, goal: Goal) -> List<Assessment> {
+  // Each file is assessed, or else the user is told that it was left out.
+  claim result.size + leave_out.calls.size == files.size
+  claim every item in result {
+    (any file in files { file.name == item.title })
+      and item.text.is_within(lexicon.lists.levels.size)
+      and coverage.is_level_needed(item.level, item.text, lexicon.lists.levels.size, goal.target)
+      and lesson.is_shortest(item.lesson, item.text, goal.class, goal.target)
+  }
+
+  var assessed = List<Assessment>()
+  for file in files {
+    contents = inputs.read(file.path) catch e {
+      leave_out(e.unquoted())
+      continue
+    }
+
+    text = profile.of(words.split(contents), lexicon)
+    if text.word_count == 0 {
+      leave_out("{file.path}: it has no words")
+      continue
+    }
+
+    assessed.push(ranking.assess(file.name, text, lexicon.lists.levels.size, goal))
+  }
+
+  assessed
+}
+
+fn leave_out(file_and_reason: Str) {
+  claim Log.line called
+
+  complain("left out {file_and_reason}")
 }
 
 fn read_lexicon(options: Options) -> Lexicon {

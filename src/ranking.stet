@@ -39,13 +39,17 @@ pub fn assess(title: Str, take text: Profile, level_count: Size, goal: Goal) -> 
 // Within a level, the text that the class knows more of comes first.
 pub fn rank(edit texts: List<Assessment>) {
   claim is_permutation(texts, old texts)
-  claim every later in 0..texts.size {
-    every earlier in 0..later { not is_harder(texts[earlier].level, texts[later].level) }
-  }
+  claim is_easiest_first(texts)
 
   texts.sort_by(
     text => (text.level is none, text.level else 0, -text.class_knows.units, text.title[..])
   )
+}
+
+pub spec fn is_easiest_first(texts: [Assessment]) -> Bool {
+  every later in 0..texts.size {
+    every earlier in 0..later { not is_harder(texts[earlier].level, texts[later].level) }
+  }
 }
 
 spec fn is_harder(first: Level?, second: Level?) -> Bool {

@@ -15,6 +15,8 @@ const unlisted = "unlisted"
 pub data Report { levels: [Grade], goal: Goal, max_to_teach: Int, shows_all_words: Bool }
 
 pub fn Report.text(self, ranked: [Assessment]) -> Text {
+  proved require ranking.is_easiest_first(ranked)
+
   var parts: List<Text> = [@heading(), @ranking(ranked)]
   for index, assessed in ranked {
     parts.push("{index + 1}. {shown(assessed.title)}\n{indented(@breakdown(assessed.text))}")
