@@ -47,3 +47,72 @@ test "a phrase crosses a wrapped line, but not punctuation or a paragraph" {
   expect phrases_in("give\nup") == "give up|give up"
   expect phrases_in(each("give. Up", "give, up", "give\n\nup", "give 2 up", "give—up")) == "-|-"
 }
+
+// `base` is what a word can be read as, at an end of a phrase.
+table Sample | base: Str {
+  give       | "give"
+  gave       | "give"
+  up         | "up"
+  to         | "to"
+  as         | "as"
+  well       | "well"
+  corn       | "corn"
+  corns      | "corn"
+  corner     | "corner"
+  corners    | "corner"
+  field      | "field"
+  fields     | "field"
+}
+
+table Gap | text: Str | joins: Bool {
+  space   | " "       | true
+  hyphen  | "-"       | true
+  wrap    | "\n"      | true
+  comma   | ", "      | false
+  number  | " 2 "     | false
+}
+
+// Runs in which phrases overlap or nearly fit, since words drawn singly would seldom make one.
+const runs: List<List<Sample>> = [
+  [:give],
+  [:gave, :up],
+  [:up, :to],
+  [:to],
+  [:as, :well],
+  [:as],
+  [:well],
+  [:corn, :field],
+  [:corns, :fields],
+  [:corner, :field],
+  [:corners, :field],
+  [:corn],
+]
+
+type RunNumber = Size where it < 12
+
+test "drawn words make just the phrases that a plain search finds" (
+  picks: List<(RunNumber, Gap, Gap)>,
+) {
+  var drawn = List<(Gap, Sample)>()
+  for (number, before, inside) in picks {
+    for at, sample in runs[number] {
+      drawn.push((if at == 0 { before } else { inside }, sample))
+    }
+  }
+
+  var expected = List<Text>()
+  while expected.size < drawn.size {
+    rest = drawn[expected.size..]
+    fitting = ["as well as", "as well", "give up", "up to", "corn field"].first_where(phrase => {
+      run = rest.first_items(phrase.count(" ") + 1)
+      run.map(((_, sample)) => sample.base).join(" ") == phrase
+        and run[1..].all(((gap, _)) => gap.joins)
+    })
+
+    found: Str = fitting else "-"
+    expected.grow_by(found.count(" ") + 1, found)
+  }
+
+  text = drawn.map(((gap, sample)) => "{gap.text}{sample.name}").join("")
+  expect phrases_in(text) == expected.join("|")
+}
