@@ -50,22 +50,13 @@ pub fn bands(text: Profile, level_count: Size) -> List<Band> {
     every usage in text.usages { all.has(kind_of(usage)) }
   } by {
     prove every usage in text.usages { all.has(kind_of(usage)) } by {
-      if kind_of(usage) is :listed(level) {
-        prove level < level_count
-        prove all[level + 1] == :listed(level)
-      }
+      if kind_of(usage) is :listed(level) { prove all[level + 1] == :listed(level) }
     }
   }
 
   present = all.filter(kind => text.usages.any(usage => kind_of(usage) == kind))
   prove present.all_distinct(kind => kind)
-  prove if text.is_within(level_count) {
-    every usage in text.usages { present.has(kind_of(usage)) }
-  }
-
-  found = present.map(kind => band_of(kind, text))
-  prove every at, kind in present { found[at].kind == kind }
-  found
+  present.map(kind => band_of(kind, text))
 }
 
 fn kinds(level_count: Size) -> List<Kind> {

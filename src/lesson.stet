@@ -63,6 +63,8 @@ pub fn plan(text: Profile, class: Level, target: Percent) -> List<Usage> {
   proof same_gain(unknown[..size].map(usage => usage.group), unknown, text, class)
   proof gain_of_prefix(unknown, size)
   prove unlocks(unknown[..size].map(usage => usage.group), text, class, target)
+
+  // A shorter list gains no more than this one without its last family, and that falls short.
   prove every other: List<Group> {
     if unlocks(other, text, class, target) { other.size >= size }
   } by {

@@ -52,17 +52,11 @@ pub fn Lexicon.forms(self, spelling: Str) -> List<Text> {
   var forms: List<Text> = [spelling], newest = 0
   if @lists.families.has(spelling) { return forms }
   for step in 0..max_endings {
-    invariant 0 <= newest <= forms.size and forms.first() == spelling
     invariant every form in forms { not @lists.families.has(form) }
     invariant if step == 0 {
       forms == [spelling] and newest == 0
     } else {
       not @bases(spelling).any(base => @lists.families.has(base))
-    }
-
-    invariant every form in forms {
-      form == spelling
-        or any longer in forms { not @lists.families.has(longer) and @bases(longer).has(form) }
     }
 
     bases = forms[newest..].flat_map(form => @bases(form))

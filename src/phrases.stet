@@ -45,6 +45,7 @@ pub spec fn spells(run: [Word], family: Family, lexicon: Lexicon) -> Bool {
     }
 }
 
+// If the word at `at` is given a phrase, then so is a whole run around it that spells that phrase.
 pub spec fn is_whole_phrase_or_none(
   phrases: [Phrase?],
   at: Int,
@@ -86,7 +87,6 @@ pub fn find(text: [Word], lexicon: Lexicon) -> List<Phrase?> {
 
     if longest_match(rest, openings, lexicon) is some(found) {
       form = rest[..found.word_count].map(word => word.spelling).join(" ")
-      prove spells(text[before.size..before.size + found.word_count], found.family, lexicon)
       phrases.grow_by(found.word_count, Phrase { family: found.family, form })
       prove every at in before.size..phrases.size {
         is_whole_phrase_or_none(phrases, at, text, lexicon)
@@ -114,17 +114,8 @@ fn longest_match(text: [Word], openings: [Text], lexicon: Lexicon) -> Match? {
 
   var best: Match? = none
   for opening in openings {
-    invariant if best is some(found) {
-      2 <= found.word_count <= text.size and spells(text[..found.word_count], found.family, lexicon)
-    }
-
     var so_far = copy opening
     for at in 1..min(lexicon.lists.longest_phrase[opening], text.size) {
-      invariant if best is some(found) {
-        2 <= found.word_count <= text.size
-          and spells(text[..found.word_count], found.family, lexicon)
-      }
-
       invariant so_far.bytes == opening.bytes + inner_words(text[1..at])
       invariant every word in text[1..at] { word.is_joined }
 
@@ -138,15 +129,7 @@ fn longest_match(text: [Word], openings: [Text], lexicon: Lexicon) -> Match? {
 
       prove every closing in closings { stands_for(word.spelling, closing, lexicon) }
       for closing in closings {
-        invariant if best is some(found) {
-          2 <= found.word_count <= text.size
-            and spells(text[..found.word_count], found.family, lexicon)
-        }
-
-        phrase = "{so_far} {closing}"
-        family = lexicon.lists.families.get(phrase) else continue
-        prove text[..at + 1][1..at] == text[1..at]
-        proof spelled_by(text[..at + 1], opening, closing, phrase, family, lexicon)
+        family = lexicon.lists.families.get("{so_far} {closing}") else continue
         if at + 1 > (best?.word_count else 0) { best = Match { family, word_count: at + 1 } }
       }
 

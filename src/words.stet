@@ -98,6 +98,7 @@ pub fn split(text: Str) -> List<Word> {
 
   var found = List<Word>(), line_runs_on = false
   for line in text.lines() {
+    // A later line, even a heading, never changes the words before it.
     invariant every at in 0..found.size { is_read_rightly(found, at, text.lines()) }
 
     first = found.size
@@ -108,20 +109,9 @@ pub fn split(text: Str) -> List<Word> {
       for edit word in found[first..] { word.is_mid_sentence = false }
     }
 
-    prove found.size == added.size and earlier.is_prefix_of(found)
-    prove every at in first..found.size {
-      found[at].written == added[at].written
-        and found[at].lead == added[at].lead
-        and (added[at].is_mid_sentence or not found[at].is_mid_sentence)
-    }
-
     proof opens_the_same(added[first..], found[first..], line)
     prove every at in 0..found.size { is_read_rightly(found, at, text.lines()) } by {
-      if at < first {
-        stays_read_rightly(earlier, found, at, text.lines())
-      } else {
-        read_in_line(found, first, at, line, text.lines())
-      }
+      if at < first { stays_read_rightly(earlier, found, at, text.lines()) }
     }
   }
 

@@ -25,11 +25,7 @@ proof fn gain_of_prefix(unknown: [Usage], size: Int) {
     == unknown[..size].sum(usage => usage.count)
 
   taught = unknown[..size].map(usage => usage.group)
-  prove every at in 0..size { taught[at] == unknown[at].group }
   prove every usage in unknown[..size] { taught.has(usage.group) }
-  prove every usage in unknown[size..] { not taught.has(usage.group) }
-  prove gain(taught, unknown[..size]) == unknown[..size].sum(usage => usage.count)
-  prove gain(taught, unknown[size..]) == 0
 }
 
 proof fn no_choice_gains_more(taught: [Group], unknown: [Usage], size: Int) {

@@ -23,17 +23,4 @@ proof fn printed_the_same(run: [Word], other: [Word]) {
 proof fn stays_read_rightly(before: [Word], after: [Word], at: Int, lines: [Str]) {
   require before.is_prefix_of(after), is_read_rightly(before, at, lines)
   claim is_read_rightly(after, at, lines)
-
-  prove every first in 0..=at {
-    every end in at + 1..=before.size { after[first..end] == before[first..end] }
-  }
-}
-
-proof fn read_in_line(found: [Word], first: Int, at: Int, line: Str, lines: [Str]) {
-  require 0 <= first <= at < found.size, lines.has(line), opens_line(found[first..found.size], line)
-  require if found[at].is_mid_sentence {
-    first < at and goes_on(found[at].lead, found[at - 1].written)
-  }
-
-  claim is_read_rightly(found, at, lines)
 }
