@@ -16,7 +16,7 @@
 
 ## Other rules
 Words
-- Numbers, and anything else that starts with a digit, aren't words. "don't" and "a.m." are one word each. A hyphen parts two words, so a listed "well-known" is a phrase.
+- Numbers, and anything else that starts with a digit, aren't words. "don't" and "a.m." are one word each, but the "A" of "1.A cat" is a word of its own. A hyphen parts two words, so a listed "well-known" is a phrase.
 - Case, the shape of an apostrophe, soft hyphens and ligatures make no difference to a word.
 
 Families
@@ -34,7 +34,7 @@ Phrases
 
 Names
 - A capital in the middle of a sentence makes a name, even of a listed word. The exceptions are "I", days, months, small words, and words that a list writes with a capital.
-- A capital shows nothing at the start of a line or of speech, in a heading, in a word that's all capitals, or after any punctuation but a comma, a semicolon, a closing quote, a hyphen, a slash or the full stop of Mr, Mrs, Ms, Dr or Prof. That full stop does end a sentence in "Elm Dr." or "the Prof.", even across a wrapped line, and before a tab.
+- A capital shows nothing at the start of a line or of speech, in a heading, in a word that's all capitals, or after any punctuation but a comma, a semicolon, a closing quote, a hyphen, a slash or the full stop of Mr, Mrs, Ms, Dr or Prof. That full stop does end a sentence in "Elm Dr." or "the Prof.", even if the line wraps before the title. It always does before a tab.
 - Such a word is still a name if the same text shows it to be one elsewhere, and never has it in lower case. Other texts have no say.
 
 The report

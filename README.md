@@ -50,12 +50,22 @@ All files are UTF-8. From a folder it takes the .txt files, and doesn't look in 
 A listed word keeps its own family. So if "found" is listed, it's never a form of "find", and to recognize "found out" you'd list `find out: found out`. NOTES.md has the finer rules.
 
 ## What's proved and what's tested
-Proved, for every run that finishes:
-- A text's counts for names and families add up to its number of words, phrases included. Splitting the text into words, finding phrases, and adding each word to the right count are only tested.
-- Outside names and phrases, a listed word is given the family that lists it, and a harder list never takes a word from an easier one. Reading the lists, the families of unlisted forms such as "corners", and the words that fit a phrase are only tested.
-- A word is a name only if the text has it with a capital in the middle of a sentence. Telling where sentences begin, and that real names are found, are only tested.
-- The level needed is the easiest that reaches the goal, with no rounding, and shares are rounded down. A harder level never knows less. Which families count as known at a level is only tested.
-- The families to teach are ones in the text that the class doesn't know. They're the most frequent of those, they reach the goal, and stopping sooner wouldn't. That no other list is shorter is tested against every choice on small texts.
-- Ranking loses no text, and never puts one before another that needs an easier level.
+The proofs cover every run that finishes. Each says where it stops.
 
-The command line, reading files, the order of ties and the printed report are only tested. The whole count is compared with a model on generated stories, and a script runs the program on 30,000 families and three million words. That takes about five seconds, and 500 MB for its text of two million words.
+**Counting.** Each word that's found is counted once: as a name, in its own family, or for a phrase. Each name and family has one count, which is of its own words and no others. Where words and numbers begin and end, so that no word is lost, is only tested. So are which unlisted words make one family, and the forms shown under *In the text*.
+
+**Phrases.** A word counts for a phrase only if it's in a run of words that spells a listed one, and then the whole run counts for it. In that run, a listed word stands only for itself or its family's headword, so "corner field" isn't "corn field". A form of a listed word isn't read as a shorter part of that word, unless that's the headword. It's only tested that punctuation breaks a run, that every phrase is found, and which of two overlapping ones wins.
+
+**Families.** Each word read from a list has that list's level, unless an easier list has it already. Outside names and phrases, a listed word is counted in the family that lists it. An unlisted one goes to the first listed word that's one step away, if there is one, so "corners" stays with "corner". Every base that's tried is one step from an unlisted word, and not from a listed one. Reading the lines of lists and tables, what one step can be, and the choice among words that are further away are only tested.
+
+**Names.** A word is a name only if it has a capital, and the text also has it with a capital in the middle of a sentence. There it has to follow another word in the same line, across nothing but spaces, numbers, commas, semicolons, closing quotes, a hyphen, a slash, or the full stop of Mr, Mrs, Ms, Dr or Prof. Telling capitals and numbers, headings, a title that ends its sentence, and that real names are found, are only tested.
+
+**The level.** A reader at a level knows the names, that list and the easier ones, and nothing else. The level needed is the easiest that reaches the goal, with no rounding, and a text is beyond the lists only if none does. A harder level never knows less.
+
+**The short list.** It has only families of the text that the class doesn't know, and no unlisted one goes by the name of a listed word. They're the most frequent, they reach the goal, and no shorter list of any families would. That's the whole list, before `--teach` cuts it.
+
+**The figures.** *Class knows*, *Share*, *So far* and *Reaches* are the true shares, rounded down. *So far* at a level is what a reader at that level knows, and each word is in one row of a text's levels. *Vocabulary*, "It takes N more", and that each figure is printed in its place are only tested.
+
+**The ranking.** Every file of a folder is taken as a text or listed as passed over, unless it's hidden. The texts that are assessed and those reported as left out add up to the number taken, and the exit code is 0 only if none was left out. The report is given just the assessed texts, and never one before another that needs an easier level. Skipping the tables, that each message is printed with the right name, and the order of ties are only tested.
+
+The command line and reading files are only tested too. Tests compare these with separate models, on drawn input: the family that a form joins, the phrases in a text, the counts of a story, and the program's whole report and messages for a folder. A script runs the program on 30,000 families and three million words. That takes about five seconds, and 500 MB for its text of two million words.
