@@ -158,3 +158,11 @@ test "a reader that goes away ends the tool with 141" with scenarios {
     expect process.wait_for_exit(1m) == 141
   })
 }
+
+test "a list and a text may end their lines with CR alone" with scenarios {
+  with_tool(() => {
+    write_file("A1.txt", "# A1\rthe\rcat\r")
+    write_file("story.txt", "The Old Wombat\rthe cat.\r")
+    expect ranked("story.txt -l A1.txt") == ["1 story.txt 5 beyond A1 over 2 60.0% 2"]
+  })
+}
