@@ -166,3 +166,18 @@ test "a list and a text may end their lines with CR alone" with scenarios {
     expect ranked("story.txt -l A1.txt") == ["1 story.txt 5 beyond A1 over 2 60.0% 2"]
   })
 }
+
+test "how the files end their lines makes no difference to the report" with scenarios {
+  with_tool(() => {
+    reports = ["\n", "\r\n", "\r", "\u{b}", "\u{c}", "\u{85}", "\u{2028}", "\u{2029}"].map(end => {
+      write_file("A1.txt", "# A1|the|cat # a pet|give up|".replace("|", end))
+      write_file("endings.txt", "# Endings|s|ing".replace("|", end))
+      write_file("forms.txt", "# Verbs|give: gave|".replace("|", end))
+      write_file("story.txt", "The Old Wombat|The cats gave|up, giving||up.".replace("|", end))
+      run_command("story.txt -l A1.txt --endings endings.txt --irregular forms.txt --words")
+    })
+
+    expect reports[0].exit_code == 0
+    for other in reports { expect other == reports[0] }
+  })
+}
