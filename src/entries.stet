@@ -23,7 +23,7 @@ pub type Entry = List<Term> where it.size > 0
 // Leaves out blank lines, and comments that start with #.
 pub fn lines(text: Str) -> List<Line> {
   var found = List<Line>()
-  for index, line in text.trim_prefix("\u{feff}").lines() {
+  for index, line in words.lines_of(text) {
     content = unicode.trim(line.cut('#').0)
     if not content.is_empty() { found.push(Line { number: index + 1, text: content }) }
   }

@@ -93,13 +93,23 @@ spec fn is_read_rightly(found: [Word], at: Int, lines: [Str]) -> Bool {
   }
 }
 
+// Besides LF and CR LF, old Macs end a line with CR alone, and word processors with the others.
+pub fn lines_of(text: Str) -> List<Str> {
+  text.lines().flat_map(line => {
+    unicode.split_where(
+      line,
+      c => c is '\r' | '\u{b}' | '\u{c}' | '\u{85}' | '\u{2028}' | '\u{2029}',
+    )
+  })
+}
+
 pub fn split(text: Str) -> List<Word> {
-  claim every at in 0..result.size { is_read_rightly(result, at, text.lines()) }
+  claim every at in 0..result.size { is_read_rightly(result, at, lines_of(text)) }
 
   var found = List<Word>(), line_runs_on = false
-  for line in text.lines() {
+  for line in lines_of(text) {
     // A later line, even a heading, never changes the words before it.
-    invariant every at in 0..found.size { is_read_rightly(found, at, text.lines()) }
+    invariant every at in 0..found.size { is_read_rightly(found, at, lines_of(text)) }
 
     first = found.size
     spec earlier = found
@@ -110,8 +120,8 @@ pub fn split(text: Str) -> List<Word> {
     }
 
     proof opens_the_same(added[first..], found[first..], line)
-    prove every at in 0..found.size { is_read_rightly(found, at, text.lines()) } by {
-      if at < first { stays_read_rightly(earlier, found, at, text.lines()) }
+    prove every at in 0..found.size { is_read_rightly(found, at, lines_of(text)) } by {
+      if at < first { stays_read_rightly(earlier, found, at, lines_of(text)) }
     }
   }
 
