@@ -30,6 +30,10 @@ test "a word has one spelling however it was typed" {
   expect spellings("Café CAFE\u{301} ﬁsh ex\u{ad}am donʼt") == "café café fish exam don't"
 }
 
+test "an accent or an opening quote that stands for an apostrophe doesn't part a word" {
+  expect spellings("I don´t, I don‘t") == "i don't i don't"
+}
+
 test "a capital inside a sentence is noticed" {
   expect telling("We met Anna, Tom and Mary-Jane; Bo left.") == "Anna Tom Mary Jane Bo"
   expect telling("\"Hello,\" Anna said. In 1999, Tom left.") == "Anna Tom"
