@@ -22,3 +22,15 @@ test "a listed phrase isn't a name" {
 }
 
 test "a text may have no words" { expect counts("1, 2, 3!") == "" }
+
+fn rows(text: Str) -> List<(Text, Int, Set<Text>)> {
+  of(words.split(text), graded(["do; fish"])).usages
+    .map(usage => (usage.headword(), Int(usage.count), usage.forms))
+}
+
+test "no shape of apostrophe, and no invisible mark, changes how a word is counted or shown" {
+  apostrophe = each("'", "’", "ʼ", "‘", "´", "`", "′", "＇")
+  mark = each("", "\u{ad}", "\u{200c}", "\u{200d}", "\u{200e}", "\u{2060}", "\u{feff}")
+  text = "we don't fi|sh with An|na's wom|bat, or O'Brien."
+  expect rows(text.replace("'", apostrophe).replace("|", mark)) == rows(text.replace("|", ""))
+}
