@@ -136,7 +136,7 @@ fn read_each(text: [Word], lexicon: Lexicon) -> List<Reading> {
     if in_phrase[at] is some(phrase) {
       Reading { group: :family(phrase.family), form: phrase.form }
     } else if is_name[at] {
-      form = words.without_contraction(word.written.replace("’", "'"))
+      form = words.without_contraction(words.plainly_typed(word.written))
       Reading { group: :name(word.bare()), form }
     } else {
       Reading { group: :family(family_of[word.spelling]), form: word.spelling }

@@ -242,12 +242,14 @@ fn is_letter_or_digit(c: Char) -> Bool {
 }
 
 fn is_inside_word(c: Char) -> Bool {
-  is_letter_or_digit(c) or c == soft_hyphen or unicode.category(c) is :nonspacing_mark
+  is_letter_or_digit(c) or is_invisible(c) or unicode.category(c) is :nonspacing_mark
 }
 
-const soft_hyphen: Char = '\u{ad}'
+// Soft hyphens, joiners and the like. A space of no width still parts two words.
+fn is_invisible(c: Char) -> Bool { unicode.category(c) is :format and c != '\u{200b}' }
 
-fn is_apostrophe(c: Char) -> Bool { c is '\'' | '’' | 'ʼ' }
+// Between letters, keyboards and word processors give any of these for one.
+fn is_apostrophe(c: Char) -> Bool { c is '\'' | '’' | 'ʼ' | '‘' | '´' | '`' | '′' | '＇' }
 
 // A tab isn't one, since it parts the cells of a table.
 fn is_space(c: Char) -> Bool { unicode.category(c) is :space_separator }
@@ -261,8 +263,7 @@ fn stays_in_sentence(gap: Str) -> Bool {
 
   (marks, spaces) = unicode.split_prefix_where(gap, c => not is_space(c))
   if spaces.is_empty() { return is_hyphen(gap) or gap is "," | "/" }
-  marks.chars.all(c => c is ',' | ';' | '"' | '”' or is_apostrophe(c))
-    and spaces.chars.all(is_space)
+  marks.chars.all(c => c is ',' | ';' | '"' | '”' | '\'' | '’' | 'ʼ') and spaces.chars.all(is_space)
 }
 
 fn is_full_stop(gap: Str) -> Bool {
@@ -301,13 +302,18 @@ fn casing_of(written: Str) -> Casing {
 
 // NFKC joins accents to their letters, and undoes the ligatures in text that came from a PDF.
 pub fn spell(written: Str) -> Text {
-  if written.is_ascii() { return written.lower_ascii() }
+  if written.is_ascii() and not written.has('`') { return written.lower_ascii() }
+  unicode.lower(unicode.nfkc(plainly_typed(written)))
+}
+
+// Gives a word plain apostrophes, and leaves out its invisible marks.
+pub fn plainly_typed(written: Str) -> Text {
   var plain = ""
   for c in written.chars {
-    if c != soft_hyphen {
+    if not is_invisible(c) {
       plain.push_char(if is_apostrophe(c) { '\'' } else { c })
     }
   }
 
-  unicode.lower(unicode.nfkc(plain))
+  plain
 }
