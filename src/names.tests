@@ -137,3 +137,7 @@ test "a name inside a sentence is found, whatever comes before that sentence" {
     expect other_names_in(text) == ["Tom"]
   }
 }
+
+test "speech that ends with only its closing quote may end the sentence" {
+  expect names_in("The sign said \"keep out\" Suddenly he left.") == ""
+}
