@@ -42,13 +42,14 @@ spec fn is_spaces(text: Str) -> Bool {
 }
 
 // A hyphen, a slash or a comma alone, or else spaces after any commas, semicolons and closing
-// quotes.
+// quotes. A quote needs a comma or a semicolon with it, since speech may end its sentence.
 spec fn is_inner_gap(gap: Str) -> Bool {
   opaque
 
   gap is "-" | "\u{2010}" | "\u{2011}" | "/" | "," or any marks: Text, spaces: Text {
     gap.bytes == marks.bytes + spaces.bytes
       and (every c in marks.chars { c is ',' | ';' | '"' | '”' | '\'' | '’' | 'ʼ' })
+      and (marks.size == 0 or any c in marks.chars { c is ',' | ';' })
       and spaces.size > 0
       and is_spaces(spaces)
   }
