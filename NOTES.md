@@ -4,7 +4,7 @@
 - **Do names count as known?** The spec only says to set them apart. They stay in a text's total and count as known at every level, as is usual in coverage research.
 - **Who is the short list for?** The spec names no class. It's for a class that knows the lists up to `--class`, which is the easiest list unless the teacher says otherwise.
 - **What if a listed word is also an irregular form,** such as "saw" or "left"? The spec says that a listed word never goes to another family, so it keeps its own level, even where the text means "see" or "leave".
-- **Can a title end a sentence?** Its full stop is taken to lead to a name, except in "on Elm Dr." and "the Prof.". So in "Thanks, Prof. Suddenly he left", which looks just like "Thanks, Prof. Lee", "Suddenly" is taken for a name. So is a sentence's first word after speech that ends with no mark but its closing quote.
+- **Can a title end a sentence?** Its full stop is taken to lead to a name, except in "on Elm Dr." and "the Prof.". So in "Thanks, Prof. Suddenly he left", which looks just like "Thanks, Prof. Lee", "Suddenly" is taken for a name.
 
 ## Rules that must always hold
 1. Every word in a text is counted once, including the words inside phrases.
@@ -34,7 +34,7 @@ Phrases
 
 Names
 - A capital in the middle of a sentence makes a name, even of a listed word. The exceptions are "I", days, months, small words, and words that a list writes with a capital.
-- A capital shows nothing at the start of a line or of speech, in a heading, in a word that's all capitals, or after any punctuation but a comma, a semicolon, a closing quote, a hyphen, a slash or the full stop of Mr, Mrs, Ms, Dr or Prof. That full stop does end a sentence in "Elm Dr." or "the Prof.", even if the line wraps before the title. It always does before a tab.
+- A capital shows nothing at the start of a line or of speech, in a heading, in a word that's all capitals, or after any punctuation but a comma or a semicolon (with any closing quote), a hyphen, a slash or the full stop of Mr, Mrs, Ms, Dr or Prof. That full stop does end a sentence in "Elm Dr." or "the Prof.", even if the line wraps before the title. It always does before a tab.
 - Such a word is still a name if the same text shows it to be one elsewhere, and never has it in lower case. Other texts have no say.
 
 The report

@@ -258,13 +258,16 @@ fn is_space(c: Char) -> Bool { unicode.category(c) is :space_separator }
 fn is_hyphen(gap: Str) -> Bool { gap is "-" | "\u{2010}" | "\u{2011}" }
 
 // Names what can't begin a sentence, so that unfamiliar punctuation never makes a name. A quote
-// closes speech if a space follows it, and otherwise opens it.
+// closes speech if a space follows it, and then ends the sentence unless it has a comma or a
+// semicolon.
 fn stays_in_sentence(gap: Str) -> Bool {
   claim if result { is_inner_gap(gap) }
 
   (marks, spaces) = unicode.split_prefix_where(gap, c => not is_space(c))
   if spaces.is_empty() { return is_hyphen(gap) or gap is "," | "/" }
-  marks.chars.all(c => c is ',' | ';' | '"' | '”' | '\'' | '’' | 'ʼ') and spaces.chars.all(is_space)
+  marks.chars.all(c => c is ',' | ';' | '"' | '”' | '\'' | '’' | 'ʼ')
+    and (marks.is_empty() or marks.chars.any(c => c is ',' | ';'))
+    and spaces.chars.all(is_space)
 }
 
 fn is_full_stop(gap: Str) -> Bool {
