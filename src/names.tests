@@ -141,3 +141,7 @@ test "a name inside a sentence is found, whatever comes before that sentence" {
 test "speech that ends with only its closing quote may end the sentence" {
   expect names_in("The sign said \"keep out\" Suddenly he left.") == ""
 }
+
+test "a title after a day isn't a street" {
+  expect other_names_in("On Monday Mr. Okafor came.") == ["Okafor"]
+}
