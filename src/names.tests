@@ -145,3 +145,10 @@ test "speech that ends with only its closing quote may end the sentence" {
 test "a title after a day isn't a street" {
   expect other_names_in("On Monday Mr. Okafor came.") == ["Okafor"]
 }
+
+test "a title that can't be a street leads to its name, with or without a capital before it" {
+  title = each("Mr", "Mrs", "Ms", "Prof")
+  for before in ["", "Then ", "we met ", "on Monday ", "in May\n", "in English ", "in London "] {
+    expect other_names_in("{before}{title}. Okafor came.").has("Okafor")
+  }
+}
