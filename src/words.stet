@@ -284,7 +284,7 @@ fn ends_with_title(found: [Word], last_is_adjacent: Bool) -> Bool {
   last = found.last() else return false
   if not titles.has(last.written) { return false }
   before = found.get(found.size - 2) else return true
-  is_street = before.is_mid_sentence and before.casing is :capital
+  is_street = last.written == "Dr" and before.is_mid_sentence and before.casing is :capital
   is_noun = before.spelling is "a" | "the" | "my" | "your" | "his" | "our" | "their"
   not (last_is_adjacent and (is_street or is_noun))
 }
