@@ -152,3 +152,7 @@ test "a title that can't be a street leads to its name, with or without a capita
     expect other_names_in("{before}{title}. Okafor came.").has("Okafor")
   }
 }
+
+test "a listed word that follows \"Thanks, Prof.\" starts a sentence" {
+  expect other_names_in("Thanks, Prof. Will you come?") == []
+}
