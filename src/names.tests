@@ -156,3 +156,27 @@ test "a title that can't be a street leads to its name, with or without a capita
 test "a listed word that follows \"Thanks, Prof.\" starts a sentence" {
   expect other_names_in("Thanks, Prof. Will you come?") == []
 }
+
+test "whatever leads up to Dr. or Prof., an ordinary word after it is no name" (
+  first: Plain,
+  rest: List<Plain>,
+) {
+  sentence = first.capital + rest.map(word => " {word.lower}").join("")
+  var text = ""
+  for gap in [" ", ", ", "\n", ",\n", "\nElm "] {
+    for title in ["Dr", "Prof"] {
+      // A listed word, a form of one, and a word that the text has in lower case.
+      for next in ["Will", "Browner", "Emus"] { text.add("{sentence}{gap}{title}. {next} emus.\n") }
+    }
+  }
+
+  expect other_names_in(text) == []
+}
+
+test "a title that opens its sentence, or can't end one, makes a name even of a listed word" {
+  text = each("Dr. Brown came.", "It ended.\nProf. Brown came.", "We met Mr. Brown.")
+  expect other_names_in(text) == ["Brown"]
+  expect names_in("We met Mrs. Brown.") == "Mrs Brown"
+  expect other_names_in("Dr. Brown came. Thanks, Dr. Brown.") == ["Brown", "Brown"]
+  expect other_names_in("Thanks, Prof. Lee.") == ["Lee"]
+}
