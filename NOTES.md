@@ -4,7 +4,7 @@
 - **Do names count as known?** The spec only says to set them apart. They stay in a text's total and count as known at every level, as is usual in coverage research.
 - **Who is the short list for?** The spec names no class. It's for a class that knows the lists up to `--class`, which is the easiest list unless the teacher says otherwise.
 - **What if a listed word is also an irregular form,** such as "saw" or "left"? The spec says that a listed word never goes to another family, so it keeps its own level, even where the text means "see" or "leave".
-- **Can a title end a sentence?** Its full stop is taken to lead to a name, except in "on Elm Dr." and "the Prof.". So in "Thanks, Prof. Suddenly he left", which looks just like "Thanks, Prof. Lee", "Suddenly" is taken for a name.
+- **Can a title end a sentence?** "Thanks, Prof. Suddenly he left" looks just like "Thanks, Prof. Lee". So after a Dr. or Prof. that doesn't open its sentence, a capital only shows a name if the word is in no listed family and the text never has it in lower case. That misses "We met Dr. Brown" unless Brown is shown elsewhere, and still takes an unlisted "Wombats" for a name in "Thanks, Prof. Wombats dig". Never trusting these titles would keep rule 3 there too, but would miss "We met Dr. Lee".
 
 ## Rules that must always hold
 1. Every word in a text is counted once, including the words inside phrases.

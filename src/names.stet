@@ -1,4 +1,5 @@
 // Decides which words of a text are likely to be names.
+import ./lexicon { Lexicon }
 import ./lists { Lists }
 import ./words { Word }
 
@@ -11,7 +12,7 @@ const always_capital: Set<Text> = Set.of([
 
 // Returns whether each word is a name. A capital in the middle of a sentence shows one. Any other
 // capital needs the text to show the same name elsewhere, and never to write it in lower case.
-pub fn find(text: [Word], lists: Lists) -> List<Bool> {
+pub fn find(text: [Word], lexicon: Lexicon) -> List<Bool> {
   claim result.size == text.size
 
   // A capital at the start of a sentence never makes a word a name by itself.
@@ -25,14 +26,17 @@ pub fn find(text: [Word], lists: Lists) -> List<Bool> {
 
   var shown = Set<Text>(), in_lower_case = Set<Text>()
   for word in text {
-    invariant every name in shown { is_capital_mid_sentence(text, name) }
-
-    if shows_name(word, lists) { shown.add(word.bare()) }
     if word.casing is :lower { in_lower_case.add(word.bare()) }
   }
 
+  for word in text {
+    invariant every name in shown { is_capital_mid_sentence(text, name) }
+
+    if shows_name(word, in_lower_case, lexicon) { shown.add(word.bare()) }
+  }
+
   text.map(word => {
-    shows_name(word, lists)
+    shows_name(word, in_lower_case, lexicon)
       or (word.casing is not :lower
         and shown.has(word.bare())
         and not in_lower_case.has(word.bare()))
@@ -45,13 +49,18 @@ pub spec fn is_capital_mid_sentence(text: [Word], name: Str) -> Bool {
   }
 }
 
-// A word in all capitals may only be stressed, so it shows nothing.
-fn shows_name(word: Word, lists: Lists) -> Bool {
-  word.is_mid_sentence
-    and word.casing is :capital
-    and not words.is_small_word(word.bare())
-    and not takes_capital(word.bare(), lists)
-    and not takes_capital(word.bare().trim_suffix("s"), lists)
+// A word in all capitals may only be stressed, so it shows nothing. Nor does an ordinary word where
+// a sentence may have begun.
+fn shows_name(word: Word, in_lower_case: Set<Text>, lexicon: Lexicon) -> Bool {
+  if not word.is_mid_sentence or word.casing is not :capital { return false }
+  bare = word.bare()
+  if word.is_in_doubt and (in_lower_case.has(bare) or lexicon.listed_family(bare) is not none) {
+    return false
+  }
+
+  not words.is_small_word(bare)
+    and not takes_capital(bare, lexicon.lists)
+    and not takes_capital(bare.trim_suffix("s"), lexicon.lists)
 }
 
 fn takes_capital(spelling: Str, lists: Lists) -> Bool {

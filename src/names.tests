@@ -3,7 +3,7 @@ import ./fixtures { graded }
 fn names_in(text: Str) -> Text {
   all = words.split(text)
   var names = List<Str>()
-  for at, is_name in find(all, graded(["rose; brown; will; English; American"]).lists) {
+  for at, is_name in find(all, graded(["rose; brown; will; English; American"])) {
     if is_name { names.push(all[at].written) }
   }
 

@@ -12,11 +12,16 @@ pub data Word {
   casing: Casing,
   // False wherever a sentence may begin, and in headings, since any word gets a capital there.
   is_mid_sentence: Bool,
+  // It follows a title that may have ended the sentence after all, as in "Thanks, Prof.".
+  is_in_doubt: Bool,
   // Only a space or a hyphen parts it from the word before, so the two can be in one phrase.
   is_joined: Bool,
   // What its line has between the word before and this one: a gap, or gaps with numbers between.
   lead: ProofOnly<List<Text>>,
 }
+
+// Whether a line ends with a word that a phrase can run on from, with a comma, or in another way.
+type LineEnd = runs_on | pauses | stops
 
 pub fn Word.bare(self) -> Str { without_contraction(@spelling) }
 
@@ -107,14 +112,14 @@ pub fn lines_of(text: Str) -> List<Str> {
 pub fn split(text: Str) -> List<Word> {
   claim every at in 0..result.size { is_read_rightly(result, at, lines_of(text)) }
 
-  var found = List<Word>(), line_runs_on = false
+  var found = List<Word>(), line_end = LineEnd.stops
   for line in lines_of(text) {
     // A later line, even a heading, never changes the words before it.
     invariant every at in 0..found.size { is_read_rightly(found, at, lines_of(text)) }
 
     first = found.size
     spec earlier = found
-    line_runs_on = add_line(edit found, line, line_runs_on)
+    line_end = add_line(edit found, line, line_end)
     spec added = found
     if is_heading(line, found[first..]) {
       for edit word in found[first..] { word.is_mid_sentence = false }
@@ -129,9 +134,8 @@ pub fn split(text: Str) -> List<Word> {
   found
 }
 
-// Returns true if a phrase can run on to the next line. Any line may begin a sentence, since
-// titles, list items and verses often end without a full stop.
-fn add_line(edit found: List<Word>, line: Str, last_line_runs_on: Bool) -> Bool {
+// Any line may begin a sentence, since titles, list items and verses often end without a full stop.
+fn add_line(edit found: List<Word>, line: Str, last_line: LineEnd) -> LineEnd {
   from line
   claim (old found).is_prefix_of(found)
   claim every at in old found.size..found.size {
@@ -143,7 +147,7 @@ fn add_line(edit found: List<Word>, line: Str, last_line_runs_on: Bool) -> Bool 
   claim opens_line(found[old found.size..], line)
 
   var rest = unicode.trim(line), is_first = true, is_mid_sentence = false, follows_word = false
-  var last_is_adjacent = false
+  var last_is_adjacent = false, last_is_inside = false, is_in_doubt = false
   spec var lead: List<Text> = []
   loop {
     invariant (old found).is_prefix_of(found)
@@ -165,19 +169,24 @@ fn add_line(edit found: List<Word>, line: Str, last_line_runs_on: Bool) -> Bool 
       == unicode.trim(line).bytes
 
     (gap, after_gap) = unicode.split_prefix_where(rest, c => not is_letter_or_digit(c))
-    if after_gap.is_empty() { return follows_word and (gap.is_empty() or is_hyphen(gap)) }
+    if after_gap.is_empty() { return end_of_line(gap, follows_word) }
 
     (written, after_word) = split_word(after_gap)
     casing = casing_of(written)
     is_adjacent = if is_first {
-      last_line_runs_on and gap.is_empty()
+      last_line is :runs_on and gap.is_empty()
     } else {
       follows_word and (is_hyphen(gap) or gap.chars.all(is_space))
     }
 
     is_joined = is_adjacent and not (is_first and casing is :capital)
-    is_mid_sentence = (is_mid_sentence and stays_in_sentence(gap))
-      or (follows_word and is_full_stop(gap) and ends_with_title(found, last_is_adjacent))
+    follows_title = follows_word and is_full_stop(gap) and ends_with_title(found, last_is_adjacent)
+    if follows_title {
+      is_in_doubt = last_is_inside and found.last()?.written is some("Dr" | "Prof")
+    }
+
+    is_mid_sentence = (is_mid_sentence and stays_in_sentence(gap)) or follows_title
+    last_is_inside = is_mid_sentence or (is_first and last_line is not :stops)
     last_is_adjacent = is_adjacent
     prove if is_mid_sentence {
       found.size > old found.size and goes_on(lead + [gap], found[found.size - 1].written)
@@ -190,11 +199,13 @@ fn add_line(edit found: List<Word>, line: Str, last_line_runs_on: Bool) -> Bool 
         spelling: spell(written),
         casing,
         is_mid_sentence,
+        is_in_doubt,
         is_joined,
         lead: proof_only(lead + [gap]),
       })
 
       is_mid_sentence = true
+      is_in_doubt = false
       spec lead = []
     } else {
       spec lead = lead + [gap, written]
@@ -203,6 +214,11 @@ fn add_line(edit found: List<Word>, line: Str, last_line_runs_on: Bool) -> Bool 
     rest = after_word
     is_first = false
   }
+}
+
+fn end_of_line(gap: Str, follows_word: Bool) -> LineEnd {
+  if follows_word and (gap.is_empty() or is_hyphen(gap)) { return :runs_on }
+  if gap == "," { :pauses } else { :stops }
 }
 
 // Splits off the word or number that `text` starts with. It keeps the apostrophe in "don't", and
