@@ -180,3 +180,5 @@ test "a title that opens its sentence, or can't end one, makes a name even of a 
   expect other_names_in("Dr. Brown came. Thanks, Dr. Brown.") == ["Brown", "Brown"]
   expect other_names_in("Thanks, Prof. Lee.") == ["Lee"]
 }
+
+test "the plural of a word in capitals isn't a name" { expect names_in("We sell DVDs.") == "" }
