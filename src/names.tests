@@ -3,7 +3,9 @@ import ./fixtures { graded }
 fn names_in(text: Str) -> Text {
   all = words.split(text)
   var names = List<Str>()
-  for at, is_name in find(all, graded(["rose; brown; will; English; American"])) {
+  for at, is_name in find(all, graded([
+    "rose; brown; will; English; Englishman; American; Christmas",
+  ])) {
     if is_name { names.push(all[at].written) }
   }
 
@@ -182,3 +184,20 @@ test "a title that opens its sentence, or can't end one, makes a name even of a 
 }
 
 test "the plural of a word in capitals isn't a name" { expect names_in("We sell DVDs.") == "" }
+
+test "a word's plural and possessive are names just if the word is" {
+  (word, plural) = each(
+    ("Smith", "Smiths"),
+    ("Li", "Lis"),
+    ("Monday", "Mondays"),
+    ("American", "Americans"),
+    ("Christmas", "Christmases"),
+    ("Englishman", "Englishmen"),
+    ("TV", "TVs"),
+    ("WOMBAT", "WOMBATS"),
+  )
+
+  for form in [word, plural, "{word}'s", "{word}’s"] {
+    expect (names_in("we like {form}.") == form) == (word is "Smith" | "Li")
+  }
+}
