@@ -33,8 +33,8 @@ Phrases
 - A phrase's words have to be side by side, so "give it up" isn't found. It may cross a hyphen, or a line break that no capital follows.
 
 Names
-- A capital in the middle of a sentence makes a name, even of a listed word. The exceptions are "I", days, months, small words, and words that a list writes with a capital.
-- A capital shows nothing at the start of a line or of speech, in a heading, in a word that's all capitals, or after any punctuation but a comma or a semicolon (with any closing quote), a hyphen, a slash or the full stop of Mr, Mrs, Ms, Dr or Prof. That full stop does end a sentence in "Elm Dr." or "the Prof.", even if the line wraps before the title. It always does before a tab.
+- A capital in the middle of a sentence makes a name, even of a listed word. The exceptions are "I", days, months, small words, words that a list writes with a capital, and their plurals.
+- A capital shows nothing at the start of a line or of speech, in a heading, in a word that's all capitals (even as "DVDs" or "DVD's"), or after any punctuation but a comma or a semicolon (with any closing quote), a hyphen, a slash or the full stop of Mr, Mrs, Ms, Dr or Prof. That full stop does end a sentence in "Elm Dr." or "the Prof.", even if the line wraps before the title. It always does before a tab.
 - Such a word is still a name if the same text shows it to be one elsewhere, and never has it in lower case. Other texts have no say.
 
 The report

@@ -58,11 +58,14 @@ fn shows_name(word: Word, in_lower_case: Set<Text>, lexicon: Lexicon) -> Bool {
     return false
   }
 
-  not words.is_small_word(bare)
-    and not takes_capital(bare, lexicon.lists)
-    and not takes_capital(bare.trim_suffix("s"), lexicon.lists)
+  not words.is_small_word(bare) and not takes_capital(bare, lexicon.lists)
 }
 
+// A plural takes one if its singular does. No other ending comes off, or "Mayer" would be "May".
 fn takes_capital(spelling: Str, lists: Lists) -> Bool {
-  always_capital.has(spelling) or lists.with_capital.has(spelling)
+  [("", ""), ("s", ""), ("ses", "s"), ("men", "man")].any(((ending, replacement)) => {
+    stem = spelling.strip_suffix(ending) else return false
+    singular = stem + replacement
+    always_capital.has(singular) or lists.with_capital.has(singular)
+  })
 }

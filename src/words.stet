@@ -314,9 +314,12 @@ fn is_heading(line: Str, words: [Word]) -> Bool {
     and words.all(word => word.casing is not :lower or is_small_word(word.spelling))
 }
 
+// "DVDs" and "DVD's" are in capitals, as "DVD" is.
 fn casing_of(written: Str) -> Casing {
   if not (written.bytes.decode_char(0) is some((c, _)) and unicode.is_upper(c)) { return :lower }
-  is_shouted = written.char_count() > 1 and not written.chars.any(unicode.is_lower)
+  plain = plainly_typed(written)
+  stem = without_contraction(plain).trim_suffix("s")
+  is_shouted = stem.char_count() > 1 and not stem.chars.any(unicode.is_lower)
   if is_shouted { :all_capitals } else { :capital }
 }
 
