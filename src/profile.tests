@@ -34,3 +34,8 @@ test "no shape of apostrophe, and no invisible mark, changes how a word is count
   text = "we don't fi|sh with An|na's wom|bat, or O'Brien."
   expect rows(text.replace("'", apostrophe).replace("|", mark)) == rows(text.replace("|", ""))
 }
+
+test "a capital in a listed phrase doesn't make a sentence's first word a name" {
+  expect counts("to the United Kingdom. United wombats.")
+    == "to@0 1, the@0 1, United Kingdom@1 2, united@-1 1, wombats@-1 1"
+}
