@@ -17,7 +17,11 @@ pub fn find(text: [Word], lexicon: Lexicon) -> List<Bool> {
 
   // A capital at the start of a sentence never makes a word a name by itself.
   claim every at in 0..text.size {
-    if result[at] { is_capital_mid_sentence(text, text[at].bare()) }
+    if result[at] {
+      any other in 0..text.size {
+        result[other] and is_capital_mid_sentence(text[other], text[at].bare())
+      }
+    }
   }
 
   claim every at in 0..text.size {
@@ -30,7 +34,11 @@ pub fn find(text: [Word], lexicon: Lexicon) -> List<Bool> {
   }
 
   for word in text {
-    invariant every name in shown { is_capital_mid_sentence(text, name) }
+    invariant every name in shown {
+      any other in text {
+        is_capital_mid_sentence(other, name) and shows_name(other, in_lower_case, lexicon)
+      }
+    }
 
     if shows_name(word, in_lower_case, lexicon) { shown.add(word.bare()) }
   }
@@ -43,10 +51,8 @@ pub fn find(text: [Word], lexicon: Lexicon) -> List<Bool> {
   })
 }
 
-pub spec fn is_capital_mid_sentence(text: [Word], name: Str) -> Bool {
-  any word in text {
-    word.is_mid_sentence and word.casing is :capital and word.bare() == name
-  }
+pub spec fn is_capital_mid_sentence(word: Word, name: Str) -> Bool {
+  word.is_mid_sentence and word.casing is :capital and word.bare() == name
 }
 
 // A word in all capitals may only be stressed, so it shows nothing. Nor does an ordinary word where

@@ -60,14 +60,16 @@ pub spec fn is_counted_in_phrase(groups: [Group], at: Int, text: [Word], lexicon
   }
 }
 
-// Only a capital in the middle of a sentence can make a name. Any other word is counted in its own
-// family, or for a phrase that it's part of.
+// Each name is counted at least once for a capital in the middle of a sentence. Any other word is
+// counted in its own family, or for a phrase that it's part of.
 pub spec fn is_counted_rightly(groups: [Group], at: Int, text: [Word], lexicon: Lexicon) -> Bool {
   word = text.get(at) else return false
   match groups.get(at) {
     some(:name(name)) => name == word.bare()
       and word.casing is not :lower
-      and names.is_capital_mid_sentence(text, name)
+      and any other in 0..min(text.size, groups.size) {
+        names.is_capital_mid_sentence(text[other], name) and groups[other] == groups[at]
+      }
     some(:family(family)) => families.belongs_to(word.spelling, family, lexicon)
       or is_counted_in_phrase(groups, at, text, lexicon)
     none => false
