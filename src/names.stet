@@ -1,6 +1,7 @@
 // Decides which words of a text are likely to be names.
 import ./lexicon { Lexicon }
 import ./lists { Lists }
+import ./phrases { Phrase }
 import ./words { Word }
 
 // English gives these a capital, but a learner still has to learn them.
@@ -12,7 +13,9 @@ const always_capital: Set<Text> = Set.of([
 
 // Returns whether each word is a name. A capital in the middle of a sentence shows one. Any other
 // capital needs the text to show the same name elsewhere, and never to write it in lower case.
-pub fn find(text: [Word], lexicon: Lexicon) -> List<Bool> {
+// A word of a listed phrase is no name, and shows none.
+pub fn find(text: [Word], in_phrase: [Phrase?], lexicon: Lexicon) -> List<Bool> {
+  require in_phrase.size == text.size
   claim result.size == text.size
 
   // A capital at the start of a sentence never makes a word a name by itself.
@@ -25,7 +28,7 @@ pub fn find(text: [Word], lexicon: Lexicon) -> List<Bool> {
   }
 
   claim every at in 0..text.size {
-    if text[at].casing is :lower { not result[at] }
+    if text[at].casing is :lower or in_phrase[at] is not none { not result[at] }
   }
 
   var shown = Set<Text>(), in_lower_case = Set<Text>()
@@ -33,19 +36,25 @@ pub fn find(text: [Word], lexicon: Lexicon) -> List<Bool> {
     if word.casing is :lower { in_lower_case.add(word.bare()) }
   }
 
-  for word in text {
+  is_shown_at = List.filled_by(text.size, at => {
+    in_phrase[at] is none and shows_name(text[at], in_lower_case, lexicon)
+  })
+
+  for at, word in text {
     invariant every name in shown {
-      any other in text {
-        is_capital_mid_sentence(other, name) and shows_name(other, in_lower_case, lexicon)
+      any other in 0..text.size {
+        is_shown_at[other] and is_capital_mid_sentence(text[other], name)
       }
     }
 
-    if shows_name(word, in_lower_case, lexicon) { shown.add(word.bare()) }
+    if is_shown_at[at] { shown.add(word.bare()) }
   }
 
-  text.map(word => {
-    shows_name(word, in_lower_case, lexicon)
-      or (word.casing is not :lower
+  List.filled_by(text.size, at => {
+    word = text[at]
+    is_shown_at[at]
+      or (in_phrase[at] is none
+        and word.casing is not :lower
         and shown.has(word.bare())
         and not in_lower_case.has(word.bare()))
   })

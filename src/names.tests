@@ -3,9 +3,8 @@ import ./fixtures { graded }
 fn names_in(text: Str) -> Text {
   all = words.split(text)
   var names = List<Str>()
-  for at, is_name in find(all, graded([
-    "rose; brown; will; English; Englishman; American; Christmas",
-  ])) {
+  lexicon = graded(["rose; brown; will; English; Englishman; American; Christmas"])
+  for at, is_name in find(all, phrases.find(all, lexicon), lexicon) {
     if is_name { names.push(all[at].written) }
   }
 

@@ -126,7 +126,7 @@ fn read_each(text: [Word], lexicon: Lexicon) -> List<Reading> {
   }
 
   in_phrase = phrases.find(text, lexicon)
-  is_name = names.find(text, lexicon)
+  is_name = names.find(text, in_phrase, lexicon)
   var spellings = Set<Text>()
   for at, word in text {
     if in_phrase[at] is none and not is_name[at] { spellings.add(word.spelling) }
