@@ -111,3 +111,8 @@ test "with any lists and endings, a word joins the nearest listed one" (
     expect lexicon.headword(spelling) == (nearest.first() else "-")
   }
 }
+
+test "teased isn't tea, and skies isn't ski" {
+  lexicon = graded(["tea; ski; sky"])
+  expect ["teased", "skies"].map(form => lexicon.headword(form)) == ["-", "sky"]
+}
