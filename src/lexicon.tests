@@ -116,3 +116,36 @@ test "teased isn't tea, and skies isn't ski" {
   lexicon = graded(["tea; ski; sky"])
   expect ["teased", "skies"].map(form => lexicon.headword(form)) == ["-", "sky"]
 }
+
+// Adds endings as English does, which is the other way from the code.
+fn inflected(word: Str) -> List<Text> {
+  if word.strip_suffix("y") is some(stem) { return ["{stem}ies", "{word}ing", "{word}'s"] }
+  ["{word}s", "{word}d", "{word.trim_suffix("e")}ing", "{word}'s", "{word}s'll"]
+}
+
+test "a word's forms go where it goes, whatever shorter word is listed" {
+  (short, word) = each(
+    ("tea", "tease"),
+    ("do", "dose"),
+    ("no", "nose"),
+    ("ten", "tense"),
+    ("era", "erase"),
+    ("brow", "browse"),
+    ("ski", "sky"),
+  )
+
+  for lexicon in [graded([short]), graded([short, word])] {
+    for form in inflected(word) { expect lexicon.headword(form) == lexicon.headword(word) }
+  }
+}
+
+test "-es comes off only after the letters that take it" {
+  for last in "bcdfgiklmnprtuvwy".chars {
+    expect graded(["plan{last}"]).headword("plan{last}es") == "-"
+  }
+
+  lexicon = graded(["bus; box; quiz; church; dish; hero; breath"])
+  forms = ["buses", "boxes", "quizzes", "churches", "dishes", "heroes", "breathes"]
+  expect forms.map(form => lexicon.headword(form))
+    == ["bus", "box", "quiz", "church", "dish", "hero", "-"]
+}
