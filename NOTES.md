@@ -22,7 +22,7 @@ Words
 Families
 - A word that's listed twice belongs to the first line that lists it. The rest of the later line is a family of its own.
 - An unlisted word joins the listed word that it reaches in the fewest steps, up to three, where a step is an ending or an irregular form. Ties go to the shorter ending, and then to the table's order.
-- An ending only comes off where English spelling would have put it on, so "caring" isn't "car", "bees" isn't "be" and "wing" isn't "we".
+- An ending only comes off where English spelling would have put it on, so "caring" isn't "car", "bees" isn't "be" and "wing" isn't "we". Only a contraction can follow a plural, so "teased" isn't "tea", and -es only follows s, x, z, ch, sh or o.
 - Small words such as "of", and irregular forms that aren't listed, take no endings but contractions. No ending is taken off an irregular form.
 - Unlisted words in one text that share a stem are one family, named after the shortest of them, or after its base if it's irregular. It's never named after a listed word.
 

@@ -42,6 +42,7 @@ pub fn Endings.stems(self, spelling: Str) -> List<Text> {
       continue
     }
 
+    if ending.suffix == "es" and not takes_es(rest) { continue }
     if can_take(rest, ending.suffix) { stems.push(rest) }
     if starts_with_vowel(ending.suffix) and undoubled(rest) is some(stem) { stems.push(stem) }
   }
@@ -62,6 +63,11 @@ fn can_take(stem: Str, suffix: Str) -> Bool {
   if stem.ends_with("s") and suffix is "s" | "es" { return suffix == "es" }
   if stem.ends_with("e") and suffix.starts_with("e") { return false }
   not (starts_with_vowel(suffix) and doubles_its_consonant(stem))
+}
+
+// Other words take a plain s, so "skies" isn't from "ski".
+fn takes_es(stem: Str) -> Bool {
+  ["s", "x", "z", "ch", "sh", "o"].any(end => stem.ends_with(end))
 }
 
 // True of a single syllable that ends in one vowel and one consonant, such as "hop".

@@ -59,7 +59,10 @@ pub fn Lexicon.forms(self, spelling: Str) -> List<Text> {
       not @bases(spelling).any(base => @lists.families.has(base))
     }
 
-    bases = forms[newest..].flat_map(form => @bases(form))
+    bases = forms[newest..].flat_map(form => {
+      @bases(form).filter(base => not is_inner_plural(base, form, spelling))
+    })
+
     newest = forms.size
     spec earlier = forms
     spec added = bases
@@ -87,6 +90,15 @@ pub fn Lexicon.forms(self, spelling: Str) -> List<Text> {
 fn Lexicon.bases(self, spelling: Str) -> List<Text> {
   @irregular.bases.get(spelling)
     else @endings.stems(spelling).filter(stem => spelling.has('\'') or @takes_endings(stem))
+}
+
+// Only a contraction can follow a plural ending, so "teased" doesn't come from "tea" by way of
+// "teas".
+fn is_inner_plural(base: Str, form: Str, spelling: Str) -> Bool {
+  form != spelling
+    and (form.ends_with("es") or form.strip_suffix("s") == base)
+    and not spelling.starts_with("{form}'")
+    and not spelling.starts_with("{form}n't")
 }
 
 // Small words and irregular forms only take contractions, as in "weren't". So "offer" doesn't come

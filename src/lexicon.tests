@@ -66,15 +66,22 @@ type TableRows = List<Suffix> where it.size <= 8
 
 fn corn_with(suffixes: [Suffix]) -> Text { "corn" + suffixes.map(suffix => suffix.name).join("") }
 
-// Tries every way to take off exactly `steps` endings, with the shorter ones first.
-fn listed_after(steps: Int, word: Str, listed: [Text], endings: [Suffix]) -> Text? {
+// Tries every way to take off exactly `steps` endings, with the shorter ones first. A plural's s
+// only comes off the whole word.
+fn listed_after(
+  steps: Int,
+  word: Str,
+  listed: [Text],
+  endings: [Suffix],
+  is_whole: Bool = false,
+) -> Text? {
   if steps == 0 {
     return if listed.has(word) { word } else { none }
   }
 
   for ending in endings.sorted_by(ending => ending.name.size) {
     stem = word.strip_suffix(ending.name) else continue
-    if ending is :s and stem.ends_with("s") { continue }
+    if ending is :s and (stem.ends_with("s") or not is_whole) { continue }
     if listed_after(steps - 1, stem, listed, endings) is some(found) { return found }
     is_doubled = ending is :er | :ers and stem.ends_with("ss")
     if is_doubled
@@ -107,7 +114,9 @@ test "with any lists and endings, a word joins the nearest listed one" (
     }
 
     spelling = corn_with(word)
-    nearest = [0, 1, 2, 3].filter_map(steps => listed_after(steps, spelling, listed, table_rows))
+    nearest = [0, 1, 2, 3].filter_map(
+      steps => listed_after(steps, spelling, listed, table_rows, is_whole: true)
+    )
     expect lexicon.headword(spelling) == (nearest.first() else "-")
   }
 }
