@@ -36,6 +36,10 @@ test "headings and stressed words aren't names" {
   expect names_in("The Old Lighthouse\nIt was ENORMOUS, like The Hague.") == "Hague"
 }
 
+test "a heading may leave a long preposition in lower case" {
+  expect names_in("A Walk through the Forest\nIt was dark.") == ""
+}
+
 test "a title after a heading starts a name, and doesn't end a street's" {
   expect names_in("Life on Elm\nDr. Lee came.") == "Lee"
 }
