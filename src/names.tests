@@ -40,6 +40,15 @@ test "a heading may leave a long preposition in lower case" {
   expect names_in("A Walk through the Forest\nIt was dark.") == ""
 }
 
+test "no linking word or indent makes names of a heading's words" {
+  links = "of and after against among before behind between down near off out over than through"
+    + " under until up upon vs without"
+  indent = each("", " ", "\t", "\u{a0}", "\u{3000}")
+  (opening, closing) = each(("", ""), ("2. ", "."), ("# ", "!"))
+  text = links.words().map(link => "{indent}{opening}Wild Wombats {link} the Rose{closing}\n")
+  expect names_in(text.join("")) == ""
+}
+
 test "a title after a heading starts a name, and doesn't end a street's" {
   expect names_in("Life on Elm\nDr. Lee came.") == "Lee"
 }
