@@ -31,10 +31,18 @@ pub fn without_contraction(spelling: Str) -> Str {
   if after is some("s" | "d" | "m" | "ll" | "re" | "ve") { before } else { spelling }
 }
 
-// These stay in lower case even in a heading.
+// These take no endings, and stay in lower case even in a heading.
 const small_words: Set<Text> = Set.of([
   "a", "about", "an", "and", "as", "at", "but", "by", "for", "from", "in", "into", "nor", "of",
   "on", "or", "the", "to", "with",
+])
+
+// A heading may leave these in lower case too.
+const linking_words: Set<Text> = Set.of([
+  "above", "across", "after", "against", "along", "among", "around", "before", "behind", "below",
+  "beneath", "beside", "between", "beyond", "down", "during", "inside", "near", "off", "onto",
+  "out", "outside", "over", "per", "than", "through", "throughout", "toward", "towards", "under",
+  "until", "up", "upon", "versus", "via", "vs", "within", "without",
 ])
 
 // The full stop after one of these doesn't end a sentence.
@@ -309,9 +317,13 @@ fn ends_with_title(found: [Word], last_is_adjacent: Bool) -> Bool {
 // starts with #.
 fn is_heading(line: Str, words: [Word]) -> Bool {
   (_, ending) = unicode.split_suffix_where(line, c => not is_letter_or_digit(c))
-  is_marked = line.trim_start().get(0) is some('0'..='9' | '#')
+  is_marked = unicode.trim(line).get(0) is some('0'..='9' | '#')
   (is_marked or not ending.chars.any(c => c is '.' | '!' | ',' | ';'))
-    and words.all(word => word.casing is not :lower or is_small_word(word.spelling))
+    and words.all(
+      word => word.casing is not :lower
+        or is_small_word(word.spelling)
+        or linking_words.has(word.spelling)
+    )
 }
 
 // "DVDs" and "DVD's" are in capitals, as "DVD" is.
