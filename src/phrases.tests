@@ -116,3 +116,8 @@ test "drawn words make just the phrases that a plain search finds" (
   text = drawn.map(((gap, sample)) => "{gap.text}{sample.name}").join("")
   expect phrases_in(text) == expected.join("|")
 }
+
+test "a phrase doesn't take half of a listed word with a hyphen" {
+  found = find(words.split("go on-line"), graded(["go on", "on-line"]))
+  expect found.map(phrase => phrase?.family.headword else "-") == ["-", "on-line", "on-line"]
+}
