@@ -121,3 +121,20 @@ test "a phrase doesn't take half of a listed word with a hyphen" {
   found = find(words.split("go on-line"), graded(["go on", "on-line"]))
   expect found.map(phrase => phrase?.family.headword else "-") == ["-", "on-line", "on-line"]
 }
+
+test "a listed word with a hyphen stays whole, in any form and after any word" {
+  compounds = ["on-line", "up-to-date", "well-being", "by-product", "in-law"]
+  lexicon = graded(["go on; keep up; keep up to; as well; go by; go in", compounds.join(";")])
+  for compound in compounds {
+    for before in ["the", "go", "kept", "as"] {
+      for ending in ["", "s", "'s"] {
+        found = find(words.split("{before} {compound}{ending}"), lexicon)
+        for phrase in found[1..] { expect phrase?.family.headword == compound }
+      }
+    }
+  }
+}
+
+test "a phrase may still end at the hyphen of a word that isn't listed" {
+  expect phrases_in("bus stop-like") == "bus stop|bus stop|-"
+}
