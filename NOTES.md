@@ -27,8 +27,8 @@ Families
 - Unlisted words in one text that share a stem are one family, named after the shortest of them, or after its base if it's irregular. It's never named after a listed word.
 
 Phrases
-- The words of a phrase count at the phrase's level, and not at their own. The phrase that starts first wins, and then the longest. A phrase wins over a name, and its capitals show none.
-- A phrase's first word may be in any form. So may its last, unless it starts with a small word, as "of course" does.
+- The words of a phrase count at the phrase's level, and not at their own. The phrase that starts first wins, and then the longest, but it can't end inside a listed word that the text writes with a hyphen, as in "go on-line". A phrase wins over a name, and its capitals show none.
+- A phrase's first word may be in any form. So may its last, unless it starts with a small word, as "of course" does, and no hyphen comes before that last word.
 - A form of a listed word isn't cut shorter than that word to fit a phrase, so "law suites" isn't "law suit" if "suite" is listed. It may be read as another word, as in "tea leaves".
 - A phrase's words have to be side by side, so "give it up" isn't found. It may cross a hyphen, or a line break that no capital follows.
 

@@ -105,7 +105,7 @@ pub fn find(text: [Word], lexicon: Lexicon) -> List<Phrase?> {
 
 // Finds a phrase at the start of `text`, whose first word may be read as any of `openings`. The
 // last word may change too, as in "bus stops", unless the phrase starts with a small word: "of
-// courses" isn't "of course".
+// courses" isn't "of course". After a hyphen it always may, as in "by-products".
 fn longest_match(text: [Word], openings: [Text], lexicon: Lexicon) -> Match? {
   proved require text.size > 0
     and every opening in openings { stands_for(text[0].spelling, opening, lexicon) }
@@ -121,7 +121,7 @@ fn longest_match(text: [Word], openings: [Text], lexicon: Lexicon) -> Match? {
 
       word = text[at]
       if not word.is_joined { break }
-      closings: List<Text> = if words.is_small_word(opening) {
+      closings: List<Text> = if words.is_small_word(opening) and not word.follows_hyphen {
         [word.spelling]
       } else {
         variants(word.spelling, lexicon)
@@ -130,6 +130,7 @@ fn longest_match(text: [Word], openings: [Text], lexicon: Lexicon) -> Match? {
       prove every closing in closings { stands_for(word.spelling, closing, lexicon) }
       for closing in closings {
         family = lexicon.lists.families.get("{so_far} {closing}") else continue
+        if ends_inside_listed_word(text, at, lexicon) { continue }
         if at + 1 > (best?.word_count else 0) { best = Match { family, word_count: at + 1 } }
       }
 
@@ -138,6 +139,20 @@ fn longest_match(text: [Word], openings: [Text], lexicon: Lexicon) -> Match? {
   }
 
   best
+}
+
+// Whether a phrase from the start of `text` to `last` would cut a listed word at its hyphen, as "go
+// on" would in "go on-line".
+fn ends_inside_listed_word(text: [Word], last: Int, lexicon: Lexicon) -> Bool {
+  start = text[..=last].find_last_where(word => not word.follows_hyphen) else return false
+  longest = lexicon.lists.longest_phrase.get(text[start].spelling) else return false
+  for end in last + 1..min(start + longest, text.size) {
+    if not text[end].follows_hyphen { break }
+    spelling = text[start..=end].map(word => word.spelling).join(" ")
+    if lexicon.listed_family(spelling) is not none { return true }
+  }
+
+  false
 }
 
 // The spellings that a word may stand for in a phrase. A listed word never leaves its family, so a

@@ -88,6 +88,15 @@ const runs: List<List<Sample>> = [
   [:corn],
 ]
 
+const longest_first: List<Text> = ["as well as", "as well", "give up", "up to", "corn field"]
+
+// Whether the first two words are a listed phrase that's written as one word, such as "up-to".
+fn starts_with_compound(drawn: [(Gap, Sample)]) -> Bool {
+  drawn is [(before, first), (:hyphen, second), ..]
+    and before is not :hyphen
+    and longest_first.has("{first.name} {second.base}")
+}
+
 type RunNumber = Size where it < 12
 
 test "drawn words make just the phrases that a plain search finds" (
@@ -103,10 +112,11 @@ test "drawn words make just the phrases that a plain search finds" (
   var expected = List<Text>()
   while expected.size < drawn.size {
     rest = drawn[expected.size..]
-    fitting = ["as well as", "as well", "give up", "up to", "corn field"].first_where(phrase => {
+    fitting = longest_first.first_where(phrase => {
       run = rest.first_items(phrase.count(" ") + 1)
       run.map(((_, sample)) => sample.base).join(" ") == phrase
         and run[1..].all(((gap, _)) => gap.joins)
+        and not starts_with_compound(rest[run.size - 1..])
     })
 
     found: Str = fitting else "-"

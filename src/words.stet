@@ -16,6 +16,7 @@ pub data Word {
   is_in_doubt: Bool,
   // Only a space or a hyphen parts it from the word before, so the two can be in one phrase.
   is_joined: Bool,
+  follows_hyphen: Bool,
   // What its line has between the word before and this one: a gap, or gaps with numbers between.
   lead: ProofOnly<List<Text>>,
 }
@@ -209,6 +210,7 @@ fn add_line(edit found: List<Word>, line: Str, last_line: LineEnd) -> LineEnd {
         is_mid_sentence,
         is_in_doubt,
         is_joined,
+        follows_hyphen: is_joined and is_hyphen(gap),
         lead: proof_only(lead + [gap]),
       })
 
