@@ -181,3 +181,12 @@ test "how the files end their lines makes no difference to the report" with scen
     for other in reports { expect other == reports[0] }
   })
 }
+
+test "one very long word doesn't widen every row" with scenarios {
+  with_tool(() => {
+    write_file("story.txt", "the cat " + "ff00".repeat(250))
+    report = run_command("story.txt -l lists --words").stdout
+    expect report.lines().filter(line => line.starts_with("   cat ")).map(line => line.size < 100)
+      == [true]
+  })
+}
