@@ -190,3 +190,17 @@ test "one very long word doesn't widen every row" with scenarios {
       == [true]
   })
 }
+
+test "a long word of any kind only adds a few times its size to the report" with scenarios {
+  with_tool(() => {
+    long = "ff00".repeat(2500)
+    others = List.filled_by(50, number => "word{number}").join(" ")
+    write_file("lists/20k.txt", "b{long}")
+    for word in ["a{long}", "b{long}", "C{long}"] {
+      write_file("story.txt", "the {word} {others}.")
+      report = run_command("story.txt -l lists -c 100 -t 100 --words").stdout
+      expect report.size < 5 * long.size
+      expect report.contains(word)
+    }
+  })
+}
