@@ -41,4 +41,5 @@ Names
 The report
 - Texts at the same level go by the share that the class knows, and then by name. Texts beyond the lists come last.
 - In a short list, a phrase is worth all its words. Ties go to the easier level, and then to the family that comes first in the text.
+- A table cuts a headword to 60 columns, and shows its forms whole.
 - Hidden files are skipped silently, as is a table that's kept in the folder of lists or texts. Anything else that isn't a .txt file is named on standard error, and doesn't change the exit code.

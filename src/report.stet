@@ -10,6 +10,7 @@ import ./profile { Profile, Usage }
 import ./ranking { Assessment, Goal }
 
 const line_width = 75.0
+const headword_width = 60
 const unlisted = "unlisted"
 
 pub data Report { levels: [Grade], goal: Goal, max_to_teach: Int, shows_all_words: Bool }
@@ -94,7 +95,7 @@ fn Report.short_list(self, assessed: Assessment) -> Text {
   var rows: List<List<Text>> = [["Teach first", "Level", "Words", "Reaches", "In the text"]]
   for at, usage in first {
     rows.push([
-      usage.headword(),
+      headword(usage),
       if usage.level() is some(level) { @level_name(level) } else { unlisted },
       usage.count.with_commas(),
       with_sign(reached[at]),
@@ -113,12 +114,16 @@ fn Report.all_words(self, text: Profile) -> Text {
   for band in figures.bands(text, @levels.size) {
     label = @label(band.kind)
     for usage in lesson.most_useful_first(band.usages) {
-      rows.push([usage.headword(), label, usage.count.with_commas(), forms(usage)])
+      rows.push([headword(usage), label, usage.count.with_commas(), forms(usage)])
     }
   }
 
   unicode.format_table(rows, [:left, :left, :right])
 }
+
+// Every row is padded to the widest headword, so pasted data mustn't set that width. The forms come
+// last, and can be whole.
+fn headword(usage: Usage) -> Text { unicode.truncate(usage.headword(), headword_width) }
 
 fn forms(usage: Usage) -> Text { usage.forms.keys().sorted().join(", ") }
 
