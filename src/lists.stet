@@ -20,6 +20,11 @@ pub data Grade { name: Text, family_count: Int }
 
 pub fn Lists.new() -> Lists { Lists {} }
 
+spec fn are_on_one_line(spelling: Str, family: Family, entry: Entry) -> Bool {
+  (any term in entry { term.spelling == spelling })
+    and any head in entry { head.written == family.headword }
+}
+
 // Adds a list that's harder than all those before it.
 pub fn Lists.add_level(edit self, name: Str, text: Str) {
   // A harder list never takes a word from an easier one.
@@ -36,11 +41,24 @@ pub fn Lists.add_level(edit self, name: Str, text: Str) {
     (old @families).has(spelling) or family.level == old @levels.size
   }
 
+  // A new word is only ever put with a headword from its own line.
+  claim if succeeds {
+    every spelling, family in @families {
+      (old @families).has(spelling)
+        or any line in entries.lines(text) { are_on_one_line(spelling, family, line.entry()) }
+    }
+  }
+
   new_entries = entries.lines(text).map(line => line.entry())
   var family_count = 0
   for at, entry in new_entries {
     invariant every done in new_entries[..at] {
       every term in done { @families.has(term.spelling) }
+    }
+
+    invariant every spelling, family in @families {
+      (old @families).has(spelling)
+        or any other in new_entries { are_on_one_line(spelling, family, other) }
     }
 
     if add_family(edit @families, entry, @levels.size) { family_count += 1 }
@@ -65,6 +83,10 @@ fn add_family(edit families: Map<Text, Family>, entry: Entry, level: Level) -> B
   claim every term in entry {
     (old families).has(term.spelling)
       or (families.get(term.spelling) is some(family) and family.level == level)
+  }
+
+  claim every spelling, family in families {
+    (old families).has(spelling) or are_on_one_line(spelling, family, entry)
   }
 
   head = entry.first_where(term => not families.has(term.spelling)) else return false
