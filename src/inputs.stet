@@ -23,6 +23,9 @@ pub fn find(place: Path, as_given: Str) -> Found {
     }
   }
 
+  // Unless it's the one file, the folder is really listed.
+  claim if succeeds { result.files.size == 1 or io.list_names(_) returned _ }
+
   if io.stat(place)?.kind != :folder {
     _ = io.stat(place) else fail io.error(place, :missing)
     return Found { files: [File { name: as_given.cut_last('/').1 else as_given, path: place }] }

@@ -57,6 +57,12 @@ fn main() -> u8 {
 // Returns 1 if a text had to be left out.
 fn run(options: Options) -> u8 {
   claim if succeeds { (result == 0) == (leave_out.calls.size == 0) }
+  claim before assess_each(given, _, _) {
+    any files_in(_, _) returned found {
+      given.map(file => file.name) == found.map(file => file.name)
+    }
+  }
+
   claim before Report.text(_, ranked) {
     any assess_each(_, _, _) returned assessed { is_permutation(ranked, assessed) }
   }
@@ -146,14 +152,33 @@ fn parse_file<T: Owned>(path: Path, parse: fn(Str) -> T fails entries.Mistake) -
 
 // The tables may be kept beside the lists or the texts, and mustn't be taken for one of them.
 fn files_in(place: cli.File, options: Options) -> List<inputs.File> {
+  // It only drops a file if it has found a table.
+  claim if succeeds {
+    any inputs.find(_, _) returned listed {
+      result.size == listed.files.size or is_same(_, _) returned true
+    }
+  }
+
+  // There's a message for each name that's passed over.
+  claim if succeeds {
+    any inputs.find(_, _) returned listed { complain.calls.size == listed.passed_over.size }
+  }
+
   found = inputs.find(place.path(), place.text())
-  for name in found.passed_over {
+  for at, name in found.passed_over {
+    invariant complain.calls.size == at
+
     complain("passed over {name} in {place.text()}: not a .txt file")
   }
 
-  files = found.files.filter(file => {
-    not is_same(options.endings, file.path) and not is_same(options.irregular, file.path)
-  })
+  var files = List<inputs.File>()
+  for at, file in found.files {
+    invariant files.size == at or is_same(_, _) returned true
+
+    if not is_same(options.endings, file.path) and not is_same(options.irregular, file.path) {
+      files.push(file)
+    }
+  }
 
   if files.is_empty() {
     fail Unusable { message: "{place.text()}: it has no .txt files" }
