@@ -5,6 +5,10 @@
 - **Who is the short list for?** The spec names no class. It's for a class that knows the lists up to `--class`, which is the easiest list unless the teacher says otherwise.
 - **What if a listed word is also an irregular form,** such as "saw" or "left"? The spec says that a listed word never goes to another family, so it keeps its own level, even where the text means "see" or "leave".
 - **Can a title end a sentence?** "Thanks, Prof. Suddenly he left" looks just like "Thanks, Prof. Lee". So after a Dr. or Prof. that doesn't open its sentence, a capital only shows a name if the word is in no listed family and the text never has it in lower case. That misses "We met Dr. Brown" unless Brown is shown elsewhere, and still takes an unlisted "Wombats" for a name in "Thanks, Prof. Wombats dig". Never trusting these titles would keep rule 3 there too, but would miss "We met Dr. Lee".
+- **Can a sentence start after a comma or a number?** It's taken not to, which finds the names in "Hello, Rose" and "In 1999 Mark left". But then "How" is a name in "Dear Anna, How are you?", as is "Read" in "Exercise 1 Read it", and so are the later words of the heading "The Wombat Strikes Back!". The alternative is to ask for more than a capital there, as after Dr.
+- **Should an unlisted word join a listed one that it only looks like?** It does, so "corner" is "corn" if no list has "corner", and likewise "caves" is "cafe" and "laid" is "lie". Listing the word stops that. The alternatives are to drop endings such as -er and -ly, or to take a dictionary of words that are never stripped.
+- **How freely may a phrase's words change?** Any form will do at either end, so "thank your mother" has "thank you" and "hardly works" is "hard work", unless "your" and "hardly" have their own lines. The alternative is to allow only plurals and verb forms, which the tables would have to mark.
+- **Does a hyphen matter?** A listed "well-known" matches "well known", but so a listed "would-be" matches "would be". A word that's broken across lines, as "vocab-" and "ulary", counts as two. The alternatives are to require a list's hyphen, and to rejoin halves that make a listed word.
 
 ## Rules that must always hold
 1. Every word in a text is counted once, including the words inside phrases.
@@ -17,7 +21,8 @@
 ## Other rules
 Words
 - Numbers, and anything else that starts with a digit, aren't words. "don't" and "a.m." are one word each, but the "A" of "1.A cat" is a word of its own. A hyphen parts two words, so a listed "well-known" is a phrase.
-- Case, the shape of an apostrophe, soft hyphens and ligatures make no difference to a word.
+- Case, the shape of an apostrophe, invisible marks such as soft hyphens, and ligatures make no difference to a word.
+- In every file, any of Unicode's line breaks ends a line, including CR alone.
 
 Families
 - A word that's listed twice belongs to the first line that lists it. The rest of the later line is a family of its own.

@@ -54,11 +54,11 @@ The proofs cover every run that finishes. Each says where it stops.
 
 **Counting.** Each word that's found is counted once: as a name, in its own family, or for a phrase. Each name and family has one count, which is of its own words and no others. Where words and numbers begin and end, so that no word is lost, is only tested. So are which unlisted words make one family, and the forms shown under *In the text*.
 
-**Phrases.** A word counts for a phrase only if it's in a run of words that spells a listed one, and then the whole run counts for it. In that run, a listed word stands only for itself or its family's headword, so "corner field" isn't "corn field". A form of a listed word isn't read as a shorter part of that word, unless that's the headword. It's only tested that punctuation breaks a run, that every phrase is found, and which of two overlapping ones wins.
+**Phrases.** A word counts for a phrase only if it's in a run of words that spells a listed one, and then the whole run counts for it. In that run, a listed word stands only for itself or its family's headword, so "corner field" isn't "corn field". A form of a listed word isn't read as a shorter part of that word, unless that's the headword. It's only tested that punctuation breaks a run, that every phrase is found, that a listed word stays whole across its hyphens, and which of two overlapping ones wins.
 
-**Families.** Each word read from a list has that list's level, unless an easier list has it already. Outside names and phrases, a listed word is counted in the family that lists it. An unlisted one goes to the first listed word that's one step away, if there is one, so "corners" stays with "corner". Every base that's tried is one step from an unlisted word, and not from a listed one. Reading the lines of lists and tables, what one step can be, and the choice among words that are further away are only tested.
+**Families.** Each word read from a list has that list's level, and a headword from its own line, unless an easier list has it already. Outside names and phrases, a listed word is counted in the family that lists it. An unlisted one goes to the first listed word that's one step away, if there is one, so "corners" stays with "corner". Every base that's tried is one step from an unlisted word, and not from a listed one. Reading the lines of lists and tables, what one step can be, and the choice among words that are further away are only tested.
 
-**Names.** A word is a name only if it has a capital, and the text also has it with a capital in the middle of a sentence. There it has to follow another word in the same line, across nothing but spaces, numbers, commas, semicolons, closing quotes, a hyphen, a slash, or the full stop of Mr, Mrs, Ms, Dr or Prof. Telling capitals and numbers, headings, a title that ends its sentence, and that real names are found, are only tested.
+**Names.** A word is a name only if it has a capital, and that name is counted at least once for a capital in the middle of a sentence. There it has to follow another word in the same line, across nothing but spaces, numbers, commas, semicolons, closing quotes beside one of those two, a hyphen, a slash, or the full stop of Mr, Mrs, Ms, Dr or Prof. Where lines end, telling capitals and numbers, headings, a title that ends its sentence, and that real names are found, are only tested.
 
 **The level.** A reader at a level knows the names, that list and the easier ones, and nothing else. The level needed is the easiest that reaches the goal, with no rounding, and a text is beyond the lists only if none does. A harder level never knows less.
 
@@ -66,6 +66,6 @@ The proofs cover every run that finishes. Each says where it stops.
 
 **The figures.** *Class knows*, *Share*, *So far* and *Reaches* are the true shares, rounded down. *So far* at a level is what a reader at that level knows, and each word is in one row of a text's levels. *Vocabulary*, "It takes N more", and that each figure is printed in its place are only tested.
 
-**The ranking.** Every file of a folder is taken as a text or listed as passed over, unless it's hidden. The texts that are assessed and those reported as left out add up to the number taken, and the exit code is 0 only if none was left out. The report is given just the assessed texts, and never one before another that needs an easier level. Skipping the tables, that each message is printed with the right name, and the order of ties are only tested.
+**The ranking.** Every file of a folder is found or passed over, unless it's hidden, and there are as many messages as files passed over. As many are taken as were found, unless one of them is a table. The texts that are assessed and those reported as left out add up to the number taken, and the exit code is 0 only if none was left out. The report is given just the assessed texts, and never one before another that needs an easier level. Telling a folder from a file, what's taken from a folder that holds a table, that each message is printed with the right name, and the order of ties are only tested.
 
 The command line and reading files are only tested too. Tests compare these with separate models, on drawn input: the family that a form joins, the phrases in a text, the counts of a story, and the program's whole report and messages for a folder. A script runs the program on 30,000 families and three million words. That takes about five seconds, and 500 MB for its text of two million words.
