@@ -23,9 +23,6 @@ proof fn gain_of_prefix(unknown: [Usage], size: Int) {
   require 0 <= size <= unknown.size, unknown.all_distinct(usage => usage.group)
   claim gain(unknown[..size].map(usage => usage.group), unknown)
     == unknown[..size].sum(usage => usage.count)
-
-  taught = unknown[..size].map(usage => usage.group)
-  prove every usage in unknown[..size] { taught.has(usage.group) }
 }
 
 proof fn no_choice_gains_more(taught: [Group], unknown: [Usage], size: Int) {
