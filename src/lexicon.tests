@@ -158,3 +158,5 @@ test "-es comes off only after the letters that take it" {
   expect forms.map(form => lexicon.headword(form))
     == ["bus", "box", "quiz", "church", "dish", "hero", "-"]
 }
+
+test "TVs is a form of TV" { expect graded(["TV"]).headword("tvs") == "TV" }
