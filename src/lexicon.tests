@@ -160,3 +160,11 @@ test "-es comes off only after the letters that take it" {
 }
 
 test "TVs is a form of TV" { expect graded(["TV"]).headword("tvs") == "TV" }
+
+test "any abbreviation takes a plural, though Mrs isn't one" {
+  letters = "abcdefghijklmnpqrtuvwxyz".char_list()
+  listed = letters.flat_map(letter => ["c{letter}", "{letter}vd"])
+  lexicon = graded([listed.join(";"), "Mr"])
+  for word in listed { expect lexicon.headword("{word}s") == word }
+  expect lexicon.headword("mrs") == "-"
+}
