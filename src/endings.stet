@@ -50,10 +50,12 @@ pub fn Endings.stems(self, spelling: Str) -> List<Text> {
   stems
 }
 
-// Keeps "as" from "a", and "wing" from "we", but allows "I'm" and "tries".
+// Keeps "as" from "a", and "wing" from "we", but allows "I'm" and "tries". A plural such as "TVs"
+// needs no vowel, though "Mrs" isn't one.
 fn is_enough_left(rest: Str, ending: Ending) -> Bool {
   if rest.is_empty() { return false }
   if ending.suffix.starts_with("'") or ending.replacement is not "" | "e" { return true }
+  if ending.suffix == "s" and rest.size >= 2 { return rest != "mr" }
   rest.size + ending.replacement.size >= 2 and rest.find_in(vowels) is not none
 }
 
