@@ -1,0 +1,79 @@
+// The owner's examples, each run through the real main and compared with its whole report.
+import server/scenarios { CommandResult, run_command, write_file }
+import ./main
+
+fn printed(report: Str) -> CommandResult { CommandResult { exit_code: 0, stdout: "{report}\n" } }
+
+test "a listed word that starts a sentence after a comma or a number is no name" with scenarios {
+  scenarios.run(main.main, autostart: false, () => {
+    write_file("lists/A1.txt", "dear\nhow\nbe\nyou\nit\n")
+    write_file("lists/A2.txt", "exercise\ndescribe\n")
+    write_file("texts/story.txt", "Dear Anna, How are you?\nExercise 1 Describe it.\n")
+    expect run_command("texts --lists lists --words") == printed("""
+      Levels, easiest first: A1, A2
+      Goal: know 95% of a text's words. The class knows up to A1.
+
+      Rank  Text       Words  Level needed  Vocabulary  Class knows  To teach
+         1  story.txt      8  A2                     7        75.0%         2
+
+      1. story.txt
+         Level  Families  Words  Share  So far
+         names         1      1  12.5%   12.5%
+         A1            5      5  62.5%   75.0%
+         A2            2      2  25.0%  100.0%
+
+         Likely names: Anna
+
+         Teach first  Level  Words  Reaches  In the text
+         exercise     A2         1    87.5%  exercise
+         describe     A2         1   100.0%  describe
+
+         All words  Level  Words  In the text
+         Anna       names      1  Anna
+         dear       A1         1  dear
+         how        A1         1  how
+         be         A1         1  are
+         you        A1         1  you
+         it         A1         1  it
+         exercise   A2         1  exercise
+         describe   A2         1  describe
+      """)
+  })
+}
+
+test "a name after a comma or a number is found if it's unlisted, or shown elsewhere"
+    with scenarios {
+  scenarios.run(main.main, autostart: false, () => {
+    write_file("lists/A1.txt", "hello\nwe\nmeet\nin\nleave\n")
+    write_file("lists/A2.txt", "rose\nmark\n")
+    write_file("texts/story.txt", "Hello, Rose. We met Rose. In 1999 Okafor left. Hello, Mark.\n")
+    expect run_command("texts --lists lists --words") == printed("""
+      Levels, easiest first: A1, A2
+      Goal: know 95% of a text's words. The class knows up to A1.
+
+      Rank  Text       Words  Level needed  Vocabulary  Class knows  To teach
+         1  story.txt     10  A2                     7        90.0%         1
+
+      1. story.txt
+         Level  Families  Words  Share  So far
+         names         2      3  30.0%   30.0%
+         A1            5      6  60.0%   90.0%
+         A2            1      1  10.0%  100.0%
+
+         Likely names: Rose, Okafor
+
+         Teach first  Level  Words  Reaches  In the text
+         mark         A2         1   100.0%  mark
+
+         All words  Level  Words  In the text
+         Rose       names      2  Rose
+         Okafor     names      1  Okafor
+         hello      A1         2  hello
+         we         A1         1  we
+         meet       A1         1  met
+         in         A1         1  in
+         leave      A1         1  left
+         mark       A2         1  mark
+      """)
+  })
+}
