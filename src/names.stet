@@ -22,7 +22,7 @@ pub fn find(text: [Word], in_phrase: [Phrase?], lexicon: Lexicon) -> List<Bool> 
   claim every at in 0..text.size {
     if result[at] {
       any other in 0..text.size {
-        result[other] and is_capital_mid_sentence(text[other], text[at].bare())
+        result[other] and has_telling_capital(text[other], text[at].bare(), lexicon)
       }
     }
   }
@@ -43,7 +43,7 @@ pub fn find(text: [Word], in_phrase: [Phrase?], lexicon: Lexicon) -> List<Bool> 
   for at, word in text {
     invariant every name in shown {
       any other in 0..text.size {
-        is_shown_at[other] and is_capital_mid_sentence(text[other], name)
+        is_shown_at[other] and has_telling_capital(text[other], name, lexicon)
       }
     }
 
@@ -60,8 +60,15 @@ pub fn find(text: [Word], in_phrase: [Phrase?], lexicon: Lexicon) -> List<Bool> 
   })
 }
 
-pub spec fn is_capital_mid_sentence(word: Word, name: Str) -> Bool {
-  word.is_mid_sentence and word.casing is :capital and word.bare() == name
+// The capital is in the middle of a sentence, and if that's in doubt, the word is in no listed
+// family.
+pub spec fn has_telling_capital(word: Word, name: Str, lexicon: Lexicon) -> Bool {
+  word.is_mid_sentence
+    and word.casing is :capital
+    and word.bare() == name
+    and if word.is_in_doubt {
+      lexicon.listed_family(word.spelling) is none and lexicon.listed_family(name) is none
+    }
 }
 
 // A word in all capitals may only be stressed, so it shows nothing. Nor does an ordinary word where

@@ -3,7 +3,7 @@ import ./fixtures { graded }
 fn names_in(text: Str) -> Text {
   all = words.split(text)
   var names = List<Str>()
-  lexicon = graded(["rose; brown; will; English; Englishman; American; Christmas"])
+  lexicon = graded(["rose; brown; will; let's; English; Englishman; American; Christmas"])
   for at, is_name in find(all, phrases.find(all, lexicon), lexicon) {
     if is_name { names.push(all[at].written) }
   }
@@ -213,3 +213,33 @@ test "a word's plural and possessive are names just if the word is" {
     expect (names_in("we like {form}.") == form) == (word is "Smith" | "Li")
   }
 }
+
+// Every way to put a comma, a number or both between two words of a sentence.
+fn commas_and_numbers() -> List<Text> {
+  gaps = [" ", "\u{a0}", "-", "/", "; ", ",", ", ", ",\" ", "’, "]
+  var leads = List<Text>()
+  for before in gaps {
+    if before.has(',') { leads.push(before) }
+    for number in ["1", "3rd", "1,000", "2 3"] {
+      for after in gaps { leads.push("{before}{number}{after}") }
+    }
+  }
+
+  leads
+}
+
+test "no comma or number makes a name of a word that's listed, or that's also in lower case" {
+  word = each("Will", "Browner", "Rose's", "Won't", "Let's", "Emus")
+  text = commas_and_numbers().map(lead => "we left{lead}{word} emus.\n").join("")
+  expect names_in(text).words().first() is none
+}
+
+test "no comma or number hides a name that's unlisted, shown elsewhere or a word further on" {
+  (between, name, elsewhere) =
+    each(("", "Tom", "Tom hid."), ("", "Rose", "ask Rose."), ("and ", "Rose", "Rose hid."))
+  leads = commas_and_numbers()
+  text = leads.map(lead => "we left{lead}{between}{name} sat.\n").join("") + elsewhere
+  expect names_in(text) == List.filled(leads.size + 1, name).join(" ")
+}
+
+test "a semicolon alone leaves no doubt" { expect names_in("we left; Rose sat.") == "Rose" }

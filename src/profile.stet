@@ -68,7 +68,7 @@ pub spec fn is_counted_rightly(groups: [Group], at: Int, text: [Word], lexicon: 
     some(:name(name)) => name == word.bare()
       and word.casing is not :lower
       and any other in 0..min(text.size, groups.size) {
-        names.is_capital_mid_sentence(text[other], name) and groups[other] == groups[at]
+        names.has_telling_capital(text[other], name, lexicon) and groups[other] == groups[at]
       }
     some(:family(family)) => families.belongs_to(word.spelling, family, lexicon)
       or is_counted_in_phrase(groups, at, text, lexicon)

@@ -83,6 +83,10 @@ spec fn goes_on(lead: [Text], before: Str) -> Bool {
   }
 }
 
+spec fn follows_comma_or_number(word: Word) -> Bool {
+  word.lead.size > 1 or any gap in word.lead { gap.has(',') }
+}
+
 spec fn as_printed(word: Word) -> [u8] {
   word.lead.flat_map(piece => piece.bytes) + word.written.bytes
 }
@@ -120,6 +124,7 @@ pub fn lines_of(text: Str) -> List<Str> {
 
 pub fn split(text: Str) -> List<Word> {
   claim every at in 0..result.size { is_read_rightly(result, at, lines_of(text)) }
+  claim every word in result { if follows_comma_or_number(word) { word.is_in_doubt } }
 
   var found = List<Word>(), line_end = LineEnd.stops
   for line in lines_of(text) {
@@ -151,6 +156,10 @@ fn add_line(edit found: List<Word>, line: Str, last_line: LineEnd) -> LineEnd {
     if found[at].is_mid_sentence {
       at > old found.size and goes_on(found[at].lead, found[at - 1].written)
     }
+  }
+
+  claim every word in found[old found.size..] {
+    if follows_comma_or_number(word) { word.is_in_doubt }
   }
 
   claim opens_line(found[old found.size..], line)
