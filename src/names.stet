@@ -76,11 +76,13 @@ pub spec fn has_telling_capital(word: Word, name: Str, lexicon: Lexicon) -> Bool
 fn shows_name(word: Word, in_lower_case: Set<Text>, lexicon: Lexicon) -> Bool {
   if not word.is_mid_sentence or word.casing is not :capital { return false }
   bare = word.bare()
-  if word.is_in_doubt and (in_lower_case.has(bare) or lexicon.listed_family(bare) is not none) {
-    return false
-  }
-
+  if word.is_in_doubt and (in_lower_case.has(bare) or is_listed(word, lexicon)) { return false }
   not words.is_small_word(bare) and not takes_capital(bare, lexicon.lists)
+}
+
+// A list may have "let's" without "let", and a table of endings may leave out 's.
+fn is_listed(word: Word, lexicon: Lexicon) -> Bool {
+  lexicon.listed_family(word.spelling) is not none or lexicon.listed_family(word.bare()) is not none
 }
 
 // A plural takes one if its singular does. No other ending comes off, or "Mayer" would be "May".

@@ -12,7 +12,8 @@ pub data Word {
   casing: Casing,
   // False wherever a sentence may begin, and in headings, since any word gets a capital there.
   is_mid_sentence: Bool,
-  // It follows a title that may have ended the sentence after all, as in "Thanks, Prof.".
+  // A sentence may begin here after all, since it follows a comma, a number, or a title as in
+  // "Thanks, Prof.".
   is_in_doubt: Bool,
   // Only a space or a hyphen parts it from the word before, so the two can be in one phrase.
   is_joined: Bool,
@@ -83,8 +84,9 @@ spec fn goes_on(lead: [Text], before: Str) -> Bool {
   }
 }
 
-spec fn follows_comma_or_number(word: Word) -> Bool {
-  word.lead.size > 1 or any gap in word.lead { gap.has(',') }
+// A comma or a number before a word leaves it in doubt.
+spec fn is_doubted_rightly(word: Word) -> Bool {
+  word.is_in_doubt or (word.lead.size == 1 and not word.lead[0].has(','))
 }
 
 spec fn as_printed(word: Word) -> [u8] {
@@ -124,7 +126,7 @@ pub fn lines_of(text: Str) -> List<Str> {
 
 pub fn split(text: Str) -> List<Word> {
   claim every at in 0..result.size { is_read_rightly(result, at, lines_of(text)) }
-  claim every word in result { if follows_comma_or_number(word) { word.is_in_doubt } }
+  claim every word in result { is_doubted_rightly(word) }
 
   var found = List<Word>(), line_end = LineEnd.stops
   for line in lines_of(text) {
@@ -158,14 +160,11 @@ fn add_line(edit found: List<Word>, line: Str, last_line: LineEnd) -> LineEnd {
     }
   }
 
-  claim every word in found[old found.size..] {
-    if follows_comma_or_number(word) { word.is_in_doubt }
-  }
-
+  claim every at in old found.size..found.size { is_doubted_rightly(found[at]) }
   claim opens_line(found[old found.size..], line)
 
   var rest = unicode.trim(line), is_first = true, is_mid_sentence = false, follows_word = false
-  var last_is_adjacent = false, last_is_inside = false, is_in_doubt = false
+  var last_is_adjacent = false, last_is_inside = false
   spec var lead: List<Text> = []
   loop {
     invariant (old found).is_prefix_of(found)
@@ -175,6 +174,7 @@ fn add_line(edit found: List<Word>, line: Str, last_line: LineEnd) -> LineEnd {
       }
     }
 
+    invariant every at in old found.size..found.size { is_doubted_rightly(found[at]) }
     invariant lead.size % 2 == 0
     invariant if follows_word { lead.size == 0 and found.size > old found.size }
     invariant if is_mid_sentence {
@@ -199,10 +199,9 @@ fn add_line(edit found: List<Word>, line: Str, last_line: LineEnd) -> LineEnd {
 
     is_joined = is_adjacent and not (is_first and casing is :capital)
     follows_title = follows_word and is_full_stop(gap) and ends_with_title(found, last_is_adjacent)
-    if follows_title {
-      is_in_doubt = last_is_inside and found.last()?.written is some("Dr" | "Prof")
-    }
-
+    is_in_doubt = gap.has(',')
+      or not follows_word
+      or (follows_title and last_is_inside and found.last()?.written is some("Dr" | "Prof"))
     is_mid_sentence = (is_mid_sentence and stays_in_sentence(gap)) or follows_title
     last_is_inside = is_mid_sentence or (is_first and last_line is not :stops)
     last_is_adjacent = is_adjacent
@@ -224,7 +223,6 @@ fn add_line(edit found: List<Word>, line: Str, last_line: LineEnd) -> LineEnd {
       })
 
       is_mid_sentence = true
-      is_in_doubt = false
       spec lead = []
     } else {
       spec lead = lead + [gap, written]
