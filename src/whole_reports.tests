@@ -77,3 +77,39 @@ test "a name after a comma or a number is found if it's unlisted, or shown elsew
       """)
   })
 }
+
+test "a word that's stuck to a footnote's number is counted" with scenarios {
+  scenarios.run(main.main, autostart: false, () => {
+    write_file("lists/A1.txt", "the\ncat\nsit\ndog\nleave\nat\non\nshe\nsee\nit\nin\n")
+    write_file(
+      "texts/story.txt",
+      "The cat sat.12The dog left at 3pm on the 3rd. 13She saw it in 3D.\n",
+    )
+    expect run_command("texts --lists lists --words") == printed("""
+      Levels, easiest first: A1
+      Goal: know 95% of a text's words. The class knows up to A1.
+
+      Rank  Text       Words  Level needed  Vocabulary  Class knows  To teach
+         1  story.txt     13  A1                    11       100.0%         0
+
+      1. story.txt
+         Level  Families  Words   Share  So far
+         A1           11     13  100.0%  100.0%
+
+         The class can read this now.
+
+         All words  Level  Words  In the text
+         the        A1         3  the
+         cat        A1         1  cat
+         sit        A1         1  sat
+         dog        A1         1  dog
+         leave      A1         1  left
+         at         A1         1  at
+         on         A1         1  on
+         she        A1         1  she
+         see        A1         1  saw
+         it         A1         1  it
+         in         A1         1  in
+      """)
+  })
+}
