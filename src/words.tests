@@ -123,3 +123,34 @@ test "no word is lost, cut or doubled" (pieces: List<(Sample, Gap)>) {
   text = pieces.map(((sample, gap)) => "{sample.text}{gap.text}").join("")
   expect split(text).map(word => word.written) == pieces.map(((sample, _)) => sample.text)
 }
+
+// All that's noted of each word.
+fn notes(text: Str) -> List<(Text, Casing, [Bool; 4])> {
+  split(text).map(word => {
+    (
+      word.spelling,
+      word.casing,
+      [word.is_mid_sentence, word.is_in_doubt, word.is_joined, word.follows_hyphen],
+    )
+  })
+}
+
+test "digits before a capital and a small letter are read as if a space followed them" (
+  pieces: List<(Sample, Gap)>,
+) {
+  before = pieces.last_items(3).map(((sample, gap)) => "{sample.text}{gap.text}").join("")
+  for number in ["1", "407", "1,000", "2.5", "٣", "12\u{2060}"] {
+    for word in ["The", "It’s", "McCoy", "Mp3", "Élan", "E\u{301}lan", "A\u{ad}way", "Dr. Lee"] {
+      expect notes("{before}{number}{word} left.") == notes("{before}{number} {word} left.")
+    }
+  }
+}
+
+test "an opening quote doesn't tie such a word to the digits" {
+  expect spellings("It sat.12{each("'", "‘", "`")}The dog left.") == "it sat the dog left"
+}
+
+test "other letters after digits are part of the number" {
+  expect spellings("3rd 3pm 3D 3PM 3D's 5kWh 1990'S") == ""
+  expect spellings("the mp3Player") == "the mp3player"
+}
