@@ -12,7 +12,8 @@
 
 ## Other rules
 Words
-- Numbers, and anything else that starts with a digit, aren't words. "don't" and "a.m." are one word each, but the "A" of "1.A cat" is a word of its own. A hyphen parts two words, so a listed "well-known" is a phrase.
+- Numbers, and anything else that starts with a digit, aren't words. But leading digits that are followed by a capital and then a lower-case letter are read as if a space came after them, so "12The" and "12‘The" have a word, while "3rd", "3D" and "12A" don't.
+- "don't" and "a.m." are one word each, but the "A" of "1.A cat" is a word of its own. A hyphen parts two words, so a listed "well-known" is a phrase.
 - A word that's broken across lines, as "vocab-" and "ulary", counts as two.
 - Case, the shape of an apostrophe, invisible marks such as soft hyphens, and ligatures make no difference to a word.
 - In every file, any of Unicode's line breaks ends a line, including CR alone.

@@ -56,12 +56,12 @@ spec fn is_spaces(text: Str) -> Bool {
   every c in text.chars { unicode.category(c) is :space_separator }
 }
 
-// A hyphen, a slash or a comma alone, or else spaces after any commas, semicolons and closing
-// quotes. A quote needs a comma or a semicolon with it, since speech may end its sentence.
+// Nothing, a hyphen, a slash or a comma alone, or else spaces after any commas, semicolons and
+// closing quotes. A quote needs a comma or a semicolon with it, since speech may end its sentence.
 spec fn is_inner_gap(gap: Str) -> Bool {
   opaque
 
-  gap is "-" | "\u{2010}" | "\u{2011}" | "/" | "," or any marks: Text, spaces: Text {
+  gap is "" | "-" | "\u{2010}" | "\u{2011}" | "/" | "," or any marks: Text, spaces: Text {
     gap.bytes == marks.bytes + spaces.bytes
       and (every c in marks.chars { c is ',' | ';' | '"' | '”' | '\'' | '’' | 'ʼ' })
       and (marks.size == 0 or any c in marks.chars { c is ',' | ';' })
@@ -239,9 +239,13 @@ fn end_of_line(gap: Str, follows_word: Bool) -> LineEnd {
 }
 
 // Splits off the word or number that `text` starts with. It keeps the apostrophe in "don't", and
-// the inner full stop in "a.m.".
+// the inner full stop in "a.m.". A footnote's number ends before the next word, as in "12The".
 fn split_word(text: Str) -> (Str, Str) {
   claim result.0.bytes + result.1.bytes == text.bytes
+
+  (digits, after_digits) =
+    unicode.split_prefix_where(text, c => unicode.is_digit(c) or is_invisible(c))
+  if not digits.is_empty() and starts_like_sentence(after_digits) { return (digits, after_digits) }
 
   var size = 0, is_initials = starts_with_letter(text)
   loop {
@@ -265,6 +269,16 @@ fn starts_with_letter(text: Str) -> Bool {
   text.bytes.decode_char(0) is some((c, _)) and unicode.is_letter(c)
 }
 
+// With a capital and then a small letter, after any opening quote.
+fn starts_like_sentence(text: Str) -> Bool {
+  (_, unquoted) = unicode.split_prefix_where(text, is_apostrophe)
+  (first, size) = unquoted.bytes.decode_char(0) else return false
+  (_, rest) = unicode.split_prefix_where(unquoted[size..], is_accent_or_invisible)
+  unicode.is_upper(first)
+    and rest.bytes.decode_char(0) is some((second, _))
+    and unicode.is_lower(second)
+}
+
 fn starts_with_initial(text: Str) -> Bool {
   starts_with_letter(text) and unicode.split_prefix_where(text, is_inside_word).0.size == 1
 }
@@ -275,8 +289,10 @@ fn is_letter_or_digit(c: Char) -> Bool {
   (unicode.is_letter(c) or unicode.is_digit(c)) and not is_apostrophe(c)
 }
 
-fn is_inside_word(c: Char) -> Bool {
-  is_letter_or_digit(c) or is_invisible(c) or unicode.category(c) is :nonspacing_mark
+fn is_inside_word(c: Char) -> Bool { is_letter_or_digit(c) or is_accent_or_invisible(c) }
+
+fn is_accent_or_invisible(c: Char) -> Bool {
+  is_invisible(c) or unicode.category(c) is :nonspacing_mark
 }
 
 // Soft hyphens, joiners and the like. A space of no width still parts two words.
@@ -292,12 +308,12 @@ fn is_hyphen(gap: Str) -> Bool { gap is "-" | "\u{2010}" | "\u{2011}" }
 
 // Names what can't begin a sentence, so that unfamiliar punctuation never makes a name. A quote
 // closes speech if a space follows it, and then ends the sentence unless it has a comma or a
-// semicolon.
+// semicolon. The empty gap in "1999Okafor" stands for a space.
 fn stays_in_sentence(gap: Str) -> Bool {
   claim if result { is_inner_gap(gap) }
 
   (marks, spaces) = unicode.split_prefix_where(gap, c => not is_space(c))
-  if spaces.is_empty() { return is_hyphen(gap) or gap is "," | "/" }
+  if spaces.is_empty() { return is_hyphen(gap) or gap is "" | "," | "/" }
   marks.chars.all(c => c is ',' | ';' | '"' | '”' | '\'' | '’' | 'ʼ')
     and (marks.is_empty() or marks.chars.any(c => c is ',' | ';'))
     and spaces.chars.all(is_space)
