@@ -113,3 +113,47 @@ test "a word that's stuck to a footnote's number is counted" with scenarios {
       """)
   })
 }
+
+test "a list's hyphen matches only a hyphen, and its space matches either" with scenarios {
+  scenarios.run(main.main, autostart: false, () => {
+    write_file("lists/A1.txt", "a\nwould\nbe\nactor\nstory\nin\nmake\nup\nbus stop\n")
+    write_file("lists/A2.txt", "make up\nwell-known: well known\n")
+    write_file("lists/C1.txt", "would-be\nmake-up\n")
+    write_file(
+      "texts/story.txt",
+      "A would-be actor would be well known. Actors make up a bus-stop story in make-\nup.\n",
+    )
+    expect run_command("texts --lists lists --words") == printed("""
+      Levels, easiest first: A1, A2, C1
+      Goal: know 95% of a text's words. The class knows up to A1.
+
+      Rank  Text       Words  Level needed  Vocabulary  Class knows  To teach
+         1  story.txt     18  C1                    13        55.5%         4
+
+      1. story.txt
+         Level  Families  Words  Share  So far
+         A1            7     10  55.5%   55.5%
+         A2            2      4  22.2%   77.7%
+         C1            2      4  22.2%  100.0%
+
+         Teach first  Level  Words  Reaches  In the text
+         well-known   A2         2    66.6%  well known
+         make up      A2         2    77.7%  make up
+         would-be     C1         2    88.8%  would-be
+         make-up      C1         2   100.0%  make-up
+
+         All words   Level  Words  In the text
+         a           A1         2  a
+         actor       A1         2  actor, actors
+         bus stop    A1         2  bus-stop
+         would       A1         1  would
+         be          A1         1  be
+         story       A1         1  story
+         in          A1         1  in
+         well-known  A2         2  well known
+         make up     A2         2  make up
+         would-be    C1         2  would-be
+         make-up     C1         2  make-up
+      """)
+  })
+}
