@@ -148,3 +148,61 @@ test "a listed word with a hyphen stays whole, in any form and after any word" {
 test "a phrase may still end at the hyphen of a word that isn't listed" {
   expect phrases_in("bus stop-like") == "bus stop|bus stop|-"
 }
+
+// What can part two words of a text, and how a phrase's form shows it, if a phrase can cross it.
+table Parting     | text: Str         | shown: Str? {
+  space           | " "               | " "
+  wide_space      | " \u{a0}"         | " "
+  wrap            | "\n"              | " "
+  hyphen          | "-"               | "-"
+  typeset_hyphen  | "\u{2010}"        | "-"
+  hard_hyphen     | "\u{2011}"        | "-"
+  wrapped_hyphen  | "-\n"             | "-"
+  indented_hyphen | "\u{2010} \r\n  " | "-"
+  dash            | " - "             | none
+  wrapped_dash    | " -\n"            | none
+  paragraph       | "-\n\n"           | none
+}
+
+table Link    | text: Str {
+  space       | " "
+  hyphen      | "-"
+  hard_hyphen | "\u{2011}"
+}
+
+// Ways to list "fox owl yak", each at its own level.
+type Listings = List<(Link, Link)> where it.size <= 5
+
+test "of the entries whose hyphens the text has, the one with most wins, and then the first" (
+  listings: Listings,
+  is_plural: Bool,
+) {
+  listed = listings.map(((first, second)) => "fox{first.text}owl{second.text}yak")
+  lexicon = graded(listed.map(entry => entry[..]))
+  last = if is_plural { "yaks" } else { "yak" }
+  for before in Parting.all {
+    for after in Parting.all {
+      var expected: Phrase? = none, most_hyphens = -1
+      for level, (first, second) in listings {
+        (some(left), some(right)) = (before.shown, after.shown) else break
+        fits = (first is :space or left == "-") and (second is :space or right == "-")
+        hyphens = [first, second].count(link => link is not :space)
+        if fits and hyphens > most_hyphens {
+          most_hyphens = hyphens
+          family = Family { headword: listed[level], level }
+          expected = Phrase { family, form: "fox{left}owl{right}{last}" }
+        }
+      }
+
+      text = "fox{before.text}owl{after.text}{last}"
+      expect find(words.split(text), lexicon) == [expected, expected, expected]
+    }
+  }
+}
+
+test "a listed word stays whole across a hyphen that ends a line" {
+  lexicon = graded(["go on; go by", "on-line; by-product"])
+  (text, compound) = each(("go on-\nline", "on-line"), ("go by-\nproducts", "by-product"))
+  expect find(words.split(text), lexicon).map(phrase => phrase?.family.headword else "-")
+    == ["-", compound, compound]
+}
