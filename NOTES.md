@@ -1,5 +1,8 @@
 # Notes
 
+## Open questions
+- **Should a phrase cross a hyphen that ends a line, if a capital follows?** It doesn't, as at any other line break, so a listed "Anglo-Saxon" isn't found where a line ends with "Anglo-". The alternative is to let that hyphen outweigh the capital.
+
 ## Rules that must always hold
 1. Every word in a text is counted once, including the words inside phrases, whatever marks stand around it.
 2. A listed word is never stripped down to another family, so "corner" never becomes "corn".
@@ -28,6 +31,7 @@ Families
 
 Phrases
 - The words of a phrase count at the phrase's level, and not at their own. The phrase that starts first wins, and then the longest, but it can't end inside a listed word that the text writes with a hyphen, as in "go on-line". A phrase wins over a name, and its capitals show none.
+- A hyphen in a list matches only a hyphen in the text, including one that ends a line, and a space in a list matches either. So "make up" and "make-up" are different entries. Where entries that differ only in hyphens both match, the one with more hyphens wins, and then the first listed.
 - A phrase's first word may be in any form. So may its last, unless it starts with a small word, as "of course" does, and no hyphen comes before that last word. Any form will do, so "thank your mother" has "thank you", unless "your" has its own line.
 - A form of a listed word isn't cut shorter than that word to fit a phrase, so "law suites" isn't "law suit" if "suite" is listed. It may be read as another word, as in "tea leaves".
 - A phrase's words have to be side by side, so "give it up" isn't found. It may cross a hyphen, or a line break that no capital follows.
@@ -44,5 +48,6 @@ The report
 - Texts at the same level go by the share that the class knows, and then by name. Texts beyond the lists come last.
 - The short list is for a class that knows the lists up to `--class`.
 - In a short list, a phrase is worth all its words. Ties go to the easier level, and then to the family that comes first in the text.
+- *In the text* shows a phrase with the text's hyphens.
 - A table cuts a headword to 60 columns, and shows its forms whole.
 - Hidden files are skipped silently, as is a table that's kept in the folder of lists or texts. Anything else that isn't a .txt file is named on standard error, and doesn't change the exit code.

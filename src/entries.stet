@@ -12,10 +12,12 @@ pub data Mistake { line_number: Int, problem: Problem }
 
 pub data Line { number: Int, text: Str }
 
-// A word or a set phrase. A phrase's spelling has one space between its words.
+// A word or a set phrase. A phrase's spelling has one space or hyphen between its words.
 pub data Term { written: Text, spelling: Text, has_capital: Bool }
 
-pub fn Term.is_phrase(self) -> Bool { @spelling.has(' ') }
+pub const links = ascii_set(" -")
+
+pub fn Term.is_phrase(self) -> Bool { @spelling.find_in(links) is not none }
 
 // The headword comes first.
 pub type Entry = List<Term> where it.size > 0
@@ -54,6 +56,5 @@ fn read_term(text: Str) -> Term? {
   is_bare = written.starts_with(first.written)
     and unicode.trim_where(written, c => c is '.' | '!' | '?').ends_with(last.written)
   if not is_bare or not parts[1..].all(part => part.is_joined) { return none }
-  spelling = parts.map(part => part.spelling).join(" ")
-  Term { written, spelling, has_capital: first.casing is not :lower }
+  Term { written, spelling: words.spell_run(parts), has_capital: first.casing is not :lower }
 }

@@ -10,7 +10,8 @@ test "blank lines and comments are skipped, and lines keep their numbers" {
 test "an entry is a headword and its members" {
   expect spellings("Happy : unhappy,happiness,") == ["happy", "unhappy", "happiness"]
   expect spellings("in  spite of") == ["in spite of"]
-  expect spellings("email: e-mail") == ["email", "e mail"]
+  expect spellings("email: e-mail") == ["email", "e-mail"]
+  expect spellings("well\u{2011}known: well known") == ["well-known", "well known"]
   expect spellings("a.m.: Mr., o’clock") == ["a.m", "mr", "o'clock"]
 }
 

@@ -23,6 +23,6 @@ test "a form keeps each of its bases" {
 }
 
 test "a line has to give one word and its forms" {
-  line = each("went", "go went", "went -> go", "go: went gone", "go, went")
+  line = each("went", "go went", "went -> go", "go: went gone", "go, went", "passer-by: passers-by")
   expect read(line) fails entries.Mistake { line_number: 1, problem: :bad_irregular }
 }

@@ -13,12 +13,47 @@ pub type Lists {
   pub readonly with_capital: Set<Text> = Set(),      // spellings such as "english"
   // For each word that starts a phrase, the number of words in the longest one.
   pub readonly longest_phrase: Map<Text, Int> = Map(),
+  // The phrases that differ only in hyphens, in the order listed, by their spelling with spaces.
+  alike: Map<Text, List<Text>> = Map(),
 }
   claim every _, family in @families { family.level is some(level) and level < @levels.size }
 
 pub data Grade { name: Text, family_count: Int }
 
 pub fn Lists.new() -> Lists { Lists {} }
+
+// A list's space matches a space or a hyphen in the text. All else, even a hyphen, matches only
+// itself.
+pub spec fn matches(phrase: [u8], in_text: [u8]) -> Bool {
+  opaque
+
+  phrase.size == in_text.size and every at in 0..phrase.size {
+    phrase[at] == in_text[at] or (phrase[at] == ' ' and in_text[at] == '-')
+  }
+}
+
+// Looks up words that are spelled with the text's spaces and hyphens. Of the phrases that match,
+// the one with the most hyphens wins, and then the first listed.
+pub fn Lists.phrase_family(self, in_text: Str) -> Family? {
+  claim if result is some(family) {
+    any phrase, listed in @families { listed == family and matches(phrase.bytes, in_text.bytes) }
+  }
+
+  if not in_text.has('-') { return @families.get(in_text) }
+  alike = try @alike.get(in_text.replace("-", " "))
+  fitting = alike.filter(phrase => fits(phrase, in_text))
+  @families[try fitting.max_by(phrase => phrase.count("-"))]
+}
+
+fn fits(phrase: Str, in_text: Str) -> Bool {
+  require phrase.size == in_text.size
+
+  for at, byte in phrase.bytes {
+    if byte != in_text[at] and (byte, in_text[at]) is not (' ', '-') { return false }
+  }
+
+  true
+}
 
 spec fn are_on_one_line(spelling: Str, family: Family, entry: Entry) -> Bool {
   (any term in entry { term.spelling == spelling })
@@ -65,8 +100,10 @@ pub fn Lists.add_level(edit self, name: Str, text: Str) {
     for term in entry {
       if term.has_capital { @with_capital.add(term.spelling) }
       if term.is_phrase() {
-        edit longest = @longest_phrase.get_or_insert(term.spelling.cut(' ').0, 0)
-        longest = max(longest, term.spelling.count(" ") + 1)
+        parts = term.spelling.split_in(entries.links).list()
+        edit longest = @longest_phrase.get_or_insert(parts[0], 0)
+        longest = max(longest, parts.size)
+        @alike.get_or_insert(parts.join(" "), []).push_unique(term.spelling)
       }
     }
   }

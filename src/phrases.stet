@@ -26,7 +26,13 @@ pub spec fn stands_for(spelling: Str, form: Str, lexicon: Lexicon) -> Bool {
     or (forms.has(form) and not base.starts_with(form))
 }
 
-spec fn inner_words(run: [Word]) -> [u8] { run.flat_map(word => [' '] + word.spelling.bytes) }
+spec fn link_before(word: Word) -> [u8] {
+  if word.follows_hyphen { ['-'] } else { [' '] }
+}
+
+spec fn inner_words(run: [Word]) -> [u8] {
+  run.flat_map(word => link_before(word) + word.spelling.bytes)
+}
 
 // Whether these words, side by side and with none left over, spell a phrase of that family.
 pub spec fn spells(run: [Word], family: Family, lexicon: Lexicon) -> Bool {
@@ -39,8 +45,13 @@ pub spec fn spells(run: [Word], family: Family, lexicon: Lexicon) -> Bool {
         and stands_for(run[run.size - 1].spelling, closing, lexicon)
         and any phrase, listed in lexicon.lists.families {
           listed == family
-            and phrase.bytes
-              == opening.bytes + inner_words(run[1..run.size - 1]) + [' '] + closing.bytes
+            and lists.matches(
+              phrase.bytes,
+              opening.bytes
+                + inner_words(run[1..run.size - 1])
+                + link_before(run[run.size - 1])
+                + closing.bytes,
+            )
         }
     }
 }
@@ -86,7 +97,7 @@ pub fn find(text: [Word], lexicon: Lexicon) -> List<Phrase?> {
     })
 
     if longest_match(rest, openings, lexicon) is some(found) {
-      form = rest[..found.word_count].map(word => word.spelling).join(" ")
+      form = words.spell_run(rest[..found.word_count])
       phrases.grow_by(found.word_count, Phrase { family: found.family, form })
       prove every at in before.size..phrases.size {
         is_whole_phrase_or_none(phrases, at, text, lexicon)
@@ -129,12 +140,12 @@ fn longest_match(text: [Word], openings: [Text], lexicon: Lexicon) -> Match? {
 
       prove every closing in closings { stands_for(word.spelling, closing, lexicon) }
       for closing in closings {
-        family = lexicon.lists.families.get("{so_far} {closing}") else continue
+        family = lexicon.lists.phrase_family("{so_far}{word.link()}{closing}") else continue
         if ends_inside_listed_word(text, at, lexicon) { continue }
         if at + 1 > (best?.word_count else 0) { best = Match { family, word_count: at + 1 } }
       }
 
-      so_far.add(" {word.spelling}")
+      so_far.add("{word.link()}{word.spelling}")
     }
   }
 
@@ -148,8 +159,8 @@ fn ends_inside_listed_word(text: [Word], last: Int, lexicon: Lexicon) -> Bool {
   longest = lexicon.lists.longest_phrase.get(text[start].spelling) else return false
   for end in last + 1..min(start + longest, text.size) {
     if not text[end].follows_hyphen { break }
-    spelling = text[start..=end].map(word => word.spelling).join(" ")
-    if lexicon.listed_family(spelling) is not none { return true }
+    forms = lexicon.forms(words.spell_run(text[start..=end]))
+    if forms.any(form => lexicon.lists.phrase_family(form) is not none) { return true }
   }
 
   false

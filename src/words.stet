@@ -17,15 +17,26 @@ pub data Word {
   is_in_doubt: Bool,
   // Only a space or a hyphen parts it from the word before, so the two can be in one phrase.
   is_joined: Bool,
-  follows_hyphen: Bool,
+  follows_hyphen: Bool,  // which may end the line before
   // What its line has between the word before and this one: a gap, or gaps with numbers between.
   lead: ProofOnly<List<Text>>,
 }
 
-// Whether a line ends with a word that a phrase can run on from, with a comma, or in another way.
-type LineEnd = runs_on | pauses | stops
+// Whether a line ends with a word that a phrase can run on from, with such a word and a hyphen,
+// with a comma, or in another way.
+type LineEnd = runs_on | hyphen | pauses | stops
 
 pub fn Word.bare(self) -> Str { without_contraction(@spelling) }
+
+// What comes before the word in a phrase.
+pub fn Word.link(self) -> Str {
+  if @follows_hyphen { "-" } else { " " }
+}
+
+// Spells words that are side by side, with one space or hyphen between each two.
+pub fn spell_run(run: [Word]) -> Text {
+  run[0].spelling + run[1..].map(word => word.link() + word.spelling).join("")
+}
 
 // Turns "Anna's" and "Anna'll" into "Anna", but leaves "O'Brien" whole.
 pub fn without_contraction(spelling: Str) -> Str {
@@ -192,7 +203,7 @@ fn add_line(edit found: List<Word>, line: Str, last_line: LineEnd) -> LineEnd {
     (written, after_word) = split_word(after_gap)
     casing = casing_of(written)
     is_adjacent = if is_first {
-      last_line is :runs_on and gap.is_empty()
+      last_line is :runs_on | :hyphen and gap.is_empty()
     } else {
       follows_word and (is_hyphen(gap) or gap.chars.all(is_space))
     }
@@ -218,7 +229,7 @@ fn add_line(edit found: List<Word>, line: Str, last_line: LineEnd) -> LineEnd {
         is_mid_sentence,
         is_in_doubt,
         is_joined,
-        follows_hyphen: is_joined and is_hyphen(gap),
+        follows_hyphen: is_joined and (is_hyphen(gap) or (is_first and last_line is :hyphen)),
         lead: proof_only(lead + [gap]),
       })
 
@@ -234,7 +245,8 @@ fn add_line(edit found: List<Word>, line: Str, last_line: LineEnd) -> LineEnd {
 }
 
 fn end_of_line(gap: Str, follows_word: Bool) -> LineEnd {
-  if follows_word and (gap.is_empty() or is_hyphen(gap)) { return :runs_on }
+  if follows_word and gap.is_empty() { return :runs_on }
+  if follows_word and is_hyphen(gap) { return :hyphen }
   if gap == "," { :pauses } else { :stops }
 }
 
