@@ -157,3 +157,37 @@ test "a list's hyphen matches only a hyphen, and its space matches either" with 
       """)
   })
 }
+
+test "a letter, a hyphen and a word are one word" with scenarios {
+  scenarios.run(main.main, autostart: false, () => {
+    write_file("lists/A1.txt", "I\na\nget\n")
+    write_file("lists/A2.txt", "T-shirt\nemail: e-mail\n")
+    write_file("texts/story.txt", "My T-shirts got an X-ray. I-I got e-mails.\n")
+    expect run_command("texts --lists lists --words") == printed("""
+      Levels, easiest first: A1, A2
+      Goal: know 95% of a text's words. The class knows up to A1.
+
+      Rank  Text       Words  Level needed  Vocabulary  Class knows  To teach
+         1  story.txt      9  beyond A2         over 5        66.6%         3
+
+      1. story.txt
+         Level     Families  Words  Share  So far
+         A1               3      6  66.6%   66.6%
+         A2               2      2  22.2%   88.8%
+         unlisted         1      1  11.1%  100.0%
+
+         Teach first  Level     Words  Reaches  In the text
+         T-shirt      A2            1    77.7%  t-shirts
+         email        A2            1    88.8%  e-mails
+         x-ray        unlisted      1   100.0%  x-ray
+
+         All words  Level     Words  In the text
+         I          A1            3  i, my
+         get        A1            2  got
+         a          A1            1  an
+         T-shirt    A2            1  t-shirts
+         email      A2            1  e-mails
+         x-ray      unlisted      1  x-ray
+      """)
+  })
+}
