@@ -26,3 +26,7 @@ test "a line has to give one word and its forms" {
   line = each("went", "go went", "went -> go", "go: went gone", "go, went", "passer-by: passers-by")
   expect read(line) fails entries.Mistake { line_number: 1, problem: :bad_irregular }
 }
+
+test "a letter, a hyphen and a word are one word here too" {
+  expect read("e-mouse: e-mice").bases == Map.of_pairs([("e-mice", ["e-mouse"])])
+}

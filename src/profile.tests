@@ -39,3 +39,37 @@ test "a capital in a listed phrase doesn't make a sentence's first word a name" 
   expect counts("to the United Kingdom. United wombats.")
     == "to@0 1, the@0 1, United Kingdom@1 2, united@-1 1, wombats@-1 1"
 }
+
+test "with any letter and hyphen before it, a word has one family for its forms, and is no name" {
+  hyphen = each("-", "\u{2010}", "\u{2011}")
+  lexicon = graded(["the; ray", "T{hyphen}ray; e-ray"])
+  for letter in "bcdefghjklmnopqrstuvwxyz".chars {
+    capital = "{letter}".upper_ascii()
+    text = "the {capital}-ray the {capital}-Rays the {capital}-ray's the {letter}-rayed."
+    usages = of(words.split(text.replace("-", hyphen)), lexicon).usages
+    expect usages.map(usage => usage.count) == [4, 4]
+    usage = usages[1]
+    expect not usage.is_name()
+    expect usage.level() == if letter is 't' | 'e' { 1 } else { none }
+    expect usage.forms.keys() == ["", "s", "'s", "ed"].map(ending => "{letter}-ray{ending}")
+  }
+}
+
+fn counts_with(list: Str, text: Str) -> Text {
+  of(words.split(text), graded([list])).usages.map(describe).join(", ")
+}
+
+// Such a word follows the rules for a list's hyphens and spaces, alone or in a phrase.
+test counts_with {
+  "e-mail", "e mail"                              => "e@-1 1, mail@-1 1"
+  "e-mail", "e-\nmails"                           => "e-mail@0 2"
+  "X-ray", "anti-X-ray"                           => "anti@-1 1, X-ray@0 2"
+  "e mail", "e-mail, e-mails, e mail"             => "e mail@0 4"
+  "e mail; e-mail", "e-mails, e mails"            => "e-mail@0 1, e mail@0 2"
+  "e-mail address", "e-mail addresses"            => "e-mail address@0 2"
+  "e mail address", "e-mail address"              => "e mail address@0 2"
+  "e-mail address", "e mail address"              => "e@-1 1, mail@-1 1, address@-1 1"
+  "chest X-ray; X-ray", "chest X-rays"            => "chest X-ray@0 2"
+  "A-level", "A-levels, a level"                  => "A-level@0 2, a@-1 1, level@-1 1"
+  "red T-shirt; T-shirt-like", "red T-shirt-like" => "red@-1 1, T-shirt-like@0 2"
+}

@@ -154,3 +154,51 @@ test "other letters after digits are part of the number" {
   expect spellings("3rd 3pm 3D 3PM 3D's 5kWh 1990'S") == ""
   expect spellings("the mp3Player") == "the mp3player"
 }
+
+table Part    | text: Str   | takes_next: Bool {
+  small       | "e"         | true
+  capital     | "T"         | true
+  greek       | "β"         | true
+  accented    | "A\u{301}"  | true
+  joiner      | "x\u{2060}" | true
+  a           | "a"         | false
+  capital_a   | "A"         | false
+  i           | "i"         | false
+  capital_i   | "I"         | false
+  word        | "ray"       | false
+  with_digit  | "B2"        | false
+  contraction | "it’s"      | false
+  initials    | "U.S"       | false
+}
+
+table Link        | text: Str  | is_hyphen: Bool | ends_in_hyphen: Bool {
+  hyphen          | "-"        | true            | true
+  typeset_hyphen  | "\u{2010}" | true            | true
+  hard_hyphen     | "\u{2011}" | true            | true
+  wrapped_hyphen  | "-\n"      | false           | true
+  double_hyphen   | "--"       | false           | true
+  hyphened_number | "-52-"     | false           | true
+  number          | "-52 "     | false           | false
+  open_hyphen     | "- "       | false           | false
+  dash            | "–"        | false           | false
+  space           | " "        | false           | false
+  line            | "\n"       | false           | false
+}
+
+test "just a letter with no hyphen before it takes a hyphen and the next word" (
+  pieces: List<(Part, Link)>,
+) {
+  var expected = List<Text>(), word = ""
+  for at, (part, link) in pieces {
+    word.add(part.text)
+    follows_hyphen = at > 0 and pieces[at - 1].1.ends_in_hyphen
+    if part.takes_next and link.is_hyphen and not follows_hyphen and at + 1 < pieces.size {
+      word.add(link.text)
+    } else {
+      expected.push(replace(edit word, ""))
+    }
+  }
+
+  text = pieces.map(((part, link)) => "{part.text}{link.text}").join("")
+  expect split(text).map(found => "{found.written}") == expected
+}
