@@ -13,11 +13,7 @@ pub data Mistake { line_number: Int, problem: Problem }
 pub data Line { number: Int, text: Str }
 
 // A word or a set phrase. A phrase's spelling has one space or hyphen between its words.
-pub data Term { written: Text, spelling: Text, has_capital: Bool }
-
-pub const links = ascii_set(" -")
-
-pub fn Term.is_phrase(self) -> Bool { @spelling.find_in(links) is not none }
+pub data Term { written: Text, spelling: Text, has_capital: Bool, is_phrase: Bool }
 
 // The headword comes first.
 pub type Entry = List<Term> where it.size > 0
@@ -56,5 +52,10 @@ fn read_term(text: Str) -> Term? {
   is_bare = written.starts_with(first.written)
     and unicode.trim_where(written, c => c is '.' | '!' | '?').ends_with(last.written)
   if not is_bare or not parts[1..].all(part => part.is_joined) { return none }
-  Term { written, spelling: words.spell_run(parts), has_capital: first.casing is not :lower }
+  Term {
+    written,
+    spelling: words.spell_run(parts),
+    has_capital: first.casing is not :lower,
+    is_phrase: parts.size > 1,
+  }
 }

@@ -86,8 +86,14 @@ pub fn Lexicon.forms(self, spelling: Str) -> List<Text> {
   forms
 }
 
-// An irregular form has no ending to take off, so "better" doesn't come from "bet".
+// An irregular form has no ending to take off, so "better" doesn't come from "bet". A list's space
+// matches a hyphen, so the word "e-mail" comes from a listed "e mail".
 fn Lexicon.bases(self, spelling: Str) -> List<Text> {
+  if spelling.has('-') {
+    spaced = spelling.replace("-", " ")
+    if @lists.families.has(spaced) { return [spaced] }
+  }
+
   @irregular.bases.get(spelling)
     else @endings.stems(spelling).filter(stem => spelling.has('\'') or @takes_endings(stem))
 }

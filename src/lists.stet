@@ -1,6 +1,8 @@
 // The graded word lists.
 import ./entries { Entry }
 
+const links = ascii_set(" -")
+
 // The position of a list, where 0 is the easiest.
 pub type Level = Size
 
@@ -11,8 +13,8 @@ pub type Lists {
   pub readonly levels: List<Grade> = [],
   pub readonly families: Map<Text, Family> = Map(),  // by the spelling of each word and phrase
   pub readonly with_capital: Set<Text> = Set(),      // spellings such as "english"
-  // For each word that starts a phrase, the number of words in the longest one.
-  pub readonly longest_phrase: Map<Text, Int> = Map(),
+  // Spaces and hyphens cut a phrase into parts. For each first part, the most that a phrase has.
+  most_parts: Map<Text, Int> = Map(),
   // The phrases that differ only in hyphens, in the order listed, by their spelling with spaces.
   alike: Map<Text, List<Text>> = Map(),
 }
@@ -21,6 +23,9 @@ pub type Lists {
 pub data Grade { name: Text, family_count: Int }
 
 pub fn Lists.new() -> Lists { Lists {} }
+
+// The most words that a phrase can have if it starts with this one, or none if no phrase can.
+pub fn Lists.longest_phrase(self, first: Str) -> Int? { @most_parts.get(first.cut('-').0) }
 
 // A list's space matches a space or a hyphen in the text. All else, even a hyphen, matches only
 // itself.
@@ -99,10 +104,12 @@ pub fn Lists.add_level(edit self, name: Str, text: Str) {
     if add_family(edit @families, entry, @levels.size) { family_count += 1 }
     for term in entry {
       if term.has_capital { @with_capital.add(term.spelling) }
-      if term.is_phrase() {
-        parts = term.spelling.split_in(entries.links).list()
-        edit longest = @longest_phrase.get_or_insert(parts[0], 0)
-        longest = max(longest, parts.size)
+
+      // One word such as "X-ray" is a phrase too, where a line ends after its hyphen.
+      if term.spelling.find_in(links) is not none {
+        parts = term.spelling.split_in(links).list()
+        edit most = @most_parts.get_or_insert(parts[0], 0)
+        most = max(most, parts.size)
         @alike.get_or_insert(parts.join(" "), []).push_unique(term.spelling)
       }
     }

@@ -28,7 +28,9 @@ pub fn find(text: [Word], in_phrase: [Phrase?], lexicon: Lexicon) -> List<Bool> 
   }
 
   claim every at in 0..text.size {
-    if text[at].casing is :lower or in_phrase[at] is not none { not result[at] }
+    if text[at].casing is :lower or text[at].bare().has('-') or in_phrase[at] is not none {
+      not result[at]
+    }
   }
 
   var shown = Set<Text>(), in_lower_case = Set<Text>()
@@ -46,6 +48,8 @@ pub fn find(text: [Word], in_phrase: [Phrase?], lexicon: Lexicon) -> List<Bool> 
         is_shown_at[other] and has_telling_capital(text[other], name, lexicon)
       }
     }
+
+    invariant every name in shown { not name.has('-') }
 
     if is_shown_at[at] { shown.add(word.bare()) }
   }
@@ -72,12 +76,12 @@ pub spec fn has_telling_capital(word: Word, name: Str, lexicon: Lexicon) -> Bool
 }
 
 // A word in all capitals may only be stressed, so it shows nothing. Nor does an ordinary word where
-// a sentence may have begun.
+// a sentence may have begun, or one like "T-shirt".
 fn shows_name(word: Word, in_lower_case: Set<Text>, lexicon: Lexicon) -> Bool {
   if not word.is_mid_sentence or word.casing is not :capital { return false }
   bare = word.bare()
   if word.is_in_doubt and (in_lower_case.has(bare) or is_listed(word, lexicon)) { return false }
-  not words.is_small_word(bare) and not takes_capital(bare, lexicon.lists)
+  not bare.has('-') and not words.is_small_word(bare) and not takes_capital(bare, lexicon.lists)
 }
 
 // A list may have "let's" without "let", and a table of endings may leave out 's.

@@ -93,7 +93,7 @@ pub fn find(text: [Word], lexicon: Lexicon) -> List<Phrase?> {
     rest = text[phrases.size..]
     first = rest[0].spelling
     openings = known_variants.get_or_insert_by(first, () => {
-      variants(first, lexicon).filter(variant => lexicon.lists.longest_phrase.has(variant))
+      variants(first, lexicon).filter(variant => lexicon.lists.longest_phrase(variant) is not none)
     })
 
     if longest_match(rest, openings, lexicon) is some(found) {
@@ -126,7 +126,8 @@ fn longest_match(text: [Word], openings: [Text], lexicon: Lexicon) -> Match? {
   var best: Match? = none
   for opening in openings {
     var so_far = copy opening
-    for at in 1..min(lexicon.lists.longest_phrase[opening], text.size) {
+    longest = lexicon.lists.longest_phrase(opening) else continue
+    for at in 1..min(longest, text.size) {
       invariant so_far.bytes == opening.bytes + inner_words(text[1..at])
       invariant every word in text[1..at] { word.is_joined }
 
@@ -156,7 +157,7 @@ fn longest_match(text: [Word], openings: [Text], lexicon: Lexicon) -> Match? {
 // on" would in "go on-line".
 fn ends_inside_listed_word(text: [Word], last: Int, lexicon: Lexicon) -> Bool {
   start = text[..=last].find_last_where(word => not word.follows_hyphen) else return false
-  longest = lexicon.lists.longest_phrase.get(text[start].spelling) else return false
+  longest = lexicon.lists.longest_phrase(text[start].spelling) else return false
   for end in last + 1..min(start + longest, text.size) {
     if not text[end].follows_hyphen { break }
     forms = lexicon.forms(words.spell_run(text[start..=end]))

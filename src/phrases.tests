@@ -4,7 +4,7 @@ import ./fixtures { graded }
 // Gives each word's phrase, or a dash.
 fn phrases_in(text: Str) -> Text {
   lexicon = graded([
-    "give; corn; corner; take: took; as well; of course; email: e-mail",
+    "give; corn; corner; take: took; as well; of course; coop: co-op",
     "give up; up to; as well as; bus stop; corn field; take off; eke out",
   ])
 
@@ -20,7 +20,7 @@ test "the first phrase wins, and then the longest" {
 test "a phrase is found in its other forms" {
   expect phrases_in("gave up, giving up") == "give up|give up|give up|give up"
   expect phrases_in("took off, eked out") == "take off|take off|eke out|eke out"
-  expect phrases_in("bus stops, e-mails") == "bus stop|bus stop|email|email"
+  expect phrases_in("bus stops, co-ops") == "bus stop|bus stop|coop|coop"
   expect phrases_in("of courses") == "-|-"
 }
 

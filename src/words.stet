@@ -7,7 +7,7 @@ pub type Casing = lower | capital | all_capitals
 
 pub data Word {
   written: Str,
-  // The form that words are compared by: in lower case, and with a plain apostrophe.
+  // The form that words are compared by: in lower case, and with a plain apostrophe or hyphen.
   spelling: Text,
   casing: Casing,
   // False wherever a sentence may begin, and in headings, since any word gets a capital there.
@@ -200,7 +200,14 @@ fn add_line(edit found: List<Word>, line: Str, last_line: LineEnd) -> LineEnd {
     (gap, after_gap) = unicode.split_prefix_where(rest, c => not is_letter_or_digit(c))
     if after_gap.is_empty() { return end_of_line(gap, follows_word) }
 
-    (written, after_word) = split_word(after_gap)
+    is_after_hyphen =
+      ends_with_hyphen(gap) or (is_first and gap.is_empty() and last_line is :hyphen)
+    (written, after_word) = if is_after_hyphen {
+      split_word(after_gap)
+    } else {
+      split_compound(after_gap)
+    }
+
     casing = casing_of(written)
     is_adjacent = if is_first {
       last_line is :runs_on | :hyphen and gap.is_empty()
@@ -229,7 +236,7 @@ fn add_line(edit found: List<Word>, line: Str, last_line: LineEnd) -> LineEnd {
         is_mid_sentence,
         is_in_doubt,
         is_joined,
-        follows_hyphen: is_joined and (is_hyphen(gap) or (is_first and last_line is :hyphen)),
+        follows_hyphen: is_joined and is_after_hyphen,
         lead: proof_only(lead + [gap]),
       })
 
@@ -248,6 +255,28 @@ fn end_of_line(gap: Str, follows_word: Bool) -> LineEnd {
   if follows_word and gap.is_empty() { return :runs_on }
   if follows_word and is_hyphen(gap) { return :hyphen }
   if gap == "," { :pauses } else { :stops }
+}
+
+// Like split_word, but a single letter keeps a hyphen and the word after it, as in "T-shirt".
+fn split_compound(text: Str) -> (Str, Str) {
+  claim result.0.bytes + result.1.bytes == text.bytes
+
+  (first, after) = split_word(text)
+  (mark, size) = after.bytes.decode_char(0) else return (first, after)
+  if not (is_hyphen_mark(mark) and is_prefix_letter(first) and starts_with_letter(after[size..])) {
+    return (first, after)
+  }
+
+  end = first.size + size + split_word(after[size..]).0.size
+  (text[..end], text[end..])
+}
+
+// "a" and "I" are words themselves, so "I-I" is two.
+fn is_prefix_letter(written: Str) -> Bool {
+  spelling = spell(written)
+  not is_number(written)
+    and spelling.char_list().count(is_letter_or_digit) == 1
+    and spelling is not "a" | "i"
 }
 
 // Splits off the word or number that `text` starts with. It keeps the apostrophe in "don't", and
@@ -318,6 +347,12 @@ fn is_space(c: Char) -> Bool { unicode.category(c) is :space_separator }
 
 fn is_hyphen(gap: Str) -> Bool { gap is "-" | "\u{2010}" | "\u{2011}" }
 
+fn is_hyphen_mark(c: Char) -> Bool { c is '-' | '\u{2010}' | '\u{2011}' }
+
+fn ends_with_hyphen(gap: Str) -> Bool {
+  not unicode.split_suffix_where(gap, is_hyphen_mark).1.is_empty()
+}
+
 // Names what can't begin a sentence, so that unfamiliar punctuation never makes a name. A quote
 // closes speech if a space follows it, and then ends the sentence unless it has a comma or a
 // semicolon. The empty gap in "1999Okafor" stands for a space.
@@ -378,12 +413,12 @@ pub fn spell(written: Str) -> Text {
   unicode.lower(unicode.nfkc(plainly_typed(written)))
 }
 
-// Gives a word plain apostrophes, and leaves out its invisible marks.
+// Gives a word plain apostrophes and hyphens, and leaves out its invisible marks.
 pub fn plainly_typed(written: Str) -> Text {
   var plain = ""
   for c in written.chars {
     if not is_invisible(c) {
-      plain.push_char(if is_apostrophe(c) { '\'' } else { c })
+      plain.push_char(if is_apostrophe(c) { '\'' } else if is_hyphen_mark(c) { '-' } else { c })
     }
   }
 
