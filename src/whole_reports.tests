@@ -191,3 +191,32 @@ test "a letter, a hyphen and a word are one word" with scenarios {
       """)
   })
 }
+
+test "the words around signs such as & are counted" with scenarios {
+  scenarios.run(main.main, autostart: false, () => {
+    write_file("lists/A1.txt", "fish\nchip\ncost\n")
+    write_file("lists/A2.txt", "tax\n")
+    write_file("texts/story.txt", "Fish & chips cost £5 + tax.\n")
+    expect run_command("texts --lists lists --words") == printed("""
+      Levels, easiest first: A1, A2
+      Goal: know 95% of a text's words. The class knows up to A1.
+
+      Rank  Text       Words  Level needed  Vocabulary  Class knows  To teach
+         1  story.txt      4  A2                     4        75.0%         1
+
+      1. story.txt
+         Level  Families  Words  Share  So far
+         A1            3      3  75.0%   75.0%
+         A2            1      1  25.0%  100.0%
+
+         Teach first  Level  Words  Reaches  In the text
+         tax          A2         1   100.0%  tax
+
+         All words  Level  Words  In the text
+         fish       A1         1  fish
+         chip       A1         1  chips
+         cost       A1         1  cost
+         tax        A2         1  tax
+      """)
+  })
+}

@@ -202,3 +202,41 @@ test "just a letter with no hyphen before it takes a hyphen and the next word" (
   text = pieces.map(((part, link)) => "{part.text}{link.text}").join("")
   expect split(text).map(found => "{found.written}") == expected
 }
+
+// Every character of Unicode but the letters and digits.
+fn all_marks() -> List<Char> {
+  var marks = List<Char>()
+  for code in 0..=0xe01ef {
+    c = Char.of(u32(code)) else continue
+    if unicode.category(c) is :unassigned | :private_use { continue }
+    if not unicode.is_letter(c) and not unicode.is_digit(c) { marks.push(c) }
+  }
+
+  marks
+}
+
+fn initials(text: Str) -> Text { split(text).map(word => word.written[..1]).join("") }
+
+test "no mark loses or doubles a word, wherever it stands" {
+  for mark in all_marks() {
+    expect initials("{mark}fish {mark} chips{mark} {mark}cost {mark}5{mark} tax{mark}\n{mark}\nnow")
+      == "fcctn"
+
+    stays_in_word =
+      unicode.category(mark) is :nonspacing_mark | :format or "'’‘´`′＇".chars.has(mark)
+    expect initials("fish{mark}chips")
+      == if stays_in_word and mark != '\u{200b}' { "f" } else { "fc" }
+  }
+}
+
+test "nor does any run of marks" (pieces: List<(Sample, Text)>) {
+  var text = ""
+  for (sample, drawn) in pieces {
+    text.add(" {sample.text} ")
+    for c in drawn.chars {
+      if not unicode.is_letter(c) and not unicode.is_digit(c) { text.push_char(c) }
+    }
+  }
+
+  expect split(text).map(word => word.written) == pieces.map(((sample, _)) => sample.text)
+}
