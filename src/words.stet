@@ -104,11 +104,67 @@ spec fn as_printed(word: Word) -> [u8] {
   word.lead.flat_map(piece => piece.bytes) + word.written.bytes
 }
 
-// Whether the line begins with just these words, each after its lead.
-spec fn opens_line(run: [Word], line: Str) -> Bool {
+spec fn all_printed(run: [Word], tail: [Text]) -> [u8] {
   opaque
 
-  run.flat_map(word => as_printed(word)).is_prefix_of(unicode.trim(line).bytes)
+  run.flat_map(word => as_printed(word)) + tail.flat_map(piece => piece.bytes)
+}
+
+spec fn has_char(text: [u8], c: Char) -> Bool { utf8_chars(text).has(Int(c)) }
+
+// It has no letter or digit, though Unicode calls one of the apostrophes a letter.
+spec fn is_gap(piece: [u8]) -> Bool {
+  opaque
+
+  every c: Char {
+    if has_char(piece, c) {
+      is_apostrophe(c) or not (unicode.is_letter(c) or unicode.is_digit(c))
+    }
+  }
+}
+
+// It has no space, and no punctuation but apostrophes and full stops.
+spec fn is_unbroken(piece: [u8]) -> Bool {
+  opaque
+
+  every c: Char {
+    if has_char(piece, c) { is_inside_word(c) or is_apostrophe(c) or c == '.' }
+  }
+}
+
+spec fn is_one_number(piece: Str) -> Bool {
+  opaque
+
+  piece.size <= Size.max_items() and is_unbroken(piece.bytes) and not starts_with_letter(piece)
+}
+
+// Whether these are gaps and numbers by turns.
+spec fn is_wordless(pieces: [Text]) -> Bool {
+  opaque
+
+  every at, piece in pieces {
+    if at % 2 == 0 { is_gap(piece.bytes) } else { is_one_number(piece) }
+  }
+}
+
+// What a line has after its last word.
+spec data Tail { pieces: List<Text> }
+
+// Whether the line is just these words, with only gaps and numbers around them.
+spec fn fills_line(run: [Word], line: Str) -> Bool {
+  opaque
+
+  (every word in run { is_wordless(word.lead) }) and any tail: Tail {
+    is_wordless(tail.pieces) and all_printed(run, tail.pieces) == unicode.trim(line).bytes
+  }
+}
+
+// Whether these are the words of each line in turn, and no others.
+spec fn fills_lines(found: [Word], lines: [Str]) -> Bool {
+  last = lines.last() else return found.is_empty()
+  any first in 0..=found.size {
+    fills_lines(found[..first], lines[..lines.size - 1]) and fills_line(found[first..], last)
+  }
 }
 
 // The word stands in a line of the text, and is only mid-sentence if it goes on from the word
@@ -118,7 +174,7 @@ spec fn is_read_rightly(found: [Word], at: Int, lines: [Str]) -> Bool {
 
   0 <= at < found.size and any first in 0..=at {
     any end in at + 1..=found.size {
-      (any line in lines { opens_line(found[first..end], line) })
+      (any line in lines { fills_line(found[first..end], line) })
         and (not found[at].is_mid_sentence
           or (first < at and goes_on(found[at].lead, found[at - 1].written)))
     }
@@ -136,11 +192,16 @@ pub fn lines_of(text: Str) -> List<Str> {
 }
 
 pub fn split(text: Str) -> List<Word> {
+  // No word is lost or found twice.
+  claim fills_lines(result, lines_of(text))
+
   claim every at in 0..result.size { is_read_rightly(result, at, lines_of(text)) }
   claim every word in result { is_doubted_rightly(word) }
 
   var found = List<Word>(), line_end = LineEnd.stops
-  for line in lines_of(text) {
+  for done, line in lines_of(text) {
+    invariant fills_lines(found, lines_of(text)[..done])
+
     // A later line, even a heading, never changes the words before it.
     invariant every at in 0..found.size { is_read_rightly(found, at, lines_of(text)) }
 
@@ -152,7 +213,8 @@ pub fn split(text: Str) -> List<Word> {
       for edit word in found[first..] { word.is_mid_sentence = false }
     }
 
-    proof opens_the_same(added[first..], found[first..], line)
+    proof fills_the_same(added[first..], found[first..], line)
+    proof fills_one_more(earlier, found, lines_of(text), done)
     prove every at in 0..found.size { is_read_rightly(found, at, lines_of(text)) } by {
       if at < first { stays_read_rightly(earlier, found, at, lines_of(text)) }
     }
@@ -172,7 +234,7 @@ fn add_line(edit found: List<Word>, line: Str, last_line: LineEnd) -> LineEnd {
   }
 
   claim every at in old found.size..found.size { is_doubted_rightly(found[at]) }
-  claim opens_line(found[old found.size..], line)
+  claim fills_line(found[old found.size..], line)
 
   var rest = unicode.trim(line), is_first = true, is_mid_sentence = false, follows_word = false
   var last_is_adjacent = false, last_is_inside = false
@@ -186,19 +248,21 @@ fn add_line(edit found: List<Word>, line: Str, last_line: LineEnd) -> LineEnd {
     }
 
     invariant every at in old found.size..found.size { is_doubted_rightly(found[at]) }
-    invariant lead.size % 2 == 0
+    invariant every at in old found.size..found.size { is_wordless(found[at].lead) }
+    invariant lead.size % 2 == 0 and is_wordless(lead)
     invariant if follows_word { lead.size == 0 and found.size > old found.size }
     invariant if is_mid_sentence {
       found.size > old found.size and goes_on(lead, found[found.size - 1].written)
     }
 
-    invariant found[old found.size..].flat_map(word => as_printed(word))
-        + lead.flat_map(piece => piece.bytes)
-        + rest.bytes
-      == unicode.trim(line).bytes
+    invariant all_printed(found[old found.size..], lead) + rest.bytes == unicode.trim(line).bytes
 
-    (gap, after_gap) = unicode.split_prefix_where(rest, c => not is_letter_or_digit(c))
-    if after_gap.is_empty() { return end_of_line(gap, follows_word) }
+    (gap, after_gap) = split_gap(rest)
+    proof stays_wordless(lead, gap)
+    if after_gap.is_empty() {
+      proof ends_line(found[old found.size..], Tail { pieces: lead + [gap] }, line)
+      return end_of_line(gap, follows_word)
+    }
 
     is_after_hyphen =
       ends_with_hyphen(gap) or (is_first and gap.is_empty() and last_line is :hyphen)
@@ -229,6 +293,7 @@ fn add_line(edit found: List<Word>, line: Str, last_line: LineEnd) -> LineEnd {
 
     follows_word = not is_number(written)
     if follows_word {
+      spec run = found[old found.size..]
       found.push(Word {
         written,
         spelling: spell(written),
@@ -240,10 +305,13 @@ fn add_line(edit found: List<Word>, line: Str, last_line: LineEnd) -> LineEnd {
         lead: proof_only(lead + [gap]),
       })
 
+      proof prints_word(run, lead, gap, found[old found.size..])
       is_mid_sentence = true
       spec lead = []
     } else {
-      spec lead = lead + [gap, written]
+      proof stays_wordless(lead + [gap], written)
+      proof prints_number(found[old found.size..], lead, gap, written)
+      spec lead = lead + [gap] + [written]
     }
 
     rest = after_word
@@ -260,6 +328,7 @@ fn end_of_line(gap: Str, follows_word: Bool) -> LineEnd {
 // Like split_word, but a single letter keeps a hyphen and the word after it, as in "T-shirt".
 fn split_compound(text: Str) -> (Str, Str) {
   claim result.0.bytes + result.1.bytes == text.bytes
+  claim is_unbroken(result.0.bytes) or starts_with_letter(result.0)
 
   (first, after) = split_word(text)
   (mark, size) = after.bytes.decode_char(0) else return (first, after)
@@ -283,24 +352,59 @@ fn is_prefix_letter(written: Str) -> Bool {
 // the inner full stop in "a.m.". A footnote's number ends before the next word, as in "12The".
 fn split_word(text: Str) -> (Str, Str) {
   claim result.0.bytes + result.1.bytes == text.bytes
+  claim is_unbroken(result.0.bytes)
 
-  (digits, after_digits) =
-    unicode.split_prefix_where(text, c => unicode.is_digit(c) or is_invisible(c))
+  (digits, after_digits) = split_while(text, c => unicode.is_digit(c) or is_invisible(c))
   if not digits.is_empty() and starts_like_sentence(after_digits) { return (digits, after_digits) }
 
   var size = 0, is_initials = starts_with_letter(text)
   loop {
-    (part, after) = unicode.split_prefix_where(text[size..], is_inside_word)
+    invariant is_unbroken(text.bytes[..size])
+
+    (part, after) = split_while(text[size..], is_inside_word)
+    proof stays_unbroken(text, size, part)
     size += part.size
     is_initials = is_initials and part.size == 1
-    (mark, _) = after.bytes.decode_char(0) else break
-    beyond = after[mark.utf8_size()..]
-    if not (is_apostrophe(mark) and starts_with_letter(beyond))
-        and not (mark == '.' and is_initials and starts_with_initial(beyond)) {
-      break
+    (marks, beyond) = split_while(after, c => is_apostrophe(c) or c == '.')
+    has_more = if marks == "." {
+      is_initials and starts_with_initial(beyond)
+    } else {
+      marks.char_count() == 1 and starts_with_letter(beyond)
     }
 
-    size += mark.utf8_size()
+    if not has_more { break }
+    proof stays_unbroken(text, size, marks)
+    size += marks.size
+  }
+
+  (text[..size], text[size..])
+}
+
+fn split_gap(text: Str) -> (Str, Str) {
+  claim result.0.bytes + result.1.bytes == text.bytes and is_gap(result.0.bytes)
+
+  split_while(text, c => not is_letter_or_digit(c))
+}
+
+// Like unicode.split_prefix_where, which claims nothing about what's in the prefix.
+fn split_while(text: Str, test: pure fn(Char) -> Bool) -> (Str, Str) {
+  from text
+  claim result.0.bytes + result.1.bytes == text.bytes
+  claim every c: Char {
+    if has_char(result.0.bytes, c) { test(c) }
+  }
+
+  var size = 0
+  for next in text.chars {
+    invariant size + _rest.size == text.size and text.is_boundary(size)
+    invariant text[size..] == _rest
+    invariant every c: Char {
+      if has_char(text.bytes[..size], c) { test(c) }
+    }
+
+    if not test(next) { break }
+    proof reads_one_more(text, size, next)
+    size += next.utf8_size()
   }
 
   (text[..size], text[size..])
