@@ -152,10 +152,12 @@ fn parse_file<T: Owned>(path: Path, parse: fn(Str) -> T fails entries.Mistake) -
 
 // The tables may be kept beside the lists or the texts, and mustn't be taken for one of them.
 fn files_in(place: cli.File, options: Options) -> List<inputs.File> {
-  // It only drops a file if it has found a table.
+  // It drops no file but one that it has found to be a table, and adds none.
   claim if succeeds {
     any inputs.find(_, _) returned listed {
-      result.size == listed.files.size or is_same(_, _) returned true
+      result.size <= listed.files.size
+        and (result.size == listed.files.size or is_same(_, _) returned true)
+        and every file in listed.files { result.has(file) or is_found_table(file, options) }
     }
   }
 
@@ -174,6 +176,7 @@ fn files_in(place: cli.File, options: Options) -> List<inputs.File> {
   var files = List<inputs.File>()
   for at, file in found.files {
     invariant files.size == at or is_same(_, _) returned true
+    invariant every done in found.files[..at] { files.has(done) or is_found_table(done, options) }
 
     if not is_same(options.endings, file.path) and not is_same(options.irregular, file.path) {
       files.push(file)
@@ -187,8 +190,17 @@ fn files_in(place: cli.File, options: Options) -> List<inputs.File> {
   files
 }
 
+spec fn is_found_table(file: inputs.File, options: Options) -> Bool {
+  is_same(options.endings, file.path) returned true
+    or is_same(options.irregular, file.path) returned true
+}
+
 // A file that can't be looked at is reported when it's read.
 fn is_same(table_file: cli.File?, path: Path) -> Bool {
+  claim if result {
+    table_file is some(named) and io.is_same_file(named.path(), path) returned true
+  }
+
   table_file is some(named) and (io.is_same_file(named.path(), path) catch _ { false })
 }
 

@@ -204,3 +204,22 @@ test "a long word of any kind only adds a few times its size to the report" with
     }
   })
 }
+
+test "wherever the tables are kept, every list is read and every text is ranked" with scenarios {
+  with_tool(() => {
+    // A text is no table just because it has a table's name or contents.
+    write_file("texts/irregular.txt", "give: gave")
+    write_file("endings.txt", "s")
+    write_file("irregular.txt", "give: gave")
+    expect ranked("texts -l lists --endings endings.txt --irregular irregular.txt").size == 4
+    apart = run_command("texts -l lists --endings endings.txt --irregular irregular.txt")
+
+    // These come first, in the middle and last in each folder.
+    places = ["texts/0", "texts/b", "texts/z", "lists/0", "lists/3", "lists/z"]
+    (endings_path, irregular_path) = ("{each(places)}e.txt", "{each(places)}i.txt")
+    write_file(endings_path, "s")
+    write_file(irregular_path, "give: gave")
+    expect run_command("texts -l lists --endings {endings_path} --irregular {irregular_path}")
+      == apart
+  })
+}

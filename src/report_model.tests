@@ -9,7 +9,7 @@ type Animal = cat | elk | emu | fox | owl | yak
 // A word of a text. Anna is always a name, since each text is one sentence that an animal opens.
 type Token = one(Animal) | possessive(Animal) | anna
 
-type Content = story(Animal, Tokens) | wordless | not_utf8 | not_txt | hidden
+type Content = story(Animal, Tokens) | wordless | not_utf8 | not_txt | hidden | endings | irregular
 
 type Tokens = List<Token> where it.size <= 24
 type WordList = List<Animal> where it.size <= 4
@@ -159,6 +159,7 @@ test "every file is ranked with the model's figures, or else is named" (
     }
 
     var texts = List<(Text, List<Token>)>(), passed_over = List<Text>(), left_out = List<Text>()
+    var tables = Map<Text, Text>()  // the path that each option names
     for at, content in others + [Content.story(first.0, first.1)] {
       match content {
         :story(opening, rest) => {
@@ -179,10 +180,23 @@ test "every file is ranked with the model's figures, or else is named" (
           passed_over.push("vocab-load: passed over {at}.doc in texts: not a .txt file")
         }
         :hidden => write_file("texts/.{at}.txt", "cat")
+        :endings | :irregular => {
+          (option, rows) = if content is :endings {
+            ("--endings", "'s")
+          } else {
+            ("--irregular", "go: went")
+          }
+
+          if not tables.has(option) {
+            tables[option] = "texts/{at}.txt"
+            write_file("texts/{at}.txt", rows)
+          }
+        }
       }
     }
 
-    result = run_command("texts -l lists --class L{model.class} -c {target} -t {teach}")
+    options = tables.map((option, path) => " {option} {path}").join("")
+    result = run_command("texts -l lists --class L{model.class} -c {target} -t {teach}{options}")
     expect without_layout(result.stderr) == passed_over + left_out
     expect result.exit_code == if left_out.is_empty() { 0 } else { 1 }
     expect without_layout(result.stdout)[2..] == model.report(texts)

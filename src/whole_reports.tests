@@ -220,3 +220,45 @@ test "the words around signs such as & are counted" with scenarios {
       """)
   })
 }
+
+test "the texts on both sides of a table are ranked" with scenarios {
+  scenarios.run(main.main, autostart: false, () => {
+    write_file("lists/A1.txt", "the\ncat\nsit\n")
+    write_file("lists/A2.txt", "dog\n")
+    write_file("texts/a.txt", "The cat sat.\n")
+    write_file("texts/z.txt", "The dog sat.\n")
+    write_file("texts/irregular.txt", "sit: sat\n")
+    expect run_command("texts --lists lists --words --irregular texts/irregular.txt") == printed("""
+      Levels, easiest first: A1, A2
+      Goal: know 95% of a text's words. The class knows up to A1.
+
+      Rank  Text   Words  Level needed  Vocabulary  Class knows  To teach
+         1  a.txt      3  A1                     3       100.0%         0
+         2  z.txt      3  A2                     4        66.6%         1
+
+      1. a.txt
+         Level  Families  Words   Share  So far
+         A1            3      3  100.0%  100.0%
+
+         The class can read this now.
+
+         All words  Level  Words  In the text
+         the        A1         1  the
+         cat        A1         1  cat
+         sit        A1         1  sat
+
+      2. z.txt
+         Level  Families  Words  Share  So far
+         A1            2      2  66.6%   66.6%
+         A2            1      1  33.3%  100.0%
+
+         Teach first  Level  Words  Reaches  In the text
+         dog          A2         1   100.0%  dog
+
+         All words  Level  Words  In the text
+         the        A1         1  the
+         sit        A1         1  sat
+         dog        A2         1  dog
+      """)
+  })
+}
