@@ -89,6 +89,10 @@ fn assess_each(files: [inputs.File], lexicon: Lexicon, goal: Goal) -> List<Asses
       and lesson.is_shortest(item.lesson, item.text, goal.class, goal.target)
   }
 
+  // All that's read from a file is split into words, and all of those are counted.
+  claim before words.split(given) { last inputs.read returned contents and given == contents }
+  claim before profile.of(given, _) { last words.split returned found and identical(given, found) }
+
   var assessed = List<Assessment>()
   for file in files {
     contents = inputs.read(file.path) catch e {
