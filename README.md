@@ -43,22 +43,34 @@ All files are UTF-8. From a folder it takes the .txt files, and doesn't look in 
     happy: unhappy, happiness
     give up
 
+A hyphen in a list matches only a hyphen in the text, and a space matches either. So `make up` and `make-up` can each have a level, and `well-known: well known` accepts both spellings. A single letter other than a or i makes one word with its hyphen and what follows, as in "T-shirt" and "e-mail".
+
 **The table of endings** has one on each line, such as `ing`, or `ies -> y` if something takes its place. Doubled consonants, as in "hopping", need no lines of their own.
 
 **The table of irregular forms** has lines such as `go: went, gone`.
 
 A listed word keeps its own family. So if "found" is listed, it's never a form of "find", and to recognize "found out" you'd list `find out: found out`. NOTES.md has the finer rules.
 
+## Where it can be wrong
+`--words` shows how each word was counted.
+
+- **A name that's also a listed word can be missed.** A sentence may start after a comma, a number, or a Dr. or Prof. that doesn't open its sentence. So a capital there shows a name only if the word is in no listed family, and the text never has it in lower case. "Hello, Mark" counts as the listed "mark", and "We met Dr. Brown" as "brown". To mend that, have the name inside a sentence elsewhere, as in "We met Mark", and don't use the word in lower case.
+- **An unlisted word can be taken for a name** where a sentence starts after a title, a comma or a number, as in "Thanks, Prof. Wombats dig" or "Exercise 1 Underline it". It then counts as known, so look over *Likely names*. List the word, or start its sentence on a new line.
+- **A heading's capitals show no names,** so a name that's only in a heading is missed. But a heading that ends like a sentence is read as one, so "The Wombat Strikes Back!" gives three names. Start its line with # or a number.
+- **An unlisted word joins a listed one that it only looks like.** If no list has "corner", it counts as "corn". Give the word its own line in a list.
+- **A phrase's first and last words may be in any form,** so "thank your mother" has "thank you". Giving "your" its own line stops that too.
+- **A word that's broken across lines counts as two,** as "vocab-" and "ulary" do. Join it up in the text.
+
 ## What's proved and what's tested
 The proofs cover every run that finishes. Each says where it stops.
 
-**Counting.** Each word that's found is counted once: as a name, in its own family, or for a phrase. Each name and family has one count, which is of its own words and no others. Where words and numbers begin and end, so that no word is lost, is only tested. So are which unlisted words make one family, and the forms shown under *In the text*.
+**Counting.** All that's read from a file is split into words. Each line is just its words in order, with numbers and with marks that have no letter between and around them, so no word is skipped or found twice. A number there doesn't start with a letter, and has no space, nor any punctuation but apostrophes and full stops. Each word that's found is counted once: as a name, in its own family, or for a phrase. Each name and family has one count, which is of its own words and no others. Cutting a text into lines, which characters a word can hold, and where a word or a number ends, as in "T-shirt" and "12The", are only tested. So are which unlisted words make one family, and the forms shown under *In the text*.
 
-**Phrases.** A word counts for a phrase only if it's in a run of words that spells a listed one, and then the whole run counts for it. In that run, a listed word stands only for itself or its family's headword, so "corner field" isn't "corn field". A form of a listed word isn't read as a shorter part of that word, unless that's the headword. It's only tested that punctuation breaks a run, that every phrase is found, that a listed word stays whole across its hyphens, and which of two overlapping ones wins.
+**Phrases.** A word counts for a phrase only if it's in a run of words that spells a listed one, and then the whole run counts for it. A listed hyphen never matches where the words were read as parted by a space. In that run, a listed word stands only for itself or its family's headword, so "corner field" isn't "corn field". A form of a listed word isn't read as a shorter part of that word, unless that's the headword. It's only tested that hyphens are read as hyphens in lists and texts, that punctuation breaks a run, that every phrase is found, that a listed word stays whole across its hyphens, and which of two matching ones wins.
 
 **Families.** Each word read from a list has that list's level, and a headword from its own line, unless an easier list has it already. Outside names and phrases, a listed word is counted in the family that lists it. An unlisted one goes to the first listed word that's one step away, if there is one, so "corners" stays with "corner". Every base that's tried is one step from an unlisted word, and not from a listed one. Reading the lines of lists and tables, what one step can be, and the choice among words that are further away are only tested.
 
-**Names.** A word is a name only if it has a capital, and that name is counted at least once for a capital in the middle of a sentence. There it has to follow another word in the same line, across nothing but spaces, numbers, commas, semicolons, closing quotes beside one of those two, a hyphen, a slash, or the full stop of Mr, Mrs, Ms, Dr or Prof. Where lines end, telling capitals and numbers, headings, a title that ends its sentence, and that real names are found, are only tested.
+**Names.** A word is a name only if it has a capital, and that name is counted at least once for a capital in the middle of a sentence. There it has to follow another word in the same line, across nothing but spaces, numbers, commas, semicolons, closing quotes beside one of those two, a hyphen, a slash, or the full stop of Mr, Mrs, Ms, Dr or Prof. If a comma or a number is among those, the word is in no listed family. A word like "T-shirt" is never a name. Where lines end, telling capitals and numbers, headings, a title that ends its sentence, the rule on words that are also in lower case, and that real names are found, are only tested.
 
 **The level.** A reader at a level knows the names, that list and the easier ones, and nothing else. The level needed is the easiest that reaches the goal, with no rounding, and a text is beyond the lists only if none does. A harder level never knows less.
 
@@ -66,6 +78,6 @@ The proofs cover every run that finishes. Each says where it stops.
 
 **The figures.** *Class knows*, *Share*, *So far* and *Reaches* are the true shares, rounded down. *So far* at a level is what a reader at that level knows, and each word is in one row of a text's levels. *Vocabulary*, "It takes N more", and that each figure is printed in its place are only tested.
 
-**The ranking.** Every file of a folder is found or passed over, unless it's hidden, and there are as many messages as files passed over. As many are taken as were found, unless one of them is a table. The texts that are assessed and those reported as left out add up to the number taken, and the exit code is 0 only if none was left out. The report is given just the assessed texts, and never one before another that needs an easier level. Telling a folder from a file, what's taken from a folder that holds a table, that each message is printed with the right name, and the order of ties are only tested.
+**The ranking.** Every file of a folder is found or passed over, unless it's hidden, and there are as many messages as files passed over. Each file that's found is taken, unless it's the same file as one of your tables. The texts that are assessed and those reported as left out add up to the number taken, and the exit code is 0 only if none was left out. The report is given just the assessed texts, and never one before another that needs an easier level. Telling a folder from a file, that a table isn't taken for a text, that each message is printed with the right name, and the order of ties are only tested.
 
 The command line and reading files are only tested too. Tests compare these with separate models, on drawn input: the family that a form joins, the phrases in a text, the counts of a story, and the program's whole report and messages for a folder. A script runs the program on 30,000 families and three million words. That takes about five seconds, and 500 MB for its text of two million words.
