@@ -200,6 +200,7 @@ pub fn split(text: Str) -> List<Word> {
 
   var found = List<Word>(), line_end = LineEnd.stops
   for done, line in lines_of(text) {
+    // The words so far are just those of the lines so far.
     invariant fills_lines(found, lines_of(text)[..done])
 
     // A later line, even a heading, never changes the words before it.
@@ -240,15 +241,6 @@ fn add_line(edit found: List<Word>, line: Str, last_line: LineEnd) -> LineEnd {
   var last_is_adjacent = false, last_is_inside = false
   spec var lead: List<Text> = []
   loop {
-    invariant (old found).is_prefix_of(found)
-    invariant every at in old found.size..found.size {
-      if found[at].is_mid_sentence {
-        at > old found.size and goes_on(found[at].lead, found[at - 1].written)
-      }
-    }
-
-    invariant every at in old found.size..found.size { is_doubted_rightly(found[at]) }
-    invariant every at in old found.size..found.size { is_wordless(found[at].lead) }
     invariant lead.size % 2 == 0 and is_wordless(lead)
     invariant if follows_word { lead.size == 0 and found.size > old found.size }
     invariant if is_mid_sentence {
@@ -258,7 +250,6 @@ fn add_line(edit found: List<Word>, line: Str, last_line: LineEnd) -> LineEnd {
     invariant all_printed(found[old found.size..], lead) + rest.bytes == unicode.trim(line).bytes
 
     (gap, after_gap) = split_gap(rest)
-    proof stays_wordless(lead, gap)
     if after_gap.is_empty() {
       proof ends_line(found[old found.size..], Tail { pieces: lead + [gap] }, line)
       return end_of_line(gap, follows_word)
@@ -359,8 +350,6 @@ fn split_word(text: Str) -> (Str, Str) {
 
   var size = 0, is_initials = starts_with_letter(text)
   loop {
-    invariant is_unbroken(text.bytes[..size])
-
     (part, after) = split_while(text[size..], is_inside_word)
     proof stays_unbroken(text, size, part)
     size += part.size
@@ -396,11 +385,7 @@ fn split_while(text: Str, test: pure fn(Char) -> Bool) -> (Str, Str) {
 
   var size = 0
   for next in text.chars {
-    invariant size + _rest.size == text.size and text.is_boundary(size)
     invariant text[size..] == _rest
-    invariant every c: Char {
-      if has_char(text.bytes[..size], c) { test(c) }
-    }
 
     if not test(next) { break }
     proof reads_one_more(text, size, next)

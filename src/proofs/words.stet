@@ -11,9 +11,6 @@ proof fn fills_one_more(before: [Word], after: [Word], lines: [Str], done: Int) 
   require 0 <= done < lines.size, before.is_prefix_of(after)
   require fills_lines(before, lines[..done]), fills_line(after[before.size..], lines[done])
   claim fills_lines(after, lines[..done + 1])
-
-  prove after[..before.size] == before
-  prove lines[..done + 1][..done] == lines[..done]
 }
 
 proof fn fills_the_same(run: [Word], other: [Word], line: Str) {
@@ -45,8 +42,6 @@ proof fn prints_word(run: [Word], lead: [Text], gap: Text, longer: [Word]) {
   require longer[run.size].lead == lead + [gap]
   claim all_printed(longer, [])
     == all_printed(run, lead) + gap.bytes + longer[run.size].written.bytes
-
-  prove longer == run + [longer[run.size]]
 }
 
 proof fn prints_number(run: [Word], lead: [Text], gap: Text, number: Text) {
@@ -66,9 +61,7 @@ proof fn stays_unbroken(text: Str, size: Int, more: Str) {
   require is_unbroken(text.bytes[..size]), is_unbroken(more.bytes)
   claim is_unbroken(text.bytes[..size + more.size])
 
-  utf8_chars_cut(text.bytes, size)
   utf8_chars_join(text.bytes[..size], more.bytes)
-  prove text.bytes[..size + more.size] == text.bytes[..size] + more.bytes
 }
 
 proof fn reads_one_more(text: Str, size: Int, c: Char) {
@@ -76,7 +69,5 @@ proof fn reads_one_more(text: Str, size: Int, c: Char) {
   require text.bytes[size..size + c.utf8_size()] == utf8_of(Int(c))
   claim utf8_chars(text.bytes[..size + c.utf8_size()]) == utf8_chars(text.bytes[..size]) + [Int(c)]
 
-  utf8_chars_cut(text.bytes, size)
   utf8_push(text.bytes[..size], Int(c))
-  prove text.bytes[..size + c.utf8_size()] == text.bytes[..size] + utf8_of(Int(c))
 }
