@@ -1,17 +1,19 @@
 # Notes
 
 ## Open questions
-- **Should a phrase cross a hyphen that ends a line, if a capital follows?** It doesn't, as at any other line break, so a listed "Anglo-Saxon" isn't found where a line ends with "Anglo-". The alternative is to let that hyphen outweigh the capital.
+- **Should a lesson get credit for a look-alike in its own text?** If none of them is listed, "leaves" is in the family of "leave", but once taught it also teaches "leaf". That only counts from the next lesson on, so one short list can have both families, and *Reaches* adds up just the rows that are shown. The alternative is to credit "leaf" at once, which would change the short lists of ordinary reports too.
 
 ## Rules that must always hold
 1. Every word in a text is counted once, including the words inside phrases, whatever marks stand around it.
 2. A listed word is never stripped down to another family, so "corner" never becomes "corn".
 3. A capital at the start of a sentence never makes a word a name by itself.
 4. The level given for a text is the easiest one at which my class knows the share of its words that I chose. A text that falls short is never rounded up.
-5. The short list has nothing that my class already knows, and no shorter list would unlock the text.
-6. Every text is ranked, easiest first, or else I'm told why it was left out.
+5. The short list has nothing that my class already knows, whether from its lists, from what I've taught or from an earlier lesson, and no shorter list would unlock the text for the class as it then stands.
+6. Every text is ranked, easiest first, or else I'm told why it was left out. A course shows those ranks in lesson order.
 7. A word of a listed family is never a name just because it has a capital after a comma or a number.
 8. An entry that I list with a hyphen never matches words that the text parts only by a space.
+9. The class is never credited with a family that's neither in its lists nor taught by then.
+10. What's taught never changes how a word is counted, or the level that a text needs.
 
 ## Other rules
 Words
@@ -35,7 +37,7 @@ Phrases
 - A hyphen in a list matches only a hyphen in the text, including one that ends a line, and a space in a list matches either. So "make up" and "make-up" are different entries. Where entries that differ only in hyphens both match, the one with more hyphens wins, and then the first listed.
 - A phrase's first word may be in any form. So may its last, unless it starts with a small word, as "of course" does, and no hyphen comes before that last word. Any form will do, so "thank your mother" has "thank you", unless "your" has its own line.
 - A form of a listed word isn't cut shorter than that word to fit a phrase, so "law suites" isn't "law suit" if "suite" is listed. It may be read as another word, as in "tea leaves".
-- A phrase's words have to be side by side, so "give it up" isn't found. It may cross a hyphen, or a line break that no capital follows.
+- A phrase's words have to be side by side, so "give it up" isn't found. It may cross a hyphen, or a line break that no capital follows. A capital after a line break breaks it even after a hyphen, so a listed "Anglo-Saxon" isn't found where a line ends with "Anglo-".
 
 Names
 - Names stay in a text's total, and count as known at every level.
@@ -45,10 +47,22 @@ Names
 - A heading is a line whose words all have capitals, apart from small words and prepositions. Unless it starts with a number or #, it doesn't end with a full stop, a comma, a semicolon or an exclamation mark.
 - A word whose capital shows nothing is still a name if the same text shows it to be one elsewhere, and never has it in lower case. Other texts have no say.
 
+What's taught
+- Each word or phrase on a line of a taught file stands for the family that it would be counted in, alone in a text in lower case. Sharing a line doesn't make two words one family.
+- A phrase that isn't, as a whole, a listed one teaches nothing, even if it's written with a hyphen, as "well-known". It's named on standard error with its file and line, and doesn't change the exit code.
+- A text's unlisted family is taught if one of its words would be in one family with a taught word, were those two alone in a text. That isn't passed on, so a taught "leaf" teaches "leaves", but not "leave" in a text that has no "leaves".
+- *Already taught* has the text's families that the class knows only by being taught, so never a name. They're in the order of an ordinary short list, even in a course.
+
+The course
+- Lessons go in order of name, as a folder's lists do, and a text that's left out gets none. Their numbers have no commas, as ranks have none.
+- A lesson teaches the families that its short list shows, and none that `--teach` cuts off. An unlisted one is taught with all its forms under *In the text*.
+- *Later* counts a later lesson once, however many of its families this one would teach, and even if something else teaches them first. A name never counts.
+- *Rank* is the text's rank without `--course`, so it heeds the taught files and no lesson.
+
 The report
-- Texts at the same level go by the share that the class knows, and then by name. Texts beyond the lists come last.
-- The short list is for a class that knows the lists up to `--class`.
-- In a short list, a phrase is worth all its words. Ties go to the easier level, and then to the family that comes first in the text.
+- Texts at the same level go by the share that the class knows, including what it's been taught, and then by name. Texts beyond the lists come last.
+- The short list is for a class that knows the lists up to `--class`, and what it's been taught.
+- In a short list, a phrase is worth all its words. Ties go to the higher *Later* in a course, then to the easier level, and then to the family that comes first in the text.
 - *In the text* shows a phrase with the text's hyphens.
 - A table cuts a headword to 60 columns, and shows its forms whole.
-- Hidden files are skipped silently, as is a table that's kept in the folder of lists or texts. Anything else that isn't a .txt file is named on standard error, and doesn't change the exit code.
+- Hidden files are skipped silently, as is a table or a taught file that's kept in the folder of lists or texts. Anything else that isn't a .txt file is named on standard error, and doesn't change the exit code.
