@@ -206,3 +206,10 @@ test "a listed word stays whole across a hyphen that ends a line" {
   expect find(words.split(text), lexicon).map(phrase => phrase?.family.headword else "-")
     == ["-", compound, compound]
 }
+
+test "a capital after a line break breaks a phrase, even after a hyphen" {
+  lexicon = graded(["Anglo-Saxon"])
+  expect find(words.split("Anglo-\nSaxon"), lexicon) == [none, none]
+  whole = each("Anglo-Saxon", "Anglo-\nsaxon")
+  expect find(words.split(whole), lexicon).all(phrase => phrase is not none)
+}
