@@ -1,5 +1,6 @@
 // Works out the running shares that the report prints for a text.
 import ./coverage { Percent, is_rounded_down, known_count, percent, words_known }
+import ./knowledge { Knowledge }
 import ./lesson
 import ./lists { Level }
 import ./profile { Group, Profile, Usage }
@@ -92,18 +93,18 @@ fn kind_of(usage: Usage) -> Kind {
 }
 
 // The share that the class reaches as it learns each family of a lesson in turn.
-pub fn progress(text: Profile, class: Level, taught: [Usage]) -> List<Percent> {
+pub fn progress(text: Profile, class: Knowledge, taught: [Usage]) -> List<Percent> {
   require text.word_count > 0
   claim result.size == taught.size
   claim every at, share in result {
     is_rounded_down(
       share,
-      words_known(text, class) + taught[..=at].sum(usage => usage.count),
+      class.words_known(text) + taught[..=at].sum(usage => usage.count),
       text.word_count,
     )
   }
 
-  var shares = List<Percent>(), known = known_count(text, class)
+  var shares = List<Percent>(), known = class.known_count(text)
   for usage in taught {
     known += usage.count
     shares.push(percent(known, text.word_count))

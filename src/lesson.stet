@@ -1,22 +1,22 @@
 // Chooses the fewest families that would unlock a text for a class.
-import ./coverage { Percent, is_known, known_count, knows, percent, reaches, words_known }
-import ./lists { Level }
+import ./coverage { Percent, percent, reaches }
+import ./knowledge { Knowledge }
 import ./profile { Group, Profile, Usage }
 
 part proofs/lesson
 
 // Whether a class would reach the target if it were also taught these families.
-pub spec fn unlocks(taught: [Group], text: Profile, class: Level, target: Percent) -> Bool {
+pub spec fn unlocks(taught: [Group], text: Profile, class: Knowledge, target: Percent) -> Bool {
   known = text.usages.sum(usage => {
-    if knows(class, usage.group) or taught.has(usage.group) { usage.count } else { 0 }
+    if class.knows(usage.group) or taught.has(usage.group) { usage.count } else { 0 }
   })
 
   reaches(known, text.word_count, target)
 }
 
 // It has nothing that the class knows, it unlocks the text, and no shorter list of any kind would.
-pub spec fn is_shortest(lesson: [Usage], text: Profile, class: Level, target: Percent) -> Bool {
-  (every usage in lesson { text.usages.has(usage) and not knows(class, usage.group) })
+pub spec fn is_shortest(lesson: [Usage], text: Profile, class: Knowledge, target: Percent) -> Bool {
+  (every usage in lesson { text.usages.has(usage) and not class.knows(usage.group) })
     and unlocks(lesson.map(usage => usage.group), text, class, target)
     and every other: List<Group> {
       if unlocks(other, text, class, target) { other.size >= lesson.size }
@@ -25,7 +25,7 @@ pub spec fn is_shortest(lesson: [Usage], text: Profile, class: Level, target: Pe
 
 // Returns the families to teach, most useful first. No word is in two families, so taking the most
 // frequent ones gives the shortest list.
-pub fn plan(text: Profile, class: Level, target: Percent) -> List<Usage> {
+pub fn plan(text: Profile, class: Knowledge, target: Percent) -> List<Usage> {
   require text.word_count > 0
   claim is_shortest(result, text, class, target)
 
@@ -33,14 +33,10 @@ pub fn plan(text: Profile, class: Level, target: Percent) -> List<Usage> {
   claim result.all_distinct(usage => usage.group)
 
   // Teaching it unlocks the text, and stopping any sooner wouldn't.
-  claim reaches(
-    words_known(text, class) + result.sum(usage => usage.count),
-    text.word_count,
-    target,
-  )
+  claim reaches(class.words_known(text) + result.sum(usage => usage.count), text.word_count, target)
   claim every size in 0..result.size {
     not reaches(
-      words_known(text, class) + result[..size].sum(usage => usage.count),
+      class.words_known(text) + result[..size].sum(usage => usage.count),
       text.word_count,
       target,
     )
@@ -48,13 +44,13 @@ pub fn plan(text: Profile, class: Level, target: Percent) -> List<Usage> {
 
   // Nothing that's left out is more frequent than something in it.
   claim every other in text.usages {
-    knows(class, other.group)
+    class.knows(other.group)
       or result.has(other)
       or every usage in result { usage.count >= other.count }
   }
 
-  unknown = most_useful_first(text.usages.filter(usage => not is_known(usage, class)))
-  var known = known_count(text, class), size = 0
+  unknown = most_useful_first(text.usages.filter(usage => not class.is_known(usage)))
+  var known = class.known_count(text), size = 0
   while percent(known, text.word_count) < target {
     known += unknown[size].count
     size += 1

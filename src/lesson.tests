@@ -1,7 +1,10 @@
 import ./fixtures { animals }
+import ./lists { Level }
 
 fn taught(text: Str, class: Level, target: Percent) -> Text {
-  plan(animals(text), class, target).map(usage => usage.forms.keys()[0]).join(", ")
+  plan(animals(text), Knowledge { level: class }, target)
+    .map(usage => usage.forms.keys()[0])
+    .join(", ")
 }
 
 test "the most frequent families come first, and the list stops at the target" {
@@ -21,18 +24,26 @@ test "a phrase is worth all its words, and a name isn't taught" {
   expect taught("fox, Anna, Anna, Anna, sea lion", 0, 100) == "sea lion, fox"
 }
 
+test "a family that's been taught counts toward the target, and isn't taught again" {
+  text = animals("fox fox fox yak yak owl")
+  class = Knowledge { level: 0, taught: Set.of([text.usages[0].group]) }
+  expect plan(text, class, 50).is_empty()
+  expect plan(text, class, 100).map(usage => usage.headword()) == ["yak", "owl"]
+}
+
 type Animal = cat | fox | owl | yak | emu | wombat
 type Class = Size where it < 3
 
 test "no other choice of fewer words unlocks the text" (
   first: Animal,
   rest: List<Animal>,
-  class: Class,
+  level: Class,
+  earlier: List<Animal>,
   target: Percent,
 ) {
   text = [first] + rest
   listed: List<Animal> = [:cat, :fox, :owl, :yak]
-  known = listed[..[1, 3, 4][class]]
+  known = earlier + listed[..[1, 3, 4][level]]
   var fewest = Animal.all.size
   for choice in 0..(1 << 6) {
     chosen = Animal.all.filter(animal => ((choice >> Int(animal)) & 1) == 1)
@@ -40,5 +51,7 @@ test "no other choice of fewer words unlocks the text" (
     if covered * 1000 >= target.units * text.size { fewest = min(fewest, chosen.size) }
   }
 
+  groups = earlier.map(animal => animals(animal.name).usages[0].group)
+  class = Knowledge { level, taught: Set.of(groups) }
   expect plan(animals(text.map(animal => animal.name).join(" ")), class, target).size == fewest
 }

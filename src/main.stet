@@ -86,7 +86,7 @@ fn assess_each(files: [inputs.File], lexicon: Lexicon, goal: Goal) -> List<Asses
     (any file in files { file.name == item.title })
       and item.text.is_within(lexicon.lists.levels.size)
       and coverage.is_level_needed(item.level, item.text, lexicon.lists.levels.size, goal.target)
-      and lesson.is_shortest(item.lesson, item.text, goal.class, goal.target)
+      and lesson.is_shortest(item.lesson, item.text, item.class, goal.target)
   }
 
   // All that's read from a file is split into words, and all of those are counted.

@@ -1,5 +1,6 @@
 // Assesses texts for a class, and puts them in order.
-import ./coverage { Percent, known_count, percent }
+import ./coverage { Percent, percent }
+import ./knowledge { Knowledge }
 import ./lesson
 import ./lists { Level }
 import ./profile { Profile, Usage }
@@ -11,6 +12,7 @@ pub data Assessment {
   title: Text,
   text: Profile,
   level: Level?,  // none if the text is beyond the lists
+  class: Knowledge,
   class_knows: Percent,
   lesson: List<Usage>,
 }
@@ -21,17 +23,19 @@ pub fn assess(title: Str, take text: Profile, level_count: Size, goal: Goal) -> 
   claim coverage.is_level_needed(result.level, result.text, level_count, goal.target)
   claim coverage.is_rounded_down(
     result.class_knows,
-    coverage.words_known(result.text, goal.class),
+    result.class.words_known(result.text),
     result.text.word_count,
   )
 
-  claim lesson.is_shortest(result.lesson, result.text, goal.class, goal.target)
+  claim lesson.is_shortest(result.lesson, result.text, result.class, goal.target)
 
+  class = Knowledge { level: goal.class }
   Assessment {
     title,
     level: coverage.level_needed(text, level_count, goal.target),
-    class_knows: percent(known_count(text, goal.class), text.word_count),
-    lesson: lesson.plan(text, goal.class, goal.target),
+    class_knows: percent(class.known_count(text), text.word_count),
+    lesson: lesson.plan(text, class, goal.target),
+    class,
     text,
   }
 }

@@ -91,7 +91,7 @@ fn Report.label(self, kind: Kind) -> Text {
 fn Report.short_list(self, assessed: Assessment) -> Text {
   if assessed.lesson.is_empty() { return "The class can read this now.\n" }
   first = assessed.lesson.first_items(@max_to_teach)
-  reached = figures.progress(assessed.text, @goal.class, first)
+  reached = figures.progress(assessed.text, assessed.class, first)
   var rows: List<List<Text>> = [["Teach first", "Level", "Words", "Reaches", "In the text"]]
   for at, usage in first {
     rows.push([

@@ -12,10 +12,10 @@ spec fn is_most_frequent_first(usages: [Usage]) -> Bool {
   }
 }
 
-proof fn same_gain(taught: [Group], unknown: [Usage], text: Profile, class: Level) {
-  require is_permutation(unknown, text.usages.filter(usage => not knows(class, usage.group)))
-  claim words_known(text, class) + gain(taught, unknown) == text.usages.sum(usage => {
-    if knows(class, usage.group) or taught.has(usage.group) { usage.count } else { 0 }
+proof fn same_gain(taught: [Group], unknown: [Usage], text: Profile, class: Knowledge) {
+  require is_permutation(unknown, text.usages.filter(usage => not class.knows(usage.group)))
+  claim class.words_known(text) + gain(taught, unknown) == text.usages.sum(usage => {
+    if class.knows(usage.group) or taught.has(usage.group) { usage.count } else { 0 }
   })
 }
 
