@@ -35,18 +35,19 @@ pub fn assign(spellings: Set<Text>, lexicon: Lexicon) -> Map<Text, Family> {
   families
 }
 
-// Returns the headword of the family that the word joins or starts. A stem may be no word at all,
-// so a family is named after its shortest word, unless the table of irregular forms knows better.
+// Whether two unlisted words would be one family, were they alone in a text.
+pub spec fn are_akin(first: Str, second: Str, lexicon: Lexicon) -> Bool {
+  own_headword(first, lexicon) == own_headword(second, lexicon)
+    or any stem in lexicon.forms(first) { lexicon.forms(second).has(stem) }
+}
+
+// Returns the headword of the family that the word joins or starts.
 fn join_unlisted(edit headwords_by_stem: Map<Text, Text>, spelling: Str, lexicon: Lexicon) -> Text {
   forms = lexicon.forms(spelling)
   headword: Text = if forms.first_where(form => headwords_by_stem.has(form)) is some(stem) {
     headwords_by_stem[stem]
   } else {
-    bare = words.without_contraction(spelling)
-    base: Text = lexicon.irregular.bases.get(bare)?.first() else bare
-
-    // If the teacher's endings leave out 's, then "cat's" is unlisted though "cat" is listed.
-    if lexicon.lists.families.has(base) { spelling } else { base }
+    own_headword(spelling, lexicon)
   }
 
   for form in forms {
@@ -54,4 +55,14 @@ fn join_unlisted(edit headwords_by_stem: Map<Text, Text>, spelling: Str, lexicon
   }
 
   headword
+}
+
+// Names the family that an unlisted word starts. A stem may be no word at all, so a family is named
+// after its shortest word, unless the table of irregular forms knows better.
+pub fn own_headword(spelling: Str, lexicon: Lexicon) -> Text {
+  bare = words.without_contraction(spelling)
+  base: Text = lexicon.irregular.bases.get(bare)?.first() else bare
+
+  // If the teacher's endings leave out 's, then "cat's" is unlisted though "cat" is listed.
+  if lexicon.lists.families.has(base) { spelling } else { base }
 }
