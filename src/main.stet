@@ -14,6 +14,7 @@ import ./lists { Level, Lists }
 import ./profile
 import ./ranking { Assessment, Goal }
 import ./report { Report }
+import ./taught { Taught }
 import ./words
 
 const english_endings: Str = embed "../english/endings.txt"
@@ -28,6 +29,7 @@ data Options {
   irregular: cli.File?,    // a table of irregular forms, in place of the built-in one
   coverage: Percent = 95,  // the share of a text's words that a reader has to know
   class: Text?,            // the hardest list that the class knows (default: the easiest)
+  taught: List<cli.File>,  // a file of words that the class has been taught
   teach: ListSize = 10,    // the most families to list for each text
   words: Bool,             // also list every family in each text
 } where lists.size > 0, "--lists is needed"
@@ -39,6 +41,7 @@ Options is cli.Cli {
   lists as "-l --lists PATH",
   coverage as "-c --coverage PERCENT",
   class as "--class LEVEL",
+  taught as "--taught FILE",
   teach as "-t --teach COUNT"
 }
 
@@ -57,21 +60,22 @@ fn main() -> u8 {
 // Returns 1 if a text had to be left out.
 fn run(options: Options) -> u8 {
   claim if succeeds { (result == 0) == (leave_out.calls.size == 0) }
-  claim before assess_each(given, _, _) {
+  claim before assess_each(given, _, _, _) {
     any files_in(_, _) returned found {
       given.map(file => file.name) == found.map(file => file.name)
     }
   }
 
   claim before Report.text(_, ranked) {
-    any assess_each(_, _, _) returned assessed { is_permutation(ranked, assessed) }
+    any assess_each(_, _, _, _) returned assessed { is_permutation(ranked, assessed) }
   }
 
   lexicon = read_lexicon(options)
   levels = lexicon.lists.levels
   goal = Goal { class: class_level(options.class, lexicon.lists), target: options.coverage }
+  taught = read_taught(options.taught, lexicon)
   files = files_in(options.texts, options)
-  var assessed = assess_each(files, lexicon, goal)
+  var assessed = assess_each(files, lexicon, taught, goal)
   if assessed.is_empty() { fail Unusable { message: "there is no text to profile" } }
   ranking.rank(edit assessed)
   layout = Report { levels, goal, max_to_teach: options.teach, shows_all_words: options.words }
@@ -79,7 +83,12 @@ fn run(options: Options) -> u8 {
   if assessed.size < files.size { 1 } else { 0 }
 }
 
-fn assess_each(files: [inputs.File], lexicon: Lexicon, goal: Goal) -> List<Assessment> {
+fn assess_each(
+  files: [inputs.File],
+  lexicon: Lexicon,
+  taught: Taught,
+  goal: Goal,
+) -> List<Assessment> {
   // Each file is assessed, or else the user is told that it was left out.
   claim result.size + leave_out.calls.size == files.size
   claim every item in result {
@@ -106,7 +115,8 @@ fn assess_each(files: [inputs.File], lexicon: Lexicon, goal: Goal) -> List<Asses
       continue
     }
 
-    assessed.push(ranking.assess(file.name, text, lexicon.lists.levels.size, goal))
+    class = taught.knowledge(text, goal.class)
+    assessed.push(ranking.assess(file.name, text, lexicon.lists.levels.size, class, goal.target))
   }
 
   assessed
@@ -138,6 +148,20 @@ fn read_lexicon(options: Options) -> Lexicon {
   }
 }
 
+fn read_taught(files: [cli.File], lexicon: Lexicon) -> Taught {
+  from lexicon
+
+  var taught = Taught(lexicon)
+  for file in files {
+    for phrase in parse_file(file.path(), text => taught.add_file(text)) {
+      place = "{file.text()}:{phrase.line_number}"
+      complain("{place}: \"{phrase.written}\" isn't a listed phrase, so it teaches nothing")
+    }
+  }
+
+  taught
+}
+
 fn read_table<T: Owned>(
   file: cli.File?,
   built_in: Str,
@@ -154,14 +178,14 @@ fn parse_file<T: Owned>(path: Path, parse: fn(Str) -> T fails entries.Mistake) -
   }
 }
 
-// The tables may be kept beside the lists or the texts, and mustn't be taken for one of them.
+// Tables and taught files may be kept beside the lists or the texts, and mustn't be taken for them.
 fn files_in(place: cli.File, options: Options) -> List<inputs.File> {
-  // It drops no file but one that it has found to be a table, and adds none.
+  // It drops no file but one that it has found to be a table or a taught file, and adds none.
   claim if succeeds {
     any inputs.find(_, _) returned listed {
       result.size <= listed.files.size
         and (result.size == listed.files.size or is_same(_, _) returned true)
-        and every file in listed.files { result.has(file) or is_found_table(file, options) }
+        and every file in listed.files { result.has(file) or is_found_skipped(file, options) }
     }
   }
 
@@ -180,11 +204,12 @@ fn files_in(place: cli.File, options: Options) -> List<inputs.File> {
   var files = List<inputs.File>()
   for at, file in found.files {
     invariant files.size == at or is_same(_, _) returned true
-    invariant every done in found.files[..at] { files.has(done) or is_found_table(done, options) }
+    invariant every done in found.files[..at] { files.has(done) or is_found_skipped(done, options) }
 
-    if not is_same(options.endings, file.path) and not is_same(options.irregular, file.path) {
-      files.push(file)
-    }
+    is_skipped = is_same(options.endings, file.path)
+      or is_same(options.irregular, file.path)
+      or options.taught.any(named => is_same(named, file.path))
+    if not is_skipped { files.push(file) }
   }
 
   if files.is_empty() {
@@ -194,18 +219,19 @@ fn files_in(place: cli.File, options: Options) -> List<inputs.File> {
   files
 }
 
-spec fn is_found_table(file: inputs.File, options: Options) -> Bool {
+spec fn is_found_skipped(file: inputs.File, options: Options) -> Bool {
   is_same(options.endings, file.path) returned true
     or is_same(options.irregular, file.path) returned true
+    or any named in options.taught { is_same(named, file.path) returned true }
 }
 
 // A file that can't be looked at is reported when it's read.
-fn is_same(table_file: cli.File?, path: Path) -> Bool {
+fn is_same(option: cli.File?, path: Path) -> Bool {
   claim if result {
-    table_file is some(named) and io.is_same_file(named.path(), path) returned true
+    option is some(named) and io.is_same_file(named.path(), path) returned true
   }
 
-  table_file is some(named) and (io.is_same_file(named.path(), path) catch _ { false })
+  option is some(named) and (io.is_same_file(named.path(), path) catch _ { false })
 }
 
 fn class_level(name: Text?, lists: Lists) -> Level {

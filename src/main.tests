@@ -223,3 +223,46 @@ test "wherever the tables are kept, every list is read and every text is ranked"
       == apart
   })
 }
+
+test "a taught file is no list or text, wherever it's kept, and may be empty" with scenarios {
+  with_tool(() => {
+    write_file("week.txt", "wombat")
+    apart = run_command("texts -l lists --taught week.txt")
+    expect apart.stdout.contains("Already taught: wombat")
+
+    places = ["texts/0", "texts/b", "texts/z", "lists/0", "lists/3", "lists/z"]
+    (week, empty) = ("{each(places)}w.txt", "{each(places)}e.txt")
+    write_file(week, "wombat")
+    write_file(empty, "")
+    expect run_command("texts -l lists --taught ./{week} --taught {empty}") == apart
+  })
+}
+
+test "a taught file that can't be read is refused as a list is" with scenarios {
+  with_tool(() => {
+    write_file("latin.txt", [0x63, 0xe9])
+    write_file("wide.txt", [0x63, 0, 0x61, 0])
+    file = each("missing.txt", "latin.txt", "wide.txt")
+    result = run_command("texts -l lists --taught {file}")
+    expect result.exit_code == 2 and result == run_command("texts -l {file}")
+  })
+}
+
+test "what's already taught comes after the names, and wraps as they do" with scenarios {
+  with_tool(() => {
+    unlisted = List.filled_by(12, number => "word{number}")
+    write_file("week.txt", "burrow: give up, the, Anna, " + unlisted.join(", "))
+    write_file("story.txt", "{unlisted.join(" ")} the burrow, Anna, word11, gave up.")
+    expect run_command("story.txt -l lists --taught week.txt").stdout.ends_with("""
+      100.0%
+
+         Likely names: Anna
+
+         Already taught: give up, word11, burrow, word0, word1, word2, word3, word4,
+           word5, word6, word7, word8, word9, word10
+
+         The class can read this now.
+
+      """)
+  })
+}

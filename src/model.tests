@@ -1,8 +1,9 @@
 // Compares the whole pipeline with a model. A story is generated as pieces whose meaning is known,
 // so the model needs none of the code's parsing.
 import ./fixtures { graded }
+import ./knowledge { Knowledge }
 import ./profile
-import ./ranking { Goal }
+import ./ranking
 import ./coverage { Percent }
 import ./words
 
@@ -62,7 +63,7 @@ test "a story is profiled as its pieces say" (
 
   lexicon = graded(["corn; give; up; in; of", "corner; give up", "in spite of; happy: unhappy"])
   text = profile.of(words.split(write(story)), lexicon)
-  assessed = ranking.assess("story", text, 3, Goal { class, target })
+  assessed = ranking.assess("story", text, 3, Knowledge { level: class }, target)
   expect text.word_count == total
   expect Map.of(text.usages, usage => (usage.headword(), Int(usage.count))) == counts
   expect assessed.class_knows.units == known_at[class] * 1000 / total

@@ -17,24 +17,31 @@ pub data Assessment {
   lesson: List<Usage>,
 }
 
-pub fn assess(title: Str, take text: Profile, level_count: Size, goal: Goal) -> Assessment {
+pub fn assess(
+  title: Str,
+  take text: Profile,
+  level_count: Size,
+  take class: Knowledge,
+  target: Percent,
+) -> Assessment {
   require text.word_count > 0
-  claim result.title == title and identical(result.text, old text)
-  claim coverage.is_level_needed(result.level, result.text, level_count, goal.target)
+  claim result.title == title
+    and identical(result.text, old text)
+    and identical(result.class, old class)
+  claim coverage.is_level_needed(result.level, result.text, level_count, target)
   claim coverage.is_rounded_down(
     result.class_knows,
     result.class.words_known(result.text),
     result.text.word_count,
   )
 
-  claim lesson.is_shortest(result.lesson, result.text, result.class, goal.target)
+  claim lesson.is_shortest(result.lesson, result.text, result.class, target)
 
-  class = Knowledge { level: goal.class }
   Assessment {
     title,
-    level: coverage.level_needed(text, level_count, goal.target),
+    level: coverage.level_needed(text, level_count, target),
     class_knows: percent(class.known_count(text), text.word_count),
-    lesson: lesson.plan(text, class, goal.target),
+    lesson: lesson.plan(text, class, target),
     class,
     text,
   }

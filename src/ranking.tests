@@ -8,7 +8,7 @@ test "texts go by level, then by what the class knows, then by title" {
     ("mostly old", "cat cat fox"),
     ("easy b", "cat"),
     ("easy a", "dog"),
-  ].map(((title, text)) => assess(title, animals(text), 3, Goal { class: 0, target: 95 }))
+  ].map(((title, text)) => assess(title, animals(text), 3, Knowledge { level: 0 }, 95))
 
   rank(edit texts)
   expect texts.map(text => text.title)

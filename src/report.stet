@@ -21,8 +21,10 @@ pub fn Report.text(self, ranked: [Assessment]) -> Text {
   var parts: List<Text> = [@heading(), @ranking(ranked)]
   for index, assessed in ranked {
     parts.push("{index + 1}. {shown(assessed.title)}\n{indented(@breakdown(assessed.text))}")
-    names = lesson.most_useful_first(assessed.text.usages.filter(usage => usage.is_name()))
-    if not names.is_empty() { parts.push(indented(name_list(names))) }
+    names = assessed.text.usages.filter(usage => usage.is_name())
+    if not names.is_empty() { parts.push(indented(word_list("Likely names", names))) }
+    taught = assessed.text.usages.filter(usage => assessed.class.taught.has(usage.group))
+    if not taught.is_empty() { parts.push(indented(word_list("Already taught", taught))) }
     parts.push(indented(@short_list(assessed)))
     if @shows_all_words { parts.push(indented(@all_words(assessed.text))) }
   }
@@ -127,8 +129,8 @@ fn headword(usage: Usage) -> Text { unicode.truncate(usage.headword(), headword_
 
 fn forms(usage: Usage) -> Text { usage.forms.keys().sorted().join(", ") }
 
-fn name_list(names: [Usage]) -> Text {
-  line = "Likely names: {names.map(name => name.headword()).join(", ")}"
+fn word_list(label: Str, usages: [Usage]) -> Text {
+  line = "{label}: {lesson.most_useful_first(usages).map(usage => usage.headword()).join(", ")}"
   wrapping.at_spaces(line, line_width, word => F64(unicode.display_width(word))).join("\n  ")
 }
 
