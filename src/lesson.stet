@@ -1,6 +1,7 @@
 // Chooses the fewest families that would unlock a text for a class.
 import ./coverage { Percent, percent, reaches }
 import ./knowledge { Knowledge }
+import ./later { Later }
 import ./profile { Group, Profile, Usage }
 
 part proofs/lesson
@@ -24,8 +25,13 @@ pub spec fn is_shortest(lesson: [Usage], text: Profile, class: Knowledge, target
 }
 
 // Returns the families to teach, most useful first. No word is in two families, so taking the most
-// frequent ones gives the shortest list.
-pub fn plan(text: Profile, class: Knowledge, target: Percent) -> List<Usage> {
+// frequent ones gives the shortest list. Only a course has later lessons.
+pub fn plan(
+  text: Profile,
+  class: Knowledge,
+  target: Percent,
+  later: Later = Later(),
+) -> List<Usage> {
   require text.word_count > 0
   claim is_shortest(result, text, class, target)
 
@@ -49,7 +55,7 @@ pub fn plan(text: Profile, class: Knowledge, target: Percent) -> List<Usage> {
       or every usage in result { usage.count >= other.count }
   }
 
-  unknown = most_useful_first(text.usages.filter(usage => not class.is_known(usage)))
+  unknown = most_useful_first(text.usages.filter(usage => not class.is_known(usage)), later)
   var known = class.known_count(text), size = 0
   while percent(known, text.word_count) < target {
     known += unknown[size].count
@@ -73,8 +79,11 @@ pub fn plan(text: Profile, class: Knowledge, target: Percent) -> List<Usage> {
 
 pub fn word_count(usages: [Usage]) -> Int { usages.sum(usage => usage.count) }
 
-// Of two families that are equally frequent, the one on the easier list is likelier to come up
-// again. After that, they stay in the order in which the reader meets them.
-pub fn most_useful_first(usages: [Usage]) -> List<Usage> {
-  usages.sorted_by(usage => (-usage.count, usage.level() is none, usage.level() else 0))
+// Of two families that are equally frequent, the one that more later lessons have comes first.
+// Failing that, the one on the easier list is likelier to come up again. After that, they stay in
+// the order in which the reader meets them.
+pub fn most_useful_first(usages: [Usage], later: Later = Later()) -> List<Usage> {
+  usages.sorted_by(usage => {
+    (-usage.count, -(later.get(usage.group) else 0), usage.level() is none, usage.level() else 0)
+  })
 }

@@ -20,6 +20,15 @@ test "a tie goes to the easier list, and then to the word that comes first" {
   expect taught("wombat emu yak owl fox", 0, 100) == "owl, fox, yak, wombat, emu"
 }
 
+test "in a course, a tie goes first to the family that more later lessons have" {
+  text = animals("owl owl wombat emu yak fox")
+  later = Map.of(text.usages, usage => (usage.group, if usage.headword() == "emu" { 3 } else { 0 }))
+  expect plan(text, Knowledge { level: 0 }, 100, later).map(usage => usage.headword())
+    == ["owl", "emu", "fox", "yak", "wombat"]
+  expect plan(text, Knowledge { level: 0 }, 50, later).map(usage => usage.headword())
+    == ["owl", "emu"]
+}
+
 test "a phrase is worth all its words, and a name isn't taught" {
   expect taught("fox, Anna, Anna, Anna, sea lion", 0, 100) == "sea lion, fox"
 }
