@@ -1,6 +1,7 @@
 // Assesses texts for a class, and puts them in order.
 import ./coverage { Percent, percent }
 import ./knowledge { Knowledge }
+import ./later { Later }
 import ./lesson
 import ./lists { Level }
 import ./profile { Profile, Usage }
@@ -47,14 +48,41 @@ pub fn assess(
   }
 }
 
-// Within a level, the text that the class knows more of comes first.
+// The same text as a lesson of a course, for the class as it stands by then.
+pub fn Assessment.for_class(
+  take self,
+  take class: Knowledge,
+  target: Percent,
+  later: Later,
+) -> Assessment {
+  require @text.word_count > 0
+
+  @class_knows = percent(class.known_count(@text), @text.word_count)
+  @lesson = lesson.plan(@text, class, target, later)
+  @class = class
+  self
+}
+
 pub fn rank(edit texts: List<Assessment>) {
   claim is_permutation(texts, old texts)
   claim is_easiest_first(texts)
 
-  texts.sort_by(
-    text => (text.level is none, text.level else 0, -text.class_knows.units, text.title[..])
-  )
+  texts.sort_by(order)
+}
+
+// The place that `rank` would give each text, counting from 1.
+pub fn ranks(texts: [Assessment]) -> List<Int> {
+  var places = List.filled(texts.size, 0)
+  for place, at in texts.sorted_indexes((first, second) => order(first) < order(second)) {
+    places[at] = place + 1
+  }
+
+  places
+}
+
+// Within a level, the text that the class knows more of comes first.
+fn order(text: Assessment) -> (Bool, Level, Int, Str) {
+  (text.level is none, text.level else 0, -text.class_knows.units, text.title[..])
 }
 
 pub spec fn is_easiest_first(texts: [Assessment]) -> Bool {

@@ -10,6 +10,7 @@ test "texts go by level, then by what the class knows, then by title" {
     ("easy a", "dog"),
   ].map(((title, text)) => assess(title, animals(text), 3, Knowledge { level: 0 }, 95))
 
+  expect ranks(texts) == [6, 5, 4, 3, 2, 1]
   rank(edit texts)
   expect texts.map(text => text.title)
     == ["easy a", "easy b", "mostly old", "mostly new", "hard", "beyond"]

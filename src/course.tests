@@ -1,0 +1,42 @@
+import ./fixtures { graded }
+import ./words
+
+// Plans a course for a class that knows the first list, and should know every word.
+fn planned(texts: [Text], taught_file: Str, max_to_teach: Size) -> List<Lesson> {
+  lexicon = graded(["the", "fox; owl; yak; sea lion; X-ray"])
+  var taught = Taught(lexicon)
+  _ = taught.add_file(taught_file)
+  assessed = texts.map(text => {
+    counted = profile.of(words.split(text), lexicon)
+    ranking.assess(text, counted, 2, taught.knowledge(counted, 0), 100)
+  })
+
+  plan(assessed, taught, Goal { class: 0, target: 100 }, max_to_teach)
+}
+
+fn teaching_order(texts: [Text], taught_file: Str, max_to_teach: Size) -> Text {
+  planned(texts, taught_file, max_to_teach)
+    .map(each => each.teaches.map(usage => usage.headword()).join(", "))
+    .join("|")
+}
+
+test teaching_order {
+  ["fox, owl", "foxes, yak"], "", 9           => "fox, owl|yak"
+  ["fox, owl", "foxes, yak"], "owls", 9       => "fox|yak"
+  ["fox, owl, yak", "yak, owl", "yak"], "", 1 => "yak|owl|"
+  ["fox, fox, owl", "owl", "owl"], "", 1      => "fox|owl|"
+  ["sea lions", "sea lion, lion"], "", 9      => "sea lion|lion"
+  ["X-\nrays", "X-ray"], "", 9                => "X-ray|"
+  ["the Anna.", "anna", "anna"], "", 9        => "|anna|"
+  ["leave, leaves", "leaf"], "", 9            => "leave|"
+  ["leave, leaves, leaf", "leaf"], "", 9      => "leave, leaf|"
+  ["leaf", "leaves", "leave"], "", 9          => "leaf||leave"
+}
+
+test "a lesson starts from the earlier ones, but keeps the rank that it has alone" {
+  lessons = planned(["fox, owl, yak", "fox, fox, owl", "yak, yak, emu", "yak, owl"], "yak", 1)
+  expect lessons.map(each => each.rank) == [2, 3, 4, 1]
+  expect lessons.map(each => each.assessed.class_knows) == [33.3, 33.3, 66.6, 100]
+  expect lessons.map(each => each.assessed.lesson.size) == [2, 1, 1, 0]
+  expect lessons.map(each => each.reaches) == [66.6, 100, 100, 100]
+}
