@@ -19,7 +19,7 @@ pub fn plan(
   take texts: List<Assessment>,
   take taught: Taught,
   goal: Goal,
-  max_to_teach: Size,
+  max_to_teach: Int,
 ) -> List<Lesson> {
   ranks = ranking.ranks(texts)
   var counts = later.counts(texts.map(item => item.text), taught.lexicon)

@@ -3,6 +3,7 @@ import cli
 import io
 import system
 import unicode
+import ./course
 import ./coverage { Percent }
 import ./endings
 import ./entries
@@ -24,14 +25,15 @@ const english_irregular: Str = embed "../english/irregular.txt"
 // TEXTS is a folder of .txt files, or one file.
 data Options {
   texts: cli.File,
-  lists: List<cli.File>,   // a word list or a folder of them, easiest first
-  endings: cli.File?,      // a table of endings, in place of the built-in one
-  irregular: cli.File?,    // a table of irregular forms, in place of the built-in one
+  lists: List<cli.File>,  // a word list or a folder of them, easiest first
+  endings: cli.File?,  // a table of endings, in place of the built-in one
+  irregular: cli.File?,  // a table of irregular forms, in place of the built-in one
   coverage: Percent = 95,  // the share of a text's words that a reader has to know
-  class: Text?,            // the hardest list that the class knows (default: the easiest)
+  class: Text?,  // the hardest list that the class knows (default: the easiest)
   taught: List<cli.File>,  // a file of words that the class has been taught
-  teach: ListSize = 10,    // the most families to list for each text
-  words: Bool,             // also list every family in each text
+  teach: ListSize = 10,  // the most families to list for each text
+  course: Bool,  // make each text a lesson, in order of name, and remember what it teaches
+  words: Bool,  // also list every family in each text
 } where lists.size > 0, "--lists is needed"
 
 type ListSize = Int where it >= 1
@@ -77,10 +79,17 @@ fn run(options: Options) -> u8 {
   files = files_in(options.texts, options)
   var assessed = assess_each(files, lexicon, taught, goal)
   if assessed.is_empty() { fail Unusable { message: "there is no text to profile" } }
-  ranking.rank(edit assessed)
+  is_complete = assessed.size == files.size
   layout = Report { levels, goal, max_to_teach: options.teach, shows_all_words: options.words }
-  io.with_stdout(add => add(layout.text(assessed)))
-  if assessed.size < files.size { 1 } else { 0 }
+  output = if options.course {
+    layout.course_text(course.plan(assessed, taught, goal, options.teach))
+  } else {
+    ranking.rank(edit assessed)
+    layout.text(assessed)
+  }
+
+  io.with_stdout(add => add(output))
+  if is_complete { 0 } else { 1 }
 }
 
 fn assess_each(

@@ -266,3 +266,10 @@ test "what's already taught comes after the names, and wraps as they do" with sc
       """)
   })
 }
+
+test "--teach may be any size in a course too" with scenarios {
+  with_tool(() => {
+    expect run_command("texts -l lists --course --teach {Int.max_value()}")
+      == run_command("texts -l lists --course")
+  })
+}

@@ -1,9 +1,11 @@
 // Lays out the results for a terminal.
 import printf
-import unicode
+import unicode { Align }
 import unicode/wrapping
+import ./course { Lesson }
 import ./coverage { Percent }
 import ./figures { Kind }
+import ./later { Later }
 import ./lesson
 import ./lists { Grade, Level }
 import ./profile { Profile, Usage }
@@ -13,6 +15,12 @@ const line_width = 75.0
 const headword_width = 60
 const unlisted = "unlisted"
 
+const ranking_headers: List<Text> = [
+  "Rank", "Text", "Words", "Level needed", "Vocabulary", "Class knows", "To teach",
+]
+
+const ranking_alignments: List<Align> = [:right, :left, :right, :left, :right, :right, :right]
+
 pub data Report { levels: [Grade], goal: Goal, max_to_teach: Int, shows_all_words: Bool }
 
 pub fn Report.text(self, ranked: [Assessment]) -> Text {
@@ -20,15 +28,33 @@ pub fn Report.text(self, ranked: [Assessment]) -> Text {
 
   var parts: List<Text> = [@heading(), @ranking(ranked)]
   for index, assessed in ranked {
-    parts.push("{index + 1}. {shown(assessed.title)}\n{indented(@breakdown(assessed.text))}")
-    names = assessed.text.usages.filter(usage => usage.is_name())
-    if not names.is_empty() { parts.push(indented(word_list("Likely names", names))) }
-    taught = assessed.text.usages.filter(usage => assessed.class.taught.has(usage.group))
-    if not taught.is_empty() { parts.push(indented(word_list("Already taught", taught))) }
-    parts.push(indented(@short_list(assessed)))
-    if @shows_all_words { parts.push(indented(@all_words(assessed.text))) }
+    short_list = @short_list(assessed, assessed.lesson.first_items(@max_to_teach), none)
+    parts.push(@section(index + 1, assessed, short_list))
   }
 
+  parts.join("\n")
+}
+
+pub fn Report.course_text(self, lessons: [Lesson]) -> Text {
+  var parts: List<Text> = [@heading(), @lesson_table(lessons), @totals(lessons)]
+  for index, planned in lessons {
+    short_list = @short_list(planned.assessed, planned.teaches, planned.later)
+    parts.push(@section(index + 1, planned.assessed, short_list))
+  }
+
+  parts.join("\n")
+}
+
+fn Report.section(self, number: Int, assessed: Assessment, short_list: Str) -> Text {
+  var parts: List<Text> = [
+    "{number}. {shown(assessed.title)}\n{indented(@breakdown(assessed.text))}",
+  ]
+  names = assessed.text.usages.filter(usage => usage.is_name())
+  if not names.is_empty() { parts.push(indented(word_list("Likely names", names))) }
+  taught = assessed.text.usages.filter(usage => assessed.class.taught.has(usage.group))
+  if not taught.is_empty() { parts.push(indented(word_list("Already taught", taught))) }
+  parts.push(indented(short_list))
+  if @shows_all_words { parts.push(indented(@all_words(assessed.text))) }
   parts.join("\n")
 }
 
@@ -40,30 +66,45 @@ fn Report.heading(self) -> Text {
 }
 
 fn Report.ranking(self, ranked: [Assessment]) -> Text {
-  var rows: List<List<Text>> = [
-    ["Rank", "Text", "Words", "Level needed", "Vocabulary", "Class knows", "To teach"],
-  ]
+  var rows: List<List<Text>> = [ranking_headers]
+  for index, assessed in ranked { rows.push(@ranking_row(index + 1, assessed)) }
+  unicode.format_table(rows, ranking_alignments)
+}
 
-  for index, assessed in ranked {
-    hardest = @levels.size - 1
-    (level, vocabulary) = if assessed.level is some(needed) {
-      (@level_name(needed), @vocabulary_size(needed).with_commas())
-    } else {
-      ("beyond {@level_name(hardest)}", "over {@vocabulary_size(hardest).with_commas()}")
-    }
-
-    rows.push([
-      "{index + 1}",
-      assessed.title,
-      assessed.text.word_count.with_commas(),
-      level,
-      vocabulary,
-      with_sign(assessed.class_knows),
-      assessed.lesson.size.with_commas(),
-    ])
+fn Report.lesson_table(self, lessons: [Lesson]) -> Text {
+  var rows: List<List<Text>> = [["Lesson"] + ranking_headers + ["Reaches"]]
+  for index, planned in lessons {
+    cells = @ranking_row(planned.rank, planned.assessed)
+    rows.push(["{index + 1}"] + cells + [with_sign(planned.reaches)])
   }
 
-  unicode.format_table(rows, [:right, :left, :right, :left, :right, :right, :right])
+  unicode.format_table(rows, [Align.right] + ranking_alignments + [Align.right])
+}
+
+fn Report.ranking_row(self, rank: Int, assessed: Assessment) -> List<Text> {
+  hardest = @levels.size - 1
+  (level, vocabulary) = if assessed.level is some(needed) {
+    (@level_name(needed), @vocabulary_size(needed).with_commas())
+  } else {
+    ("beyond {@level_name(hardest)}", "over {@vocabulary_size(hardest).with_commas()}")
+  }
+
+  [
+    "{rank}",
+    assessed.title,
+    assessed.text.word_count.with_commas(),
+    level,
+    vocabulary,
+    with_sign(assessed.class_knows),
+    assessed.lesson.size.with_commas(),
+  ]
+}
+
+fn Report.totals(self, lessons: [Lesson]) -> Text {
+  family_count = lessons.sum(planned => planned.teaches.size)
+  reaching = lessons.count(planned => planned.reaches >= @goal.target)
+  "Families to teach: {family_count.with_commas()}\n"
+    + "Texts that reach the goal: {reaching.with_commas()} of {lessons.size.with_commas()}\n"
 }
 
 fn Report.breakdown(self, text: Profile) -> Text {
@@ -89,24 +130,33 @@ fn Report.label(self, kind: Kind) -> Text {
   }
 }
 
-// Says so if the list is cut short, since it then won't unlock the text.
-fn Report.short_list(self, assessed: Assessment) -> Text {
+// Shows the `first` families of the list. Says so if that cuts it short, since it then won't unlock
+// the text. Only a course has `later`.
+fn Report.short_list(self, assessed: Assessment, first: [Usage], later: Later?) -> Text {
   if assessed.lesson.is_empty() { return "The class can read this now.\n" }
-  first = assessed.lesson.first_items(@max_to_teach)
   reached = figures.progress(assessed.text, assessed.class, first)
-  var rows: List<List<Text>> = [["Teach first", "Level", "Words", "Reaches", "In the text"]]
+  var headers: List<Text> = ["Teach first", "Level", "Words", "Reaches"]
+  var alignments: List<Align> = [:left, :left, :right, :right]
+  if later is not none {
+    headers.push("Later")
+    alignments.push(:right)
+  }
+
+  var rows: List<List<Text>> = [headers + ["In the text"]]
   for at, usage in first {
-    rows.push([
+    var cells: List<Text> = [
       headword(usage),
       if usage.level() is some(level) { @level_name(level) } else { unlisted },
       usage.count.with_commas(),
       with_sign(reached[at]),
-      forms(usage),
-    ])
+    ]
+
+    if later is some(counts) { cells.push(counts[usage.group].with_commas()) }
+    rows.push(cells + [forms(usage)])
   }
 
   rest = assessed.lesson.size - first.size
-  unicode.format_table(rows, [:left, :left, :right, :right])
+  unicode.format_table(rows, alignments)
     + if rest > 0 { "It takes {rest.with_commas()} more to reach the goal.\n" } else { "" }
 }
 
