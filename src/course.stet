@@ -5,6 +5,7 @@ import ./lesson
 import ./profile { Usage }
 import ./ranking { Assessment, Goal }
 import ./taught { Taught }
+import ./teaching
 
 pub data Lesson {
   assessed: Assessment,  // for the class as the lesson starts
@@ -22,10 +23,11 @@ pub fn plan(
   max_to_teach: Int,
 ) -> List<Lesson> {
   ranks = ranking.ranks(texts)
-  var counts = later.counts(texts.map(item => item.text), taught.lexicon)
+  tags = texts.map(item => teaching.text_tags(item.text, taught.lexicon))
+  var counts = later.counts(texts.map(item => item.text), tags)
   var lessons = List<Lesson>()
   for at, item in take texts {
-    class = taught.knowledge(item.text, goal.class)
+    class = taught.knowledge_by_tags(item.text, tags[at], goal.class)
     later_counts = replace(edit counts[at], Later())
     assessed = item.for_class(class, goal.target, later_counts)
     teaches: List<Usage> = assessed.lesson.first_items(max_to_teach)

@@ -5,7 +5,8 @@ import ./words
 fn later_at(at: Int, lessons: [Text]) -> List<Int> {
   lexicon = graded(["the; give", "mark; give up"])
   texts = lessons.map(text => profile.of(words.split(text), lexicon))
-  later = counts(texts.map(text => text), lexicon)[at]
+  tags = texts.map(text => teaching.text_tags(text, lexicon))
+  later = counts(texts.map(text => text), tags)[at]
   texts[at].usages.map(usage => later[usage.group])
 }
 

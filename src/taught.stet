@@ -7,7 +7,7 @@ import ./lexicon { Lexicon }
 import ./lists { Level }
 import ./phrases
 import ./profile { Profile, Usage }
-import ./teaching { Tag }
+import ./teaching { Tag, TextTags }
 import ./words
 
 pub type Taught { pub readonly lexicon: read Lexicon, tags: Set<Tag> = Set() }
@@ -53,15 +53,17 @@ fn counted_alone(term: Term, lexicon: Lexicon) -> Usage? {
 
 // What a class that knows the lists up to `level` now knows of a text.
 pub fn Taught.knowledge(self, text: Profile, level: Level) -> Knowledge {
+  if @tags.is_empty() { return Knowledge { level } }  // Finding a text's tags takes time.
+  @knowledge_by_tags(text, teaching.text_tags(text, @lexicon), level)
+}
+
+pub fn Taught.knowledge_by_tags(self, text: Profile, tags: TextTags, level: Level) -> Knowledge {
   var class = Knowledge { level }
-  if @tags.is_empty() { return class }  // Finding a text's tags takes time.
-  for usage in text.usages {
-    if not coverage.is_known(usage, level) and @has(usage) { class.taught.add(usage.group) }
+  for at, usage in text.usages {
+    if not coverage.is_known(usage, level) and tags[at].any(tag => @tags.has(tag)) {
+      class.taught.add(usage.group)
+    }
   }
 
   class
-}
-
-fn Taught.has(self, usage: Usage) -> Bool {
-  teaching.tags(usage, @lexicon).any(tag => @tags.has(tag))
 }

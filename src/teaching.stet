@@ -2,7 +2,7 @@
 import ./families
 import ./lexicon { Lexicon }
 import ./lists { Family }
-import ./profile { Usage }
+import ./profile { Profile, Usage }
 
 // A listed family teaches only itself. An unlisted one teaches another if a word of each would be
 // in one family, were those two alone in a text. A name neither teaches nor is taught.
@@ -27,4 +27,11 @@ pub fn tags(usage: Usage, lexicon: Lexicon) -> List<Tag> {
   }
 
   found
+}
+
+// The tags of each of a text's usages. Finding them is slow, so a course only does it once.
+pub type TextTags = List<List<Tag>>
+
+pub fn text_tags(text: Profile, lexicon: Lexicon) -> TextTags {
+  text.usages.map(usage => tags(usage, lexicon))
 }
