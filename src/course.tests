@@ -1,4 +1,5 @@
 import ./fixtures { graded }
+import ./lexicon { Lexicon }
 import ./words
 
 // Plans a course for a class that knows the first list, and should know every word.
@@ -39,4 +40,42 @@ test "a lesson starts from the earlier ones, but keeps the rank that it has alon
   expect lessons.map(each => each.assessed.class_knows) == [33.3, 33.3, 66.6, 100]
   expect lessons.map(each => each.assessed.lesson.size) == [2, 1, 1, 0]
   expect lessons.map(each => each.reaches) == [66.6, 100, 100, 100]
+}
+
+// Unlisted words that are akin in chains, as "leaf" is to "leaves" and "leaves" to "leave".
+type Word = leaf | leaves | leave | leaving | left | axe | axes | ax | fox | foxes | owl
+type Words = List<Word> where 1 <= it.size <= 6
+type Texts = List<Words> where it.size <= 5
+type Teach = Size where 1 <= it <= 3
+
+fn are_one_family(first: Str, second: Str, lexicon: Lexicon) -> Bool {
+  profile.of(words.split("{first}, {second}"), lexicon).usages.size == 1
+}
+
+test "a lesson's forms teach just the words that would be one family with them" (
+  texts: Texts,
+  from_file: List<Word>,
+  max_to_teach: Teach,
+) {
+  lexicon = graded(["the", "fox; owl"])
+  var so_far: List<Text> = from_file.first_items(2).map(word => word.name)
+  lessons = planned(
+    texts.map(text => text.map(word => word.name).join(", ")),
+    so_far.join("\n"),
+    max_to_teach,
+  )
+
+  for at, each in lessons {
+    for usage in each.assessed.text.usages {
+      forms = usage.forms.keys()
+      is_taught = so_far.any(word => forms.any(form => are_one_family(word, form, lexicon)))
+      expect each.assessed.class.taught.has(usage.group) == is_taught
+      expect not (is_taught and each.assessed.lesson.has(usage))
+      expect each.later[usage.group] == texts[at + 1..].count(text => {
+        text.any(word => forms.any(form => are_one_family(word.name, form, lexicon)))
+      })
+    }
+
+    for usage in each.assessed.lesson.first_items(max_to_teach) { so_far += usage.forms.keys() }
+  }
 }

@@ -9,9 +9,18 @@ type Animal = cat | elk | emu | fox | owl | yak
 // A word of a text. Anna is always a name, since each text is one sentence that an animal opens.
 type Token = one(Animal) | possessive(Animal) | anna
 
-type Content = story(Animal, Tokens) | wordless | not_utf8 | not_txt | hidden | endings | irregular
+type Content =
+  | story(Animal, Tokens)
+  | wordless
+  | not_utf8
+  | not_txt
+  | hidden
+  | endings
+  | irregular
+  | taught(TaughtFile)
 
 type Tokens = List<Token> where it.size <= 24
+type TaughtFile = List<Token> where it.size <= 3
 type WordList = List<Animal> where it.size <= 4
 type WordLists = List<WordList> where 1 <= it.size <= 3
 type Contents = List<Content> where it.size <= 4
@@ -20,7 +29,15 @@ type Teach = Int where 1 <= it <= 4
 
 const unlisted = 9
 
-data Model { lists: WordLists, class: Int, target: Percent, teach: Int }
+data Model {
+  lists: WordLists,
+  class: Int,
+  target: Percent,
+  teach: Int,
+  is_course: Bool,
+  taught: List<Animal> = [],
+  later_texts: List<List<Token>> = [],
+}
 
 fn Token.animal(self) -> Animal? {
   if self is :one(animal) | :possessive(animal) { animal } else { none }
@@ -62,17 +79,27 @@ fn Model.needed(self, text: [Token]) -> Int {
   unlisted
 }
 
+fn Model.class_knows(self, text: [Token], lesson: [Animal] = []) -> Int {
+  @known(text, @class, @taught + lesson)
+}
+
+fn uses_of(animal: Animal, text: [Token]) -> Int { text.count(token => token.animal() == animal) }
+
+fn Model.later(self, animal: Animal) -> Int {
+  @later_texts.count(text => uses_of(animal, text) > 0)
+}
+
 fn Model.lesson(self, text: [Token]) -> List<Animal> {
-  var taught = List<Animal>()
-  while not @is_enough(@known(text, @class, taught), text) {
+  var lesson = List<Animal>()
+  while not @is_enough(@class_knows(text, lesson), text) {
     best = text
       .filter_map(token => token.animal())
-      .filter(animal => @level(animal) > @class and not taught.has(animal))
-      .min_by(animal => (-text.count(token => token.animal() == animal), @level(animal)))
-    taught.push(best else panic("a class that knows every word has reached any goal"))
+      .filter(animal => @level(animal) > @class and not (@taught + lesson).has(animal))
+      .min_by(animal => (-uses_of(animal, text), -@later(animal), @level(animal)))
+    lesson.push(best else panic("a class that knows every word has reached any goal"))
   }
 
-  taught
+  lesson
 }
 
 fn Model.ranking_row(self, text: [Token]) -> Text {
@@ -85,7 +112,7 @@ fn Model.ranking_row(self, text: [Token]) -> Text {
     "L{level} {vocabulary}"
   }
 
-  "{text.size} {demand} {share(@known(text, @class), text.size)} {@lesson(text).size}"
+  "{text.size} {demand} {share(@class_knows(text), text.size)} {@lesson(text).size}"
 }
 
 fn Model.breakdown(self, text: [Token]) -> List<Text> {
@@ -103,18 +130,28 @@ fn Model.breakdown(self, text: [Token]) -> List<Text> {
   }
 
   if names > 0 { lines.push("Likely names: Anna") }
+  taught = Set.of(text.filter_map(token => token.animal()))
+    .keys()
+    .filter(animal => @level(animal) > @class and @taught.has(animal))
+    .sorted_by(animal => (-uses_of(animal, text), @level(animal)))
+  if not taught.is_empty() {
+    lines.push("Already taught: {taught.map(animal => animal.name).join(", ")}")
+  }
+
   lines
 }
 
 fn Model.short_list(self, text: [Token]) -> List<Text> {
   lesson = @lesson(text)
   if lesson.is_empty() { return ["The class can read this now."] }
-  var lines: List<Text> = ["Teach first Level Words Reaches In the text"]
+  later_header = if @is_course { " Later" } else { "" }
+  var lines: List<Text> = ["Teach first Level Words Reaches{later_header} In the text"]
   for at, animal in lesson.first_items(@teach) {
     tokens = text.filter(token => token.animal() == animal)
     forms = Set.of(tokens.map(token => token.written())).keys().sorted().join(", ")
-    reached = share(@known(text, @class, lesson[..=at]), text.size)
-    lines.push("{animal.name} {label(@level(animal))} {tokens.size} {reached} {forms}")
+    reached = share(@class_knows(text, lesson[..=at]), text.size)
+    later: Text = if @is_course { " {@later(animal)}" } else { "" }
+    lines.push("{animal.name} {label(@level(animal))} {tokens.size} {reached}{later} {forms}")
   }
 
   if lesson.size > @teach {
@@ -127,9 +164,10 @@ fn Model.short_list(self, text: [Token]) -> List<Text> {
 // All but the two lines of the heading.
 fn Model.report(self, texts: [(Text, List<Token>)]) -> List<Text> {
   ranked = texts.sorted_by(((name, text)) => {
-    (@needed(text), -(@known(text, @class) * 1000 / text.size), name[..])
+    (@needed(text), -(@class_knows(text) * 1000 / text.size), name[..])
   })
 
+  if @is_course { return @course(texts, ranked.map(((name, _)) => name)) }
   var lines: List<Text> = ["Rank Text Words Level needed Vocabulary Class knows To teach"]
   for at, (name, text) in ranked { lines.push("{at + 1} {name} {@ranking_row(text)}") }
   for at, (name, text) in ranked {
@@ -138,6 +176,27 @@ fn Model.report(self, texts: [(Text, List<Token>)]) -> List<Text> {
   }
 
   lines
+}
+
+fn Model.course(self, texts: [(Text, List<Token>)], by_rank: [Text]) -> List<Text> {
+  var rows: List<Text> = [
+    "Lesson Rank Text Words Level needed Vocabulary Class knows To teach Reaches",
+  ]
+  var sections = List<Text>(), now = copy self, reaching = 0
+  for at, (name, text) in texts {
+    now.later_texts = texts[at + 1..].map(((_, later)) => later)
+    rank = by_rank.find(name) else panic("every text is ranked")
+    row = "{at + 1} {rank + 1} {name} {now.ranking_row(text)}"
+    sections += ["{at + 1}. {name}"] + now.breakdown(text) + now.short_list(text)
+    lesson = now.lesson(text)
+    now.taught += lesson.first_items(@teach)
+    rows.push("{row} {share(now.class_knows(text), text.size)}")
+    if @is_enough(now.class_knows(text), text) { reaching += 1 }
+  }
+
+  rows.push("Families to teach: {now.taught.size - @taught.size}")
+  rows.push("Texts that reach the goal: {reaching} of {texts.size}")
+  rows + sections
 }
 
 fn without_layout(output: Str) -> List<Text> {
@@ -151,9 +210,11 @@ test "every file is ranked with the model's figures, or else is named" (
   class: Class,
   target: Percent,
   teach: Teach,
+  is_course: Bool,
 ) with scenarios {
-  model = Model { lists, class: class % lists.size, target, teach }
   scenarios.run(main.main, autostart: false, () => {
+    var model = Model { lists, class: class % lists.size, target, teach, is_course }
+    var options: Text = if is_course { " --course" } else { "" }
     for level, list in lists {
       write_file("lists/L{level}.txt", list.map(animal => animal.name).join("\n"))
     }
@@ -180,6 +241,11 @@ test "every file is ranked with the model's figures, or else is named" (
           passed_over.push("vocab-load: passed over {at}.doc in texts: not a .txt file")
         }
         :hidden => write_file("texts/.{at}.txt", "cat")
+        :taught(tokens) => {
+          write_file("texts/{at}.txt", tokens.map(token => token.written()).join("\n"))
+          model.taught += tokens.filter_map(token => token.animal())
+          options += " --taught texts/{at}.txt"
+        }
         :endings | :irregular => {
           (option, rows) = if content is :endings {
             ("--endings", "'s")
@@ -195,7 +261,7 @@ test "every file is ranked with the model's figures, or else is named" (
       }
     }
 
-    options = tables.map((option, path) => " {option} {path}").join("")
+    options += tables.map((option, path) => " {option} {path}").join("")
     result = run_command("texts -l lists --class L{model.class} -c {target} -t {teach}{options}")
     expect without_layout(result.stderr) == passed_over + left_out
     expect result.exit_code == if left_out.is_empty() { 0 } else { 1 }
