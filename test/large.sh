@@ -42,3 +42,7 @@ grep -Eq '^ +[0-9]+ +long.txt +2,000,000 +20 +24,000 ' out
 grep -Eq '^ *[0-9]+ +one-word.txt +1 +beyond 25 ' out
 grep -Eq '^ *[0-9]+ +apostrophes.txt +1 +beyond 25 ' out
 grep -Eq '^ *[0-9]+ +one-line.txt +400,000 ' out
+
+"$PROGRAM" texts --lists lists --coverage 90 --course > out
+grep -Eq '^ +2 +[0-9]+ +long.txt +2,000,000 +20 +24,000 ' out
+grep -Eq '^Texts that reach the goal: [0-9,]+ of 1,004$' out
