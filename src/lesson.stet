@@ -83,6 +83,8 @@ pub fn word_count(usages: [Usage]) -> Int { usages.sum(usage => usage.count) }
 // Failing that, the one on the easier list is likelier to come up again. After that, they stay in
 // the order in which the reader meets them.
 pub fn most_useful_first(usages: [Usage], later: Later = Later()) -> List<Usage> {
+  claim is_permutation(result, usages) and is_most_frequent_first(result)
+
   usages.sorted_by(usage => {
     (-usage.count, -(later.get(usage.group) else 0), usage.level() is none, usage.level() else 0)
   })
