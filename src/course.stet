@@ -2,10 +2,13 @@
 import ./coverage { Percent, percent }
 import ./later { Later }
 import ./lesson
+import ./lexicon { Lexicon }
 import ./profile { Usage }
 import ./ranking { Assessment, Goal }
-import ./taught { Taught }
+import ./taught { Taught, is_credited_rightly }
 import ./teaching
+
+part proofs/course
 
 pub data Lesson {
   assessed: Assessment,  // for the class as the lesson starts
@@ -15,6 +18,44 @@ pub data Lesson {
   reaches: Percent,      // the share that the class knows afterward
 }
 
+// The lesson's text, how its words are counted and the level that it needs are as they were.
+spec fn is_about(planned: Lesson, item: Assessment) -> Bool {
+  planned.assessed.title == item.title
+    and identical(planned.assessed.text, item.text)
+    and planned.assessed.level == item.level
+}
+
+// The class starts with its lists and with `taught`, and nothing else. The short list is the
+// shortest for that class, and the lesson teaches as much of it as may be shown.
+spec fn is_planned_rightly(
+  planned: Lesson,
+  taught: [Usage],
+  lexicon: Lexicon,
+  goal: Goal,
+  max_to_teach: Int,
+) -> Bool {
+  opaque
+
+  assessed = planned.assessed
+  known = assessed.class.words_known(assessed.text) + planned.teaches.sum(usage => usage.count)
+  assessed.class.level == goal.class
+    and is_credited_rightly(assessed.class, assessed.text, taught, lexicon)
+    and ranking.is_right_for_class(assessed, goal.target)
+    and identical(planned.teaches, assessed.lesson.first_items(max_to_teach))
+    and coverage.is_rounded_down(planned.reaches, known, assessed.text.word_count)
+}
+
+spec fn repeats_nothing(planned: Lesson, taught: [Usage], lexicon: Lexicon) -> Bool {
+  every usage in planned.assessed.lesson {
+    every earlier in taught {
+      not teaching.teaches(earlier, usage, lexicon)
+        and (usage.level() is none or usage.group != earlier.group)
+    }
+  }
+}
+
+spec fn all_taught(lessons: [Lesson]) -> [Usage] { lessons.flat_map(planned => planned.teaches) }
+
 // Makes a lesson of each text in turn. They come assessed for the class as the course starts.
 pub fn plan(
   take texts: List<Assessment>,
@@ -22,18 +63,63 @@ pub fn plan(
   goal: Goal,
   max_to_teach: Int,
 ) -> List<Lesson> {
+  require max_to_teach >= 0
+  claim result.size == old texts.size
+  claim every at, planned in result {
+    is_about(planned, (old texts)[at])
+      and is_planned_rightly(
+        planned,
+        old taught.usages + all_taught(result[..at]),
+        old taught.lexicon,
+        goal,
+        max_to_teach,
+      )
+  }
+
+  // No short list has a family that's been taught, before the course or in it.
+  claim every at, planned in result {
+    repeats_nothing(planned, old taught.usages + all_taught(result[..at]), old taught.lexicon)
+  } by {
+    never_repeats(
+      planned,
+      old taught.usages + all_taught(result[..at]),
+      old taught.lexicon,
+      goal,
+      max_to_teach,
+    )
+  }
+
   ranks = ranking.ranks(texts)
   tags = texts.map(item => teaching.text_tags(item.text, taught.lexicon))
   var counts = later.counts(texts.map(item => item.text), tags)
   var lessons = List<Lesson>()
   for at, item in take texts {
+    invariant lessons.size == at and identical(taught.lexicon, old taught.lexicon)
+    invariant identical(taught.usages, old taught.usages + all_taught(lessons))
+    invariant every done, planned in lessons {
+      is_about(planned, (old texts)[done])
+        and is_planned_rightly(
+          planned,
+          old taught.usages + all_taught(lessons[..done]),
+          old taught.lexicon,
+          goal,
+          max_to_teach,
+        )
+    }
+
     class = taught.knowledge_by_tags(item.text, tags[at], goal.class)
     later_counts = replace(edit counts[at], Later())
     assessed = item.for_class(class, goal.target, later_counts)
     teaches: List<Usage> = assessed.lesson.first_items(max_to_teach)
     known = assessed.class.known_count(assessed.text) + lesson.word_count(teaches)
     reaches = percent(known, assessed.text.word_count)
-    for usage in teaches { taught.add(usage) }
+    spec before = taught.usages
+    for added, usage in teaches {
+      invariant identical(taught.usages, before + teaches[..added])
+
+      taught.add(usage)
+    }
+
     lessons.push(Lesson { assessed, rank: ranks[at], later: later_counts, teaches, reaches })
   }
 

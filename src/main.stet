@@ -15,7 +15,7 @@ import ./lists { Level, Lists }
 import ./profile
 import ./ranking { Assessment, Goal }
 import ./report { Report }
-import ./taught { Taught }
+import ./taught { Taught, is_credited_rightly }
 import ./words
 
 const english_endings: Str = embed "../english/endings.txt"
@@ -72,6 +72,24 @@ fn run(options: Options) -> u8 {
     any assess_each(_, _, _, _) returned assessed { is_permutation(ranked, assessed) }
   }
 
+  // The class starts with what the taught files gave, in a course or not.
+  claim before assess_each(_, _, given, _) {
+    any read_taught(_, _) returned taught { identical(given, taught) }
+  }
+
+  claim before course.plan(_, given, _, _) {
+    any read_taught(_, _) returned taught { identical(given, taught) }
+  }
+
+  // A course is planned from just the assessed texts, and is reported as it was planned.
+  claim before course.plan(given, _, _, _) {
+    any assess_each(_, _, _, _) returned assessed { identical(given, assessed) }
+  }
+
+  claim before Report.course_text(_, given) {
+    any course.plan(_, _, _, _) returned lessons { identical(given, lessons) }
+  }
+
   lexicon = read_lexicon(options)
   levels = lexicon.lists.levels
   goal = Goal { class: class_level(options.class, lexicon.lists), target: options.coverage }
@@ -104,6 +122,8 @@ fn assess_each(
     (any file in files { file.name == item.title })
       and item.text.is_within(lexicon.lists.levels.size)
       and coverage.is_level_needed(item.level, item.text, lexicon.lists.levels.size, goal.target)
+      and item.class.level == goal.class
+      and is_credited_rightly(item.class, item.text, taught.usages, taught.lexicon)
       and lesson.is_shortest(item.lesson, item.text, item.class, goal.target)
   }
 

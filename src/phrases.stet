@@ -114,6 +114,15 @@ pub fn find(text: [Word], lexicon: Lexicon) -> List<Phrase?> {
   phrases
 }
 
+// Returns the family of the phrase that these words make, with none left over.
+pub fn whole(run: [Word], lexicon: Lexicon) -> Family? {
+  require run.size > 0
+  claim if result is some(family) { spells(run, family, lexicon) }
+
+  found = try longest_match(run, variants(run[0].spelling, lexicon), lexicon)
+  if found.word_count == run.size { found.family } else { none }
+}
+
 // Finds a phrase at the start of `text`, whose first word may be read as any of `openings`. The
 // last word may change too, as in "bus stops", unless the phrase starts with a small word: "of
 // courses" isn't "of course". After a hyphen it always may, as in "by-products".

@@ -18,6 +18,15 @@ pub data Assessment {
   lesson: List<Usage>,
 }
 
+// The share and the short list are those of the class that it names.
+pub spec fn is_right_for_class(item: Assessment, target: Percent) -> Bool {
+  coverage.is_rounded_down(
+    item.class_knows,
+    item.class.words_known(item.text),
+    item.text.word_count,
+  ) and lesson.is_shortest(item.lesson, item.text, item.class, target)
+}
+
 pub fn assess(
   title: Str,
   take text: Profile,
@@ -30,13 +39,7 @@ pub fn assess(
     and identical(result.text, old text)
     and identical(result.class, old class)
   claim coverage.is_level_needed(result.level, result.text, level_count, target)
-  claim coverage.is_rounded_down(
-    result.class_knows,
-    result.class.words_known(result.text),
-    result.text.word_count,
-  )
-
-  claim lesson.is_shortest(result.lesson, result.text, result.class, target)
+  claim is_right_for_class(result, target)
 
   Assessment {
     title,
@@ -56,6 +59,10 @@ pub fn Assessment.for_class(
   later: Later,
 ) -> Assessment {
   require @text.word_count > 0
+  claim result.title == old @title
+    and identical(result.text, old @text)
+    and result.level == old @level
+  claim identical(result.class, old class) and is_right_for_class(result, target)
 
   @class_knows = percent(class.known_count(@text), @text.word_count)
   @lesson = lesson.plan(@text, class, target, later)

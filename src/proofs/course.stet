@@ -1,0 +1,29 @@
+// Why a course never teaches a family twice.
+part of course
+
+proof fn never_repeats(
+  planned: Lesson,
+  taught: [Usage],
+  lexicon: Lexicon,
+  goal: Goal,
+  max_to_teach: Int,
+) {
+  require max_to_teach >= 0, is_planned_rightly(planned, taught, lexicon, goal, max_to_teach)
+  claim repeats_nothing(planned, taught, lexicon)
+
+  prove every usage in planned.assessed.lesson {
+    every earlier in taught { not teaching.teaches(earlier, usage, lexicon) }
+  } by {
+    if planned.assessed.text.usages.first_where(each => each == usage) is some(same) {
+      prove not teaching.teaches(earlier, same, lexicon)
+      ignores_order_of_forms(earlier, usage, same, lexicon)
+    }
+  }
+}
+
+proof fn ignores_order_of_forms(earlier: Usage, first: Usage, second: Usage, lexicon: Lexicon) {
+  require first == second
+  claim if teaching.teaches(earlier, first, lexicon) { teaching.teaches(earlier, second, lexicon) }
+
+  prove every word in first.forms { second.forms.has(word) }
+}
