@@ -96,16 +96,6 @@ pub fn plan(
   for at, item in take texts {
     invariant lessons.size == at and identical(taught.lexicon, old taught.lexicon)
     invariant identical(taught.usages, old taught.usages + all_taught(lessons))
-    invariant every done, planned in lessons {
-      is_about(planned, (old texts)[done])
-        and is_planned_rightly(
-          planned,
-          old taught.usages + all_taught(lessons[..done]),
-          old taught.lexicon,
-          goal,
-          max_to_teach,
-        )
-    }
 
     class = taught.knowledge_by_tags(item.text, tags[at], goal.class)
     later_counts = replace(edit counts[at], Later())

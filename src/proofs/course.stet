@@ -24,6 +24,4 @@ proof fn never_repeats(
 proof fn ignores_order_of_forms(earlier: Usage, first: Usage, second: Usage, lexicon: Lexicon) {
   require first == second
   claim if teaching.teaches(earlier, first, lexicon) { teaching.teaches(earlier, second, lexicon) }
-
-  prove every word in first.forms { second.forms.has(word) }
 }

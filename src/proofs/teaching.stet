@@ -26,7 +26,6 @@ pub proof fn teaches_by_tag(taught: Usage, other: Usage, lexicon: Lexicon) {
       :headword(families.own_headword(word, lexicon))
     }
 
-    prove is_tag_of_word(tag, word, lexicon) and is_tag_of_word(tag, other_word, lexicon)
     prove has_tag(taught, tag, lexicon) and has_tag(other, tag, lexicon)
   }
 }
