@@ -27,14 +27,49 @@ The report begins with the ranking:
 | `--lists PATH` | A word list, or a folder of them. Repeat it from easiest to hardest. |
 | `--coverage PERCENT` | The share of a text's words that a reader has to know, to one decimal place. The default is 95. |
 | `--class LEVEL` | The hardest list that the class knows. The default is the easiest. |
+| `--taught FILE` | Words and phrases that you've taught the class. It may be repeated. |
+| `--course` | Make each text a lesson, and remember what each one teaches. |
 | `--teach COUNT` | The most families in a short list. The default is 10. |
 | `--endings PATH`, `--irregular PATH` | Your own tables, in place of the built-in ones from english/. |
 | `--words` | Also list every family in each text, to check how it was counted. |
 
 It exits with 0, with 1 if a text was left out because it couldn't be read or had no words, or with 2 if it couldn't make a report. It says why on standard error.
 
+## What you've taught
+A taught file is written like a word list, and may be empty. Any form will do, so sample/taught.txt has "climbed", "storm", "ships" and "gave up":
+
+    tmp/main sample/texts/lighthouse.txt --lists sample/lists --taught sample/taught.txt
+
+    Rank  Text            Words  Level needed  Vocabulary  Class knows  To teach
+       1  lighthouse.txt     71  B1                   144        69.0%         9
+
+       Already taught: climb, ship, storm, give up
+
+The class knows those families, which changes *Class knows*, the order within a level, and the short list. It doesn't change how words are counted, or the level that a text needs. A phrase teaches nothing unless it's a listed one, and standard error names any that isn't.
+
+## A course
+With `--course`, the texts are lessons in order of name, with 2.txt before 10.txt. Each lesson teaches the families that its short list shows, and later lessons count them as taught. Add `--taught` to start from what the class has had already.
+
+    tmp/main sample/texts --lists sample/lists --course --teach 15
+
+    Lesson  Rank  Text            Words  Level needed  Vocabulary  Class knows  To teach  Reaches
+         1     1  farm.txt           51  A1                   101        98.0%         0    98.0%
+         2     2  lighthouse.txt     71  B1                   144        57.7%        13    95.7%
+         3     3  mangroves.txt      51  beyond B1       over 144        50.9%        16    94.1%
+
+    Families to teach: 28
+    Texts that reach the goal: 2 of 3
+
+*Class knows* and *To teach* are for the class as the lesson starts, and *Reaches* is what it knows afterward. *Rank* is the text's rank without `--course`. In a short list, *Later* is how many later lessons have the family, and it decides between equally frequent ones. Lesson 2's list begins:
+
+       Teach first  Level     Words  Reaches  Later  In the text
+       lamp         A2            3    61.9%      0  lamp
+       in spite of  B1            3    66.1%      0  in spite of
+       storm        A2            2    69.0%      1  storm
+       keep         A2            2    71.8%      0  keeper, kept
+
 ## The files
-All files are UTF-8. From a folder it takes the .txt files, and doesn't look in subfolders. In lists and tables, `#` starts a comment.
+All files are UTF-8. From a folder it takes the .txt files, and doesn't look in subfolders. In lists, tables and taught files, `#` starts a comment.
 
 **A word list** is one level, named after its file. A folder's lists go in order of name, with 2.txt before 10.txt, and the report's first line shows that order. Each line is a family: a word or a set phrase, with any other members after a colon. Give a capital to a word that always has one, so that it isn't taken for a name.
 
@@ -58,6 +93,7 @@ A listed word keeps its own family. So if "found" is listed, it's never a form o
 - **An unlisted word can be taken for a name** where a sentence starts after a title, a comma or a number, as in "Thanks, Prof. Wombats dig" or "Exercise 1 Underline it". It then counts as known, so look over *Likely names*. List the word, or start its sentence on a new line.
 - **A heading's capitals show no names,** so a name that's only in a heading is missed. But a heading that ends like a sentence is read as one, so "The Wombat Strikes Back!" gives three names. Start its line with # or a number.
 - **An unlisted word joins a listed one that it only looks like.** If no list has "corner", it counts as "corn". Give the word its own line in a list.
+- **A taught word teaches an unlisted one that it only looks like.** If no list has either, "wand" teaches "wander". Look over *Already taught*, and give each word its own line in a list.
 - **A phrase's first and last words may be in any form,** so "thank your mother" has "thank you". Giving "your" its own line stops that too.
 - **A word that's broken across lines counts as two,** as "vocab-" and "ulary" do. Join it up in the text.
 
@@ -76,8 +112,12 @@ The proofs cover every run that finishes. Each says where it stops.
 
 **The short list.** It has only families of the text that the class doesn't know, and no unlisted one goes by the name of a listed word. They're the most frequent, they reach the goal, and no shorter list of any families would. That's the whole list, before `--teach` cuts it.
 
+**What's taught.** Beyond its lists, the class is credited with just those of a text's families that something taught teaches, and never with a name. A listed family teaches only itself. An unlisted one teaches another if a word of each shares a stem or would give its family the same name. A taught file adds what its words and phrases stand for, and nothing else. A word stands for its own family, and a phrase only for a listed one that it spells as a whole. The claims on counting and on the level hold whatever is taught. It's only tested that what's added is just the files that you name, that every listed phrase in one is found and any other named, and that this rule for unlisted words is the same as being one family in a text.
+
+**The course.** There's one lesson for each assessed text, in the order given, with the same counts and the same level as outside a course. The class starts each with just its lists, the taught files and what the earlier lessons teach. The short list is the shortest for that class, and has nothing that any of those teaches. A lesson teaches just the start of its list, up to the limit that it's given, and its *Reaches* is the true share after that, rounded down. The order of the files' names, that the limit is `--teach`, *Rank*, *Later* and the two totals are only tested.
+
 **The figures.** *Class knows*, *Share*, *So far* and *Reaches* are the true shares, rounded down. *So far* at a level is what a reader at that level knows, and each word is in one row of a text's levels. *Vocabulary*, "It takes N more", and that each figure is printed in its place are only tested.
 
-**The ranking.** Every file of a folder is found or passed over, unless it's hidden, and there are as many messages as files passed over. Each file that's found is taken, unless it's the same file as one of your tables. The texts that are assessed and those reported as left out add up to the number taken, and the exit code is 0 only if none was left out. The report is given just the assessed texts, and never one before another that needs an easier level. Telling a folder from a file, that a table isn't taken for a text, that each message is printed with the right name, and the order of ties are only tested.
+**The ranking.** Every file of a folder is found or passed over, unless it's hidden, and there are as many messages as files passed over. Each file that's found is taken, unless it's the same file as one of your tables or taught files. The texts that are assessed and those reported as left out add up to the number taken, and the exit code is 0 only if none was left out. The report is given just the assessed texts, and outside a course never one before another that needs an easier level. Telling a folder from a file, that a table or a taught file isn't taken for a text, that each message is printed with the right name, and the order of ties are only tested.
 
-The command line and reading files are only tested too. Tests compare these with separate models, on drawn input: the family that a form joins, the phrases in a text, the counts of a story, and the program's whole report and messages for a folder. A script runs the program on 30,000 families and three million words. That takes about five seconds, and 500 MB for its text of two million words.
+The command line and reading files are only tested too. Tests compare these with separate models, on drawn input: the family that a form joins, the phrases in a text, the counts of a story, what a lesson's forms teach, and the program's whole report and messages for a folder, with taught files and as a course too. A script runs the program on 30,000 families and three million words. That takes about five seconds, and 500 MB for its text of two million words. Another runs a course of 1,000 short texts, which takes about 1.7 times as long as ranking them, and fails if that's over three times.

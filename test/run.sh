@@ -48,3 +48,12 @@ expect_exit 0 "$PROGRAM" "$sample/texts/lighthouse.txt" --lists "$sample/lists" 
   --class A2 --coverage 98
 expect_text out 'in spite of  B1            3    97.1%  in spite of'
 expect_text out 'lighthouse   unlisted      2   100.0%  lighthouse'
+expect_exit 0 "$PROGRAM" "$sample/texts/lighthouse.txt" --lists "$sample/lists" \
+  --taught "$sample/taught.txt"
+expect_text out '1  lighthouse.txt     71  B1                   144        69.0%         9'
+expect_text out 'Already taught: climb, ship, storm, give up'
+expect_exit 0 "$PROGRAM" "$sample/texts" --lists "$sample/lists" --course --teach 15
+expect_text out '3  mangroves.txt      51  beyond B1       over 144        50.9%        16    94.1%'
+expect_text out 'Families to teach: 28'
+expect_text out 'Texts that reach the goal: 2 of 3'
+expect_text out 'storm        A2            2    69.0%      1  storm'

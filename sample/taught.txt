@@ -1,0 +1,5 @@
+# Week 1
+climbed
+storm
+ships
+gave up
