@@ -1,7 +1,7 @@
 # Notes
 
 ## Open questions
-- **Should a lesson get credit for a look-alike in its own text?** If none of them is listed, "leaves" is in the family of "leave", but once taught it also teaches "leaf". That only counts from the next lesson on, so one short list can have both families, and *Reaches* adds up just the rows that are shown. The alternative is to credit "leaf" at once, which would change the short lists of ordinary reports too.
+- **Should "St. Louis" stop the run?** A full stop inside an entry makes a bad line in a word list, so a names file that has one is refused, as it is for "Anna (girl)". The alternative is to report it and go on, as for "New York".
 
 ## Rules that must always hold
 1. Every word in a text is counted once, including the words inside phrases, whatever marks stand around it.
@@ -14,6 +14,8 @@
 8. An entry that I list with a hyphen never matches words that the text parts only by a space.
 9. The class is never credited with a family that's neither in its lists nor taught by then.
 10. What's taught never changes how a word is counted, or the level that a text needs.
+11. A word in lower case is never a name, whatever my names file says.
+12. Giving names never changes a text's number of words, and never makes it need a harder level.
 
 ## Other rules
 Words
@@ -47,6 +49,12 @@ Names
 - A heading is a line whose words all have capitals, apart from small words and prepositions. Unless it starts with a number or #, it doesn't end with a full stop, a comma, a semicolon or an exclamation mark.
 - A word whose capital shows nothing is still a name if the same text shows it to be one elsewhere, and never has it in lower case. Other texts have no say.
 
+The names that I give
+- A given name is a name wherever it starts with a capital, even where that capital shows nothing, the word is listed, or the text also has it in lower case. A listed phrase still wins, and the exceptions above and words like "T-shirt" are still never names.
+- Each entry on a line of a names file is a name of its own, in any case. A contraction comes off it as it does in a text, so "Tom" and "Tom's" give the same name. No other ending does, so "Tom" doesn't give "Toms".
+- An entry with a space or a hyphen, even "J-Lo", gives no name. It's named on standard error with its file and line, and doesn't change the exit code. An entry that's never a name, such as "May", gets no message.
+- A name is shown as the text writes it, and not as my file does. One that's only in capitals, as "TOM" or "TOM'S", is shown as "TOM".
+
 What's taught
 - Each word or phrase on a line of a taught file stands for the family that it would be counted in, alone in a text in lower case. Sharing a line doesn't make two words one family.
 - A phrase that isn't, as a whole, a listed one teaches nothing, even if it's written with a hyphen, as "well-known". It's named on standard error with its file and line, and doesn't change the exit code.
@@ -56,6 +64,7 @@ What's taught
 The course
 - Lessons go in order of name, as a folder's lists do, and a text that's left out gets none. Their numbers have no commas, as ranks have none.
 - A lesson teaches the families that its short list shows, and none that `--teach` cuts off. An unlisted one is taught with all its forms under *In the text*.
+- A look-alike is credited only from the next lesson. If none of them is listed, "leaves" is in the family of "leave", but once taught it also teaches "leaf". So one short list can have both families, and *Reaches* adds up just the rows that are shown.
 - *Later* counts a later lesson once, however many of its families this one would teach, and even if something else teaches them first. A name never counts.
 - *Rank* is the text's rank without `--course`, so it heeds the taught files and no lesson.
 
@@ -65,4 +74,4 @@ The report
 - In a short list, a phrase is worth all its words. Ties go to the higher *Later* in a course, then to the easier level, and then to the family that comes first in the text.
 - *In the text* shows a phrase with the text's hyphens.
 - A table cuts a headword to 60 columns, and shows its forms whole.
-- Hidden files are skipped silently, as is a table or a taught file that's kept in the folder of lists or texts. Anything else that isn't a .txt file is named on standard error, and doesn't change the exit code.
+- Hidden files are skipped silently, as is a table, a taught file or a names file that's kept in the folder of lists or texts. Anything else that isn't a .txt file is named on standard error, and doesn't change the exit code.
