@@ -129,7 +129,9 @@ fn assess_each(
 
   // All that's read from a file is split into words, and all of those are counted.
   claim before words.split(given) { last inputs.read returned contents and given == contents }
-  claim before profile.of(given, _) { last words.split returned found and identical(given, found) }
+  claim before profile.of(counted, _, _) {
+    last words.split returned found and identical(counted, found)
+  }
 
   var assessed = List<Assessment>()
   for file in files {

@@ -11,10 +11,25 @@ const always_capital: Set<Text> = Set.of([
   "november", "december",
 ])
 
-// Returns whether each word is a name. A capital in the middle of a sentence shows one. Any other
-// capital needs the text to show the same name elsewhere, and never to write it in lower case.
-// A word of a listed phrase is no name, and shows none.
-pub fn find(text: [Word], in_phrase: [Phrase?], lexicon: Lexicon) -> List<Bool> {
+// The spellings of the names that the teacher gives.
+pub type Given = Set<Text>
+
+// Returns whether each word is a name, either because the text shows it or because it's given.
+pub fn find(text: [Word], in_phrase: [Phrase?], lexicon: Lexicon, given: Given) -> List<Bool> {
+  is_shown = find_shown(text, in_phrase, lexicon)
+  List.filled_by(text.size, at => {
+    is_shown[at] or (in_phrase[at] is none and is_given(text[at], given, lexicon.lists))
+  })
+}
+
+fn is_given(word: Word, given: Given, lists: Lists) -> Bool {
+  word.casing is not :lower and given.has(word.bare()) and can_be_name(word.bare(), lists)
+}
+
+// Returns whether the text itself shows each word to be a name. A capital in the middle of a
+// sentence shows one. Any other capital needs the text to show the same name elsewhere, and never
+// to write it in lower case. A word of a listed phrase is no name, and shows none.
+fn find_shown(text: [Word], in_phrase: [Phrase?], lexicon: Lexicon) -> List<Bool> {
   require in_phrase.size == text.size
   claim result.size == text.size
 
@@ -76,12 +91,17 @@ pub spec fn has_telling_capital(word: Word, name: Str, lexicon: Lexicon) -> Bool
 }
 
 // A word in all capitals may only be stressed, so it shows nothing. Nor does an ordinary word where
-// a sentence may have begun, or one like "T-shirt".
+// a sentence may have begun.
 fn shows_name(word: Word, in_lower_case: Set<Text>, lexicon: Lexicon) -> Bool {
   if not word.is_mid_sentence or word.casing is not :capital { return false }
   bare = word.bare()
   if word.is_in_doubt and (in_lower_case.has(bare) or is_listed(word, lexicon)) { return false }
-  not bare.has('-') and not words.is_small_word(bare) and not takes_capital(bare, lexicon.lists)
+  can_be_name(bare, lexicon.lists)
+}
+
+// Words such as "T-shirt", "The" and "May" are never names.
+fn can_be_name(bare: Str, lists: Lists) -> Bool {
+  not bare.has('-') and not words.is_small_word(bare) and not takes_capital(bare, lists)
 }
 
 // A list may have "let's" without "let", and a table of endings may leave out 's.

@@ -1,10 +1,10 @@
 import ./fixtures { graded }
 
-fn names_in(text: Str) -> Text {
+fn names_in(text: Str, given: Given = Given()) -> Text {
   all = words.split(text)
   var names = List<Str>()
   lexicon = graded(["rose; brown; will; let's; English; Englishman; American; Christmas"])
-  for at, is_name in find(all, phrases.find(all, lexicon), lexicon) {
+  for at, is_name in find(all, phrases.find(all, lexicon), lexicon, given) {
     if is_name { names.push(all[at].written) }
   }
 
@@ -243,3 +243,35 @@ test "no comma or number hides a name that's unlisted, shown elsewhere or a word
 }
 
 test "a semicolon alone leaves no doubt" { expect names_in("we left; Rose sat.") == "Rose" }
+
+test "a given name needs only a capital, wherever it stands" {
+  expect names_in("Tom and the Wombat\nTOM: Tom's here. TOM'S HERE! Anna hid.", Set.of(["tom"]))
+    == "Tom TOM Tom's TOM'S"
+}
+
+test "a given name is found however its sentence starts" {
+  end = each(End.all)
+  for opening in Opening.all {
+    text = "they saw it{end.text}{opening.text}Rose sat."
+    expect names_in(text, Set.of(["rose"])).words().last() == "Rose"
+  }
+}
+
+test "a given name may be listed, and is no name in lower case" {
+  expect names_in("Rose had a rose. Hello, Rose. Tom's tom.", Set.of(["rose", "tom"]))
+    == "Rose Rose Tom's"
+}
+
+test "a given name has no forms but its contractions" {
+  expect names_in("Toms ran. Don't go. Don'll go. O'Don hid.", Set.of(["tom", "don"])) == "Don'll"
+}
+
+test "words that are never names stay so when they're given" {
+  word = each("I", "May", "Mondays", "The", "English", "Americans", "Englishmen", "T-shirt")
+  text = "{word} came. We saw {word}'s dog. {word.upper_ascii()}!"
+  expect names_in(text, Set.of([word.lower_ascii()])) == ""
+}
+
+test "names that aren't given are found as before" {
+  expect names_in("Anna ran. Tom met Anna. Pedro hid.", Set.of(["tom"])) == "Anna Tom Anna"
+}

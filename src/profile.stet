@@ -2,7 +2,7 @@
 import ./families
 import ./lexicon { Lexicon }
 import ./lists { Family, Level }
-import ./names
+import ./names { Given }
 import ./phrases
 import ./words { Word }
 
@@ -60,25 +60,33 @@ pub spec fn is_counted_in_phrase(groups: [Group], at: Int, text: [Word], lexicon
   }
 }
 
-// Each name is counted at least once for a capital in the middle of a sentence. Any other word is
-// counted in its own family, or for a phrase that it's part of.
-pub spec fn is_counted_rightly(groups: [Group], at: Int, text: [Word], lexicon: Lexicon) -> Bool {
+// Each name is given, or else is counted at least once for a capital in the middle of a sentence.
+// Any other word is counted in its own family, or for a phrase that it's part of.
+pub spec fn is_counted_rightly(
+  groups: [Group],
+  at: Int,
+  text: [Word],
+  lexicon: Lexicon,
+  given: Given,
+) -> Bool {
   word = text.get(at) else return false
   match groups.get(at) {
     some(:name(name)) => name == word.bare()
       and word.casing is not :lower
-      and any other in 0..min(text.size, groups.size) {
+      and (given.has(name) or any other in 0..min(text.size, groups.size) {
         names.has_telling_capital(text[other], name, lexicon) and groups[other] == groups[at]
-      }
+      })
     some(:family(family)) => families.belongs_to(word.spelling, family, lexicon)
       or is_counted_in_phrase(groups, at, text, lexicon)
     none => false
   }
 }
 
-pub fn of(text: [Word], lexicon: Lexicon) -> Profile {
+pub fn of(text: [Word], lexicon: Lexicon, given: Given = Given()) -> Profile {
   claim result.word_count == text.size
-  claim every at in 0..text.size { is_counted_rightly(result.counted_as, at, text, lexicon) }
+  claim every at in 0..text.size {
+    is_counted_rightly(result.counted_as, at, text, lexicon, given)
+  }
 
   // Outside names and phrases, a listed word is counted in the family that lists it.
   claim every at, word in text {
@@ -92,7 +100,7 @@ pub fn of(text: [Word], lexicon: Lexicon) -> Profile {
   // No family has a level beyond the lists.
   claim result.is_within(lexicon.lists.levels.size)
 
-  tally(read_each(text, lexicon))
+  tally(read_each(text, lexicon, given))
 }
 
 fn tally(readings: [Reading]) -> Profile {
@@ -119,14 +127,14 @@ fn tally(readings: [Reading]) -> Profile {
 }
 
 // A phrase comes before a name, so that a listed "United Kingdom" is vocabulary.
-fn read_each(text: [Word], lexicon: Lexicon) -> List<Reading> {
+fn read_each(text: [Word], lexicon: Lexicon, given: Given) -> List<Reading> {
   claim result.size == text.size
   claim every at in 0..text.size {
-    is_counted_rightly(result.map(reading => reading.group), at, text, lexicon)
+    is_counted_rightly(result.map(reading => reading.group), at, text, lexicon, given)
   }
 
   in_phrase = phrases.find(text, lexicon)
-  is_name = names.find(text, in_phrase, lexicon)
+  is_name = names.find(text, in_phrase, lexicon, given)
   var spellings = Set<Text>()
   for at, word in text {
     if in_phrase[at] is none and not is_name[at] { spellings.add(word.spelling) }

@@ -1,8 +1,8 @@
 import ./fixtures { graded }
 
-fn counts(text: Str) -> Text {
+fn counts(text: Str, given: Given = Given()) -> Text {
   lexicon = graded(["give; up; the; corn; to", "corner; give up; up to; United Kingdom"])
-  of(words.split(text), lexicon).usages.map(describe).join(", ")
+  of(words.split(text), lexicon, given).usages.map(describe).join(", ")
 }
 
 fn describe(usage: Usage) -> Text {
@@ -19,6 +19,11 @@ test "the words of a phrase count for the phrase alone" {
 
 test "a listed phrase isn't a name" {
   expect counts("to the United Kingdom.") == "to@0 1, the@0 1, United Kingdom@1 2"
+}
+
+test "a listed phrase wins over a given name" {
+  expect counts("United Kingdom. Kingdom, kingdom.", Set.of(["kingdom"]))
+    == "United Kingdom@1 2, name kingdom 1, kingdom@-1 1"
 }
 
 test "a text may have no words" { expect counts("1, 2, 3!") == "" }
