@@ -1,4 +1,5 @@
 // Decides which words of a text are likely to be names.
+import ./entries
 import ./lexicon { Lexicon }
 import ./lists { Lists }
 import ./phrases { Phrase }
@@ -13,6 +14,26 @@ const always_capital: Set<Text> = Set.of([
 
 // The spellings of the names that the teacher gives.
 pub type Given = Set<Text>
+
+// An entry of a names file that has a space or a hyphen, and so gives no name.
+pub data Compound { line_number: Int, written: Text }
+
+// Adds each name of a file that's written like a word list. As in a text, "Tom's" is the name
+// "Tom".
+pub fn add_file(edit given: Given, text: Str) -> List<Compound> {
+  var compounds = List<Compound>()
+  for line in entries.lines(text) {
+    for term in line.entry() {
+      if term.spelling.has(' ') or term.spelling.has('-') {
+        compounds.push(Compound { line_number: line.number, written: term.written })
+      } else {
+        given.add(words.without_contraction(term.spelling))
+      }
+    }
+  }
+
+  compounds
+}
 
 // Returns whether each word is a name, either because the text shows it or because it's given.
 pub fn find(text: [Word], in_phrase: [Phrase?], lexicon: Lexicon, given: Given) -> List<Bool> {

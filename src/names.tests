@@ -275,3 +275,38 @@ test "words that are never names stay so when they're given" {
 test "names that aren't given are found as before" {
   expect names_in("Anna ran. Tom met Anna. Pedro hid.", Set.of(["tom"])) == "Anna Tom Anna"
 }
+
+fn names_from(file: Str, text: Str) -> Text {
+  var given = Given()
+  _ = add_file(edit given, file)
+  names_in(text, given)
+}
+
+test names_from {
+  "", "Tom ran."                                       => ""
+  "tom\nANNA # not Ben", "Tom ran. Anna ran. Ben ran." => "Tom Anna"
+  "Thomas: Tom, Tommy", "Tommy ran. Thomas ran. Tom ran." => "Tommy Thomas Tom"
+  "New York: Gotham", "New cats ran. York ran. Gotham ran." => "Gotham"
+  "Anne-Marie\nAnne", "Marie ran. Anne ran."           => "Anne"
+  "McDonald’s", "McDonald's shut. McDonald ran."       => "McDonald's McDonald"
+  "o’brien", "O'Brien ran. Brien ran."                 => "O'Brien"
+  "ZOE\u{308}", "Zoë ran. Zoe ran."                    => "Zoë"
+  "\u{feff}An\u{ad}na", "Anna ran."                    => "Anna"
+}
+
+test "each entry with a space or a hyphen gives no name, and is given back with its line" {
+  var given = Given()
+  file = "# Places\nNew York: NYC, Big\u{a0}Apple\n\nAnne-Marie\nJ-Lo\nJ\u{2011}Lo\n"
+  expect add_file(edit given, file).map(entry => "{entry.line_number} {entry.written}")
+    == ["2 New York", "2 Big\u{a0}Apple", "4 Anne-Marie", "5 J-Lo", "6 J\u{2011}Lo"]
+  expect given.keys() == ["nyc"]
+}
+
+test "a names file is refused where a list would be" {
+  var given = Given()
+  bad = each("Anna (girl)", "Anna, Ben", "St. Louis", "12")
+  expect add_file(edit given, "Tom\n{bad}") fails entries.Mistake {
+    line_number: 2,
+    problem: :bad_term,
+  }
+}
