@@ -12,6 +12,7 @@ import ./irregular
 import ./lesson
 import ./lexicon { Lexicon }
 import ./lists { Level, Lists }
+import ./names { Given }
 import ./profile
 import ./ranking { Assessment, Goal }
 import ./report { Report }
@@ -28,6 +29,7 @@ data Options {
   lists: List<cli.File>,  // a word list or a folder of them, easiest first
   endings: cli.File?,  // a table of endings, in place of the built-in one
   irregular: cli.File?,  // a table of irregular forms, in place of the built-in one
+  names: List<cli.File>,  // a file of names, which count as names wherever they have a capital
   coverage: Percent = 95,  // the share of a text's words that a reader has to know
   class: Text?,  // the hardest list that the class knows (default: the easiest)
   taught: List<cli.File>,  // a file of words that the class has been taught
@@ -41,6 +43,7 @@ type ListSize = Int where it >= 1
 Options is cli.Cli {
   texts as "TEXTS",
   lists as "-l --lists PATH",
+  names as "--names FILE",
   coverage as "-c --coverage PERCENT",
   class as "--class LEVEL",
   taught as "--taught FILE",
@@ -62,18 +65,18 @@ fn main() -> u8 {
 // Returns 1 if a text had to be left out.
 fn run(options: Options) -> u8 {
   claim if succeeds { (result == 0) == (leave_out.calls.size == 0) }
-  claim before assess_each(given, _, _, _) {
+  claim before assess_each(given, _, _, _, _) {
     any files_in(_, _) returned found {
       given.map(file => file.name) == found.map(file => file.name)
     }
   }
 
   claim before Report.text(_, ranked) {
-    any assess_each(_, _, _, _) returned assessed { is_permutation(ranked, assessed) }
+    any assess_each(_, _, _, _, _) returned assessed { is_permutation(ranked, assessed) }
   }
 
   // The class starts with what the taught files gave, in a course or not.
-  claim before assess_each(_, _, given, _) {
+  claim before assess_each(_, _, _, given, _) {
     any read_taught(_, _) returned taught { identical(given, taught) }
   }
 
@@ -83,7 +86,7 @@ fn run(options: Options) -> u8 {
 
   // A course is planned from just the assessed texts, and is reported as it was planned.
   claim before course.plan(given, _, _, _) {
-    any assess_each(_, _, _, _) returned assessed { identical(given, assessed) }
+    any assess_each(_, _, _, _, _) returned assessed { identical(given, assessed) }
   }
 
   claim before Report.course_text(_, given) {
@@ -94,8 +97,9 @@ fn run(options: Options) -> u8 {
   levels = lexicon.lists.levels
   goal = Goal { class: class_level(options.class, lexicon.lists), target: options.coverage }
   taught = read_taught(options.taught, lexicon)
+  given_names = read_names(options.names)
   files = files_in(options.texts, options)
-  var assessed = assess_each(files, lexicon, taught, goal)
+  var assessed = assess_each(files, lexicon, given_names, taught, goal)
   if assessed.is_empty() { fail Unusable { message: "there is no text to profile" } }
   is_complete = assessed.size == files.size
   layout = Report { levels, goal, max_to_teach: options.teach, shows_all_words: options.words }
@@ -113,6 +117,7 @@ fn run(options: Options) -> u8 {
 fn assess_each(
   files: [inputs.File],
   lexicon: Lexicon,
+  given_names: Given,
   taught: Taught,
   goal: Goal,
 ) -> List<Assessment> {
@@ -140,7 +145,7 @@ fn assess_each(
       continue
     }
 
-    text = profile.of(words.split(contents), lexicon)
+    text = profile.of(words.split(contents), lexicon, given_names)
     if text.word_count == 0 {
       leave_out("{file.path}: it has no words")
       continue
@@ -193,6 +198,18 @@ fn read_taught(files: [cli.File], lexicon: Lexicon) -> Taught {
   taught
 }
 
+fn read_names(files: [cli.File]) -> Given {
+  var given = Given()
+  for file in files {
+    for entry in parse_file(file.path(), text => names.add_file(edit given, text)) {
+      place = "{file.text()}:{entry.line_number}"
+      complain("{place}: \"{entry.written}\" has a space or a hyphen, so it gives no name")
+    }
+  }
+
+  given
+}
+
 fn read_table<T: Owned>(
   file: cli.File?,
   built_in: Str,
@@ -209,9 +226,10 @@ fn parse_file<T: Owned>(path: Path, parse: fn(Str) -> T fails entries.Mistake) -
   }
 }
 
-// Tables and taught files may be kept beside the lists or the texts, and mustn't be taken for them.
+// Tables, taught files and names files may be kept beside the lists or the texts, and mustn't be
+// taken for them.
 fn files_in(place: cli.File, options: Options) -> List<inputs.File> {
-  // It drops no file but one that it has found to be a table or a taught file, and adds none.
+  // It drops no file but one that it has found to be one of those, and adds none.
   claim if succeeds {
     any inputs.find(_, _) returned listed {
       result.size <= listed.files.size
@@ -240,6 +258,7 @@ fn files_in(place: cli.File, options: Options) -> List<inputs.File> {
     is_skipped = is_same(options.endings, file.path)
       or is_same(options.irregular, file.path)
       or options.taught.any(named => is_same(named, file.path))
+      or options.names.any(named => is_same(named, file.path))
     if not is_skipped { files.push(file) }
   }
 
@@ -253,7 +272,8 @@ fn files_in(place: cli.File, options: Options) -> List<inputs.File> {
 spec fn is_found_skipped(file: inputs.File, options: Options) -> Bool {
   is_same(options.endings, file.path) returned true
     or is_same(options.irregular, file.path) returned true
-    or any named in options.taught { is_same(named, file.path) returned true }
+    or (any named in options.taught { is_same(named, file.path) returned true })
+    or any named in options.names { is_same(named, file.path) returned true }
 }
 
 // A file that can't be looked at is reported when it's read.

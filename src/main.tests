@@ -248,6 +248,30 @@ test "a taught file that can't be read is refused as a list is" with scenarios {
   })
 }
 
+test "a names file is no list or text, wherever it's kept, and may be empty" with scenarios {
+  with_tool(() => {
+    write_file("pets.txt", "Wombats")
+    apart = run_command("texts -l lists --names pets.txt")
+    expect apart.stdout.contains("Likely names: Wombats")
+
+    places = ["texts/0", "texts/b", "texts/z", "lists/0", "lists/3", "lists/z"]
+    (pets, empty) = ("{each(places)}p.txt", "{each(places)}e.txt")
+    write_file(pets, "Wombats")
+    write_file(empty, "")
+    expect run_command("texts -l lists --names ./{pets} --names {empty}") == apart
+  })
+}
+
+test "a names file that can't be read is refused as a list is" with scenarios {
+  with_tool(() => {
+    write_file("latin.txt", [0x63, 0xe9])
+    write_file("wide.txt", [0x63, 0, 0x61, 0])
+    file = each("missing.txt", "latin.txt", "wide.txt")
+    result = run_command("texts -l lists --names {file}")
+    expect result.exit_code == 2 and result == run_command("texts -l {file}")
+  })
+}
+
 test "what's already taught comes after the names, and wraps as they do" with scenarios {
   with_tool(() => {
     unlisted = List.filled_by(12, number => "word{number}")
