@@ -14,12 +14,20 @@ pub data Usage { group: Group, count: Size, forms: Set<Text> }
 
 pub fn Usage.is_name(self) -> Bool { @group is :name(_) }
 
-// Small letters sort after capitals, so a name is shown as "Anna" even if the text has "ANNA" too.
 pub fn Usage.headword(self) -> Text {
   match @group {
-    :name(_) => @forms.keys().max() else panic("a usage has at least one form")
+    :name(name) => as_shown(name, @forms)
     :family(family) => family.headword
   }
+}
+
+// Small letters sort after capitals, so a name is shown as "Anna" even if the text has "ANNA" too.
+// A given name may be in capitals throughout, and then "ANNA'S" is shown as "ANNA".
+fn as_shown(name: Str, forms: Set<Text>) -> Text {
+  form = forms.keys().max() else panic("a usage has at least one form")
+  is_only_in_capitals = forms.all(each => words.casing_of(each) is :all_capitals)
+  has_contraction = words.spell(form) != name
+  if is_only_in_capitals and has_contraction { form.cut_last('\'').0 } else { form }
 }
 
 // Names and unlisted families have none.

@@ -78,3 +78,18 @@ test counts_with {
   "A-level", "A-levels, a level"                  => "A-level@0 2, a@-1 1, level@-1 1"
   "red T-shirt; T-shirt-like", "red T-shirt-like" => "red@-1 1, T-shirt-like@0 2"
 }
+
+fn names_shown(text: Str) -> Text {
+  of(words.split(text), graded(["the"]), Set.of(["tom", "o'brien"])).usages
+    .filter(usage => usage.is_name())
+    .map(usage => usage.headword())
+    .join(", ")
+}
+
+test names_shown {
+  "TOM: Hello.\nTOM'S MOTHER: Hello." => "TOM"
+  "TOM’S DOG"                         => "TOM"
+  "TOM'S DOG\nTom's dog ran."         => "Tom"
+  "O'BRIEN"                           => "O'BRIEN"
+  "O'BRIEN'S DOG"                     => "O'BRIEN"
+}

@@ -488,7 +488,7 @@ fn is_heading(line: Str, words: [Word]) -> Bool {
 }
 
 // "DVDs" and "DVD's" are in capitals, as "DVD" is.
-fn casing_of(written: Str) -> Casing {
+pub fn casing_of(written: Str) -> Casing {
   if not (written.bytes.decode_char(0) is some((c, _)) and unicode.is_upper(c)) { return :lower }
   plain = plainly_typed(written)
   stem = without_contraction(plain).trim_suffix("s")
