@@ -2,6 +2,7 @@
 // so the model needs none of the code's parsing.
 import ./fixtures { graded }
 import ./knowledge { Knowledge }
+import ./names { Given }
 import ./profile
 import ./ranking
 import ./coverage { Percent }
@@ -31,11 +32,13 @@ table Gap   | text: Str | starts_sentence: Bool {
 
 type Class = Size where it < 3
 
+fn with_capital(text: Str) -> Text { text[..1].upper_ascii() + text[1..] }
+
 fn write(story: [(Gap, Piece)]) -> Text {
   var text = "Corn"
   for (gap, piece) in story {
-    initial = if gap.starts_sentence { piece.text[..1].upper_ascii() } else { piece.text[..1] }
-    text.add("{gap.text}{initial}{piece.text[1..]}")
+    text.add(gap.text)
+    text.add(if gap.starts_sentence { with_capital(piece.text) } else { piece.text })
   }
 
   text + "."
@@ -45,24 +48,38 @@ test "a story is profiled as its pieces say" (
   story: List<(Gap, Piece)>,
   class: Class,
   target: Percent,
+  given: List<Piece>,
 ) {
-  pieces: List<Piece> = [Piece.corn] + story.map(((_, piece)) => piece)
-  anna_is_name = story.any(((gap, piece)) => piece is :anna and not gap.starts_sentence)
-  total = pieces.sum(piece => piece.size)
+  placed: List<(Gap, Piece)> = [(Gap.stop, Piece.corn)] + story
+  anna_is_shown = story.any(((gap, piece)) => piece is :anna and not gap.starts_sentence)
+  uses = placed.map(((gap, piece)) => {
+    has_capital = gap.starts_sentence or piece is :anna
+    is_given = given.has(piece) and has_capital and piece.size == 1
+    (piece, is_given or (piece is :anna and anna_is_shown))
+  })
+
+  total = placed.sum(((_, piece)) => piece.size)
   known_at = [0, 1, 2].map(level => {
-    pieces
-      .filter(piece => piece.level <= level or (piece is :anna and anna_is_name))
-      .sum(piece => piece.size)
+    uses
+      .filter(((piece, is_name)) => piece.level <= level or is_name)
+      .sum(((piece, _)) => piece.size)
   })
 
   var counts = Map<Text, Int>()
-  for piece in pieces {
-    headword: Text = if piece is :anna and not anna_is_name { "anna" } else { piece.headword }
+  for (piece, is_name) in uses {
+    headword = if is_name {
+      with_capital(piece.text.trim_suffix("’s"))
+    } else {
+      piece.headword.lower_ascii()
+    }
+
     counts.get_or_insert(headword, 0) += piece.size
   }
 
   lexicon = graded(["corn; give; up; in; of", "corner; give up", "in spite of; happy: unhappy"])
-  text = profile.of(words.split(write(story)), lexicon)
+  var given_names = Given()
+  _ = names.add_file(edit given_names, given.map(piece => piece.text).join("\n"))
+  text = profile.of(words.split(write(story)), lexicon, given_names)
   assessed = ranking.assess("story", text, 3, Knowledge { level: class }, target)
   expect text.word_count == total
   expect Map.of(text.usages, usage => (usage.headword(), Int(usage.count))) == counts

@@ -6,8 +6,9 @@ import ./main
 
 type Animal = cat | elk | emu | fox | owl | yak
 
-// A word of a text. Anna is always a name, since each text is one sentence that an animal opens.
-type Token = one(Animal) | possessive(Animal) | anna
+// A word of a text. Anna is always a name, since an animal opens each sentence. An animal with a
+// capital opens a new one, so it's a name just if a names file has it.
+type Token = one(Animal) | possessive(Animal) | capital(Animal) | anna
 
 type Content =
   | story(Animal, Tokens)
@@ -18,6 +19,7 @@ type Content =
   | endings
   | irregular
   | taught(TaughtFile)
+  | names(WordList)
 
 type Tokens = List<Token> where it.size <= 24
 type TaughtFile = List<Token> where it.size <= 3
@@ -47,8 +49,22 @@ fn Token.written(self) -> Text {
   match self {
     :one(animal) => animal.name
     :possessive(animal) => "{animal.name}'s"
+    :capital(animal) => animal.name[..1].upper_ascii() + animal.name[1..]
     :anna => "Anna"
   }
+}
+
+fn Token.in_story(self) -> Text {
+  if self is :capital(_) { ". {@written()}" } else { @written() }
+}
+
+// The model takes any capital that's left for a name.
+fn without_idle_capitals(tokens: [Token], given: [Animal]) -> List<Token> {
+  tokens.map(token => if token is :capital(animal) and not given.has(animal) {
+    :one(animal)
+  } else {
+    token
+  })
 }
 
 fn share(count: Int, total: Int) -> Text { "{count * 100 / total}.{count * 1000 / total % 10}%" }
@@ -117,9 +133,11 @@ fn Model.ranking_row(self, text: [Token]) -> Text {
 
 fn Model.breakdown(self, text: [Token]) -> List<Text> {
   var lines: List<Text> = ["Level Families Words Share So far"]
-  names = text.count(token => token is :anna)
-  if names > 0 {
-    lines.push("names 1 {names} {share(names, text.size)} {share(names, text.size)}")
+  named = text.filter(token => token.animal() is none).map(token => token.written())
+  names = Set.of(named).keys().sorted_by(name => -named.count(each => each == name))
+  if not names.is_empty() {
+    part = share(named.size, text.size)
+    lines.push("names {names.size} {named.size} {part} {part}")
   }
 
   for level in 0..=unlisted {
@@ -129,7 +147,7 @@ fn Model.breakdown(self, text: [Token]) -> List<Text> {
     lines.push("{label(level)} {Set.of(animals).size} {animals.size} {shares}")
   }
 
-  if names > 0 { lines.push("Likely names: Anna") }
+  if not names.is_empty() { lines.push("Likely names: {names.join(", ")}") }
   taught = Set.of(text.filter_map(token => token.animal()))
     .keys()
     .filter(animal => @level(animal) > @class and @taught.has(animal))
@@ -221,12 +239,13 @@ test "every file is ranked with the model's figures, or else is named" (
 
     var texts = List<(Text, List<Token>)>(), passed_over = List<Text>(), left_out = List<Text>()
     var tables = Map<Text, Text>()  // the path that each option names
+    given = others.flat_map(content => if content is :names(animals) { animals } else { [] })
     for at, content in others + [Content.story(first.0, first.1)] {
       match content {
         :story(opening, rest) => {
           text: List<Token> = [Token.one(opening)] + rest
-          write_file("texts/{at}.txt", text.map(token => token.written()).join(" ") + ".")
-          texts.push(("{at}.txt", text))
+          write_file("texts/{at}.txt", text.map(token => token.in_story()).join(" ") + ".")
+          texts.push(("{at}.txt", without_idle_capitals(text, given)))
         }
         :wordless => {
           write_file("texts/{at}.txt", "1, 2, 3!")
@@ -243,8 +262,12 @@ test "every file is ranked with the model's figures, or else is named" (
         :hidden => write_file("texts/.{at}.txt", "cat")
         :taught(tokens) => {
           write_file("texts/{at}.txt", tokens.map(token => token.written()).join("\n"))
-          model.taught += tokens.filter_map(token => token.animal())
+          model.taught += without_idle_capitals(tokens, []).filter_map(token => token.animal())
           options += " --taught texts/{at}.txt"
+        }
+        :names(animals) => {
+          write_file("texts/{at}.txt", animals.map(animal => animal.name).join("\n"))
+          options += " --names texts/{at}.txt"
         }
         :endings | :irregular => {
           (option, rows) = if content is :endings {
