@@ -1,6 +1,12 @@
 // Works out how much of a text a reader knows, and the level that the text demands.
+import ./lexicon { Lexicon }
 import ./lists { Level }
+import ./names { Given }
+import ./phrases
 import ./profile { Group, Profile, Usage }
+import ./words { Word }
+
+part proofs/coverage
 
 pub type Tenths = Decimal(1)
 pub type Percent = Tenths where 0 <= it <= 100
@@ -80,4 +86,39 @@ pub fn level_needed(text: Profile, level_count: Size, target: Percent) -> Level?
 pub proof fn harder_level_knows_more(text: Profile, easier: Level, harder: Level) {
   require easier <= harder
   claim words_known(text, easier) <= words_known(text, harder)
+}
+
+// Giving names never changes a text's number of words, and never makes it need a harder level.
+pub proof fn names_never_make_it_harder(
+  text: [Word],
+  lexicon: Lexicon,
+  given: Given,
+  level_count: Size,
+  target: Percent,
+) {
+  require text.size > 0
+  claim if profile.of(text, lexicon, Given()) returns without {
+    if profile.of(text, lexicon, given) returns named {
+      named.word_count == without.word_count
+        and if level_needed(without, level_count, target) is some(before) {
+          level_needed(named, level_count, target) is some(after) and after <= before
+        }
+    }
+  }
+
+  if profile.of(text, lexicon, Given()) returns without {
+    if profile.of(text, lexicon, given) returns named {
+      if level_needed(without, level_count, target) is some(level) {
+        prove every at in 0..text.size {
+          if knows(level, without.counted_as[at]) { knows(level, named.counted_as[at]) }
+        } by {
+          stays_known(text, lexicon, given, at, level)
+        }
+
+        knows_no_fewer(without.counted_as, named.counted_as, level)
+        knows_word_by_word(without, level)
+        knows_word_by_word(named, level)
+      }
+    }
+  }
 }

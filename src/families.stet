@@ -22,6 +22,9 @@ pub fn assign(spellings: Set<Text>, lexicon: Lexicon) -> Map<Text, Family> {
 
   claim every spelling, family in result { belongs_to(spelling, family, lexicon) }
 
+  // A word's level doesn't depend on the other words.
+  claim every spelling, family in result { family.level == lexicon.listed_family(spelling)?.level }
+
   var families = Map<Text, Family>(), headwords_by_stem = Map<Text, Text>()
   for spelling in spellings.keys().sorted_by(spelling => (spelling.size, spelling[..])) {
     invariant every _, headword in headwords_by_stem { not lexicon.lists.families.has(headword) }

@@ -84,6 +84,11 @@ fn run(options: Options) -> u8 {
     any read_taught(_, _) returned taught { identical(given, taught) }
   }
 
+  // Every text is counted with what the names files gave.
+  claim before assess_each(_, _, given, _, _) {
+    any read_names(_) returned read_in { identical(given, read_in) }
+  }
+
   // A course is planned from just the assessed texts, and is reported as it was planned.
   claim before course.plan(given, _, _, _) {
     any assess_each(_, _, _, _, _) returned assessed { identical(given, assessed) }
@@ -137,6 +142,8 @@ fn assess_each(
   claim before profile.of(counted, _, _) {
     last words.split returned found and identical(counted, found)
   }
+
+  claim before profile.of(_, _, given) { identical(given, given_names) }
 
   var assessed = List<Assessment>()
   for file in files {

@@ -1,5 +1,5 @@
 // Decides which words of a text are likely to be names.
-import ./entries
+import ./entries { Term }
 import ./lexicon { Lexicon }
 import ./lists { Lists }
 import ./phrases { Phrase }
@@ -21,6 +21,16 @@ pub data Compound { line_number: Int, written: Text }
 // Adds each name of a file that's written like a word list. As in a text, "Tom's" is the name
 // "Tom".
 pub fn add_file(edit given: Given, text: Str) -> List<Compound> {
+  // It adds what each entry gives, and nothing else.
+  claim if succeeds {
+    every name: Text {
+      given.has(name)
+        == ((old given).has(name) or any line in entries.lines(text) {
+          any term in line.entry() { gives(term, name) }
+        })
+    }
+  }
+
   var compounds = List<Compound>()
   for line in entries.lines(text) {
     for term in line.entry() {
@@ -35,12 +45,39 @@ pub fn add_file(edit given: Given, text: Str) -> List<Compound> {
   compounds
 }
 
+spec fn gives(term: Term, name: Str) -> Bool {
+  not term.spelling.has(' ')
+    and not term.spelling.has('-')
+    and name == words.without_contraction(term.spelling)
+}
+
 // Returns whether each word is a name, either because the text shows it or because it's given.
 pub fn find(text: [Word], in_phrase: [Phrase?], lexicon: Lexicon, given: Given) -> List<Bool> {
+  require in_phrase.size == text.size
+  claim result.size == text.size
+  claim every at in 0..text.size {
+    result[at]
+      == (find_shown(text, in_phrase, lexicon)[at]
+        or (in_phrase[at] is none and is_given_with_capital(text[at], given, lexicon)))
+  }
+
+  // Whatever is given, a word in lower case, like "T-shirt" or in a listed phrase is no name.
+  claim every at in 0..text.size {
+    if text[at].casing is :lower or text[at].bare().has('-') or in_phrase[at] is not none {
+      not result[at]
+    }
+  }
+
   is_shown = find_shown(text, in_phrase, lexicon)
   List.filled_by(text.size, at => {
     is_shown[at] or (in_phrase[at] is none and is_given(text[at], given, lexicon.lists))
   })
+}
+
+pub spec fn is_given_with_capital(word: Word, given: Given, lexicon: Lexicon) -> Bool {
+  word.casing is :capital | :all_capitals
+    and given.has(word.bare())
+    and can_be_name(word.bare(), lexicon.lists)
 }
 
 fn is_given(word: Word, given: Given, lists: Lists) -> Bool {

@@ -3,7 +3,7 @@ import ./families
 import ./lexicon { Lexicon }
 import ./lists { Family, Level }
 import ./names { Given }
-import ./phrases
+import ./phrases { Phrase }
 import ./words { Word }
 
 // What a word is counted as.
@@ -90,6 +90,22 @@ pub spec fn is_counted_rightly(
   }
 }
 
+// A word is counted as a name just if it's found to be one. Any other has the level of its phrase
+// or of its listed family.
+pub spec fn is_graded_rightly(
+  group: Group,
+  is_name: Bool,
+  in_phrase: Phrase?,
+  listed: Family?,
+) -> Bool {
+  match group {
+    :name(_) => is_name
+    :family(family) => not is_name
+      and family.level
+        == if in_phrase is some(phrase) { phrase.family.level } else { listed?.level }
+  }
+}
+
 pub fn of(text: [Word], lexicon: Lexicon, given: Given = Given()) -> Profile {
   claim result.word_count == text.size
   claim every at in 0..text.size {
@@ -103,6 +119,19 @@ pub fn of(text: [Word], lexicon: Lexicon, given: Given = Given()) -> Profile {
         or result.counted_as[at] == :family(listed)
         or is_counted_in_phrase(result.counted_as, at, text, lexicon)
     }
+  }
+
+  // Names change no other word's level. A proof that compares two calls needs to know that these
+  // searches return.
+  claim phrases.find(text, lexicon) returns _
+    and names.find(text, phrases.find(text, lexicon), lexicon, given) returns _
+  claim every at in 0..text.size {
+    is_graded_rightly(
+      result.counted_as[at],
+      names.find(text, phrases.find(text, lexicon), lexicon, given)[at],
+      phrases.find(text, lexicon)[at],
+      lexicon.listed_family(text[at].spelling),
+    )
   }
 
   // No family has a level beyond the lists.
@@ -139,6 +168,17 @@ fn read_each(text: [Word], lexicon: Lexicon, given: Given) -> List<Reading> {
   claim result.size == text.size
   claim every at in 0..text.size {
     is_counted_rightly(result.map(reading => reading.group), at, text, lexicon, given)
+  }
+
+  claim phrases.find(text, lexicon) returns _
+    and names.find(text, phrases.find(text, lexicon), lexicon, given) returns _
+  claim every at in 0..text.size {
+    is_graded_rightly(
+      result[at].group,
+      names.find(text, phrases.find(text, lexicon), lexicon, given)[at],
+      phrases.find(text, lexicon)[at],
+      lexicon.listed_family(text[at].spelling),
+    )
   }
 
   in_phrase = phrases.find(text, lexicon)
