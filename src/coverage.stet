@@ -116,6 +116,8 @@ pub proof fn names_never_make_it_harder(
         }
 
         knows_no_fewer(without.counted_as, named.counted_as, level)
+
+        // Each profile's total is just the count of its known words.
         knows_word_by_word(without, level)
         knows_word_by_word(named, level)
       }

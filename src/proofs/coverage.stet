@@ -12,18 +12,12 @@ proof fn stays_known(text: [Word], lexicon: Lexicon, given: Given, at: Int, leve
 
   if profile.of(text, lexicon, Given()) returns without {
     if profile.of(text, lexicon, given) returns named {
-      prove phrases.find(text, lexicon) returns _
       in_phrase = phrases.find(text, lexicon)
-      prove names.find(text, in_phrase, lexicon, Given()) returns _
-      prove names.find(text, in_phrase, lexicon, given) returns _
       prove if names.find(text, in_phrase, lexicon, Given())[at] {
         names.find(text, in_phrase, lexicon, given)[at]
       }
 
       prove if without.counted_as[at] is :name(_) { named.counted_as[at] is :name(_) }
-      prove if without.counted_as[at] is :family(a) and named.counted_as[at] is :family(b) {
-        a.level == b.level
-      }
     }
   }
 }
