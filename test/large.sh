@@ -46,3 +46,11 @@ grep -Eq '^ *[0-9]+ +one-line.txt +400,000 ' out
 "$PROGRAM" texts --lists lists --coverage 90 --course > out
 grep -Eq '^ +2 +[0-9]+ +long.txt +2,000,000 +20 +24,000 ' out
 grep -Eq '^Texts that reach the goal: [0-9,]+ of 1,004$' out
+
+# Every word of the long text gets a capital, so each line is a heading and shows no name. All of
+# its 50,000 unlisted words are given, and are a tenth of it.
+tr a-z A-Z < texts/long.txt | tr -d . > capitals.txt
+tr ' ' '\n' < capitals.txt | grep 'K$' | sort -u > names.txt
+"$PROGRAM" capitals.txt --lists lists --coverage 100 --names names.txt > out
+grep -Eq '^ +1 +capitals.txt +2,000,000 +20 +24,000 ' out
+grep -Eq '^ +names +50,000 +200,000 +10.0% +10.0%$' out
