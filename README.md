@@ -28,12 +28,27 @@ The report begins with the ranking:
 | `--coverage PERCENT` | The share of a text's words that a reader has to know, to one decimal place. The default is 95. |
 | `--class LEVEL` | The hardest list that the class knows. The default is the easiest. |
 | `--taught FILE` | Words and phrases that you've taught the class. It may be repeated. |
+| `--names FILE` | Names that count as names wherever they have a capital. It may be repeated. |
 | `--course` | Make each text a lesson, and remember what each one teaches. |
 | `--teach COUNT` | The most families in a short list. The default is 10. |
 | `--endings PATH`, `--irregular PATH` | Your own tables, in place of the built-in ones from english/. |
 | `--words` | Also list every family in each text, to check how it was counted. |
 
 It exits with 0, with 1 if a text was left out because it couldn't be read or had no words, or with 2 if it couldn't make a report. It says why on standard error.
+
+## Your own names
+A capital at the start of a sentence doesn't show a name, so "Tom had a dog. Tom and the dog ran to the farm." comes out beyond the lists, with "tom" to teach. To mend that, keep your first names and places in a file:
+
+    tmp/main sample/tom.txt --lists sample/lists --names sample/names.txt
+
+    Rank  Text     Words  Level needed  Vocabulary  Class knows  To teach
+       1  tom.txt     12  A1                   101       100.0%         0
+
+       Likely names: Tom
+
+A names file is written like a word list, in any case, and may be empty. Each entry is a name of its own, so `Thomas: Tom` gives two. An entry with a space or a hyphen, such as "New York", gives none, and standard error says so. Put its words on lines of their own.
+
+Your names count wherever a text has them with a capital, including a heading, a speaker's label, "TOM" and "Tom's". A word in lower case is never a name, and a listed phrase still wins. Days, months, small words and words that a list writes with a capital are never names either. Names that aren't in your file are found as usual.
 
 ## What you've taught
 A taught file is written like a word list, and may be empty. Any form will do, so sample/taught.txt has "climbed", "storm", "ships" and "gave up":
@@ -69,7 +84,7 @@ With `--course`, the texts are lessons in order of name, with 2.txt before 10.tx
        keep         A2            2    71.8%      0  keeper, kept
 
 ## The files
-All files are UTF-8. From a folder it takes the .txt files, and doesn't look in subfolders. In lists, tables and taught files, `#` starts a comment.
+All files are UTF-8. From a folder it takes the .txt files, and doesn't look in subfolders. In lists, tables, taught files and names files, `#` starts a comment.
 
 **A word list** is one level, named after its file. A folder's lists go in order of name, with 2.txt before 10.txt, and the report's first line shows that order. Each line is a family: a word or a set phrase, with any other members after a colon. Give a capital to a word that always has one, so that it isn't taken for a name.
 
@@ -89,9 +104,10 @@ A listed word keeps its own family. So if "found" is listed, it's never a form o
 ## Where it can be wrong
 `--words` shows how each word was counted.
 
-- **A name that's also a listed word can be missed.** A sentence may start after a comma, a number, or a Dr. or Prof. that doesn't open its sentence. So a capital there shows a name only if the word is in no listed family, and the text never has it in lower case. "Hello, Mark" counts as the listed "mark", and "We met Dr. Brown" as "brown". To mend that, have the name inside a sentence elsewhere, as in "We met Mark", and don't use the word in lower case.
+- **A name that's also a listed word can be missed.** A sentence may start after a comma, a number, or a Dr. or Prof. that doesn't open its sentence. So a capital there shows a name only if the word is in no listed family, and the text never has it in lower case. "Hello, Mark" counts as the listed "mark", and "We met Dr. Brown" as "brown". To mend that, give the name with `--names`.
+- **A name that you give can hide an ordinary word.** If your file has "Will", then "Will you come?" has a name, which counts as known. Look over *Likely names*, and leave such a word out of the file.
 - **An unlisted word can be taken for a name** where a sentence starts after a title, a comma or a number, as in "Thanks, Prof. Wombats dig" or "Exercise 1 Underline it". It then counts as known, so look over *Likely names*. List the word, or start its sentence on a new line.
-- **A heading's capitals show no names,** so a name that's only in a heading is missed. But a heading that ends like a sentence is read as one, so "The Wombat Strikes Back!" gives three names. Start its line with # or a number.
+- **A heading's capitals show no names,** so a name that's only in a heading is missed unless you give it. But a heading that ends like a sentence is read as one, so "The Wombat Strikes Back!" gives three names. Start its line with # or a number.
 - **An unlisted word joins a listed one that it only looks like.** If no list has "corner", it counts as "corn". Give the word its own line in a list.
 - **A taught word teaches an unlisted one that it only looks like.** If no list has either, "wand" teaches "wander". Look over *Already taught*, and give each word its own line in a list.
 - **A phrase's first and last words may be in any form,** so "thank your mother" has "thank you". Giving "your" its own line stops that too.
@@ -106,7 +122,9 @@ The proofs cover every run that finishes. Each says where it stops.
 
 **Families.** Each word read from a list has that list's level, and a headword from its own line, unless an easier list has it already. Outside names and phrases, a listed word is counted in the family that lists it. An unlisted one goes to the first listed word that's one step away, if there is one, so "corners" stays with "corner". Every base that's tried is one step from an unlisted word, and not from a listed one. Reading the lines of lists and tables, what one step can be, and the choice among words that are further away are only tested.
 
-**Names.** A word is a name only if it has a capital, and that name is counted at least once for a capital in the middle of a sentence. There it has to follow another word in the same line, across nothing but spaces, numbers, commas, semicolons, closing quotes beside one of those two, a hyphen, a slash, or the full stop of Mr, Mrs, Ms, Dr or Prof. If a comma or a number is among those, the word is in no listed family. A word like "T-shirt" is never a name. Where lines end, telling capitals and numbers, headings, a title that ends its sentence, the rule on words that are also in lower case, and that real names are found, are only tested.
+**Names.** A word is a name only if it has a capital, whatever names you give. Unless you gave it, that name is counted at least once for a capital in the middle of a sentence. There it has to follow another word in the same line, across nothing but spaces, numbers, commas, semicolons, closing quotes beside one of those two, a hyphen, a slash, or the full stop of Mr, Mrs, Ms, Dr or Prof. If a comma or a number is among those, the word is in no listed family. A word like "T-shirt" is never a name. Where lines end, telling capitals and numbers, headings, a title that ends its sentence, the rule on words that are also in lower case, and that real names are found, are only tested.
+
+**The names that you give.** A names file adds the name of each entry that has no space or hyphen, and nothing else. The names in a text are just those that it has without your files, and yours wherever they have a capital, outside listed phrases and apart from the words that are never names. Giving names never changes a text's number of words, and with the same lists it never makes the text need a harder level. Which words are never names, how case and contractions come off an entry, that what's added is just the files that you name, the messages, and how a name is shown are only tested.
 
 **The level.** A reader at a level knows the names, that list and the easier ones, and nothing else. The level needed is the easiest that reaches the goal, with no rounding, and a text is beyond the lists only if none does. A harder level never knows less.
 
@@ -118,6 +136,6 @@ The proofs cover every run that finishes. Each says where it stops.
 
 **The figures.** *Class knows*, *Share*, *So far* and *Reaches* are the true shares, rounded down. *So far* at a level is what a reader at that level knows, and each word is in one row of a text's levels. *Vocabulary*, "It takes N more", and that each figure is printed in its place are only tested.
 
-**The ranking.** Every file of a folder is found or passed over, unless it's hidden, and there are as many messages as files passed over. Each file that's found is taken, unless it's the same file as one of your tables or taught files. The texts that are assessed and those reported as left out add up to the number taken, and the exit code is 0 only if none was left out. The report is given just the assessed texts, and outside a course never one before another that needs an easier level. Telling a folder from a file, that a table or a taught file isn't taken for a text, that each message is printed with the right name, and the order of ties are only tested.
+**The ranking.** Every file of a folder is found or passed over, unless it's hidden, and there are as many messages as files passed over. Each file that's found is taken, unless it's the same file as one of your tables, taught files or names files. The texts that are assessed and those reported as left out add up to the number taken, and the exit code is 0 only if none was left out. The report is given just the assessed texts, and outside a course never one before another that needs an easier level. Telling a folder from a file, that a table, a taught file or a names file isn't taken for a text, that each message is printed with the right name, and the order of ties are only tested.
 
-The command line and reading files are only tested too. Tests compare these with separate models, on drawn input: the family that a form joins, the phrases in a text, the counts of a story, what a lesson's forms teach, and the program's whole report and messages for a folder, with taught files and as a course too. A script runs the program on 30,000 families and three million words. That takes about five seconds, and 500 MB for its text of two million words. Another runs a course of 1,000 short texts, which takes about 1.7 times as long as ranking them, and fails if that's over three times.
+The command line and reading files are only tested too. Tests compare these with separate models, on drawn input: the family that a form joins, the phrases in a text, the counts of a story, what a lesson's forms teach, and the program's whole report and messages for a folder, with taught files, with names files and as a course too. A script runs the program on 30,000 families and three million words. That takes about five seconds, and 500 MB for its text of two million words. It also runs that text in capitals, with 50,000 given names. Another runs a course of 1,000 short texts, which takes about 1.7 times as long as ranking them, and fails if that's over three times.

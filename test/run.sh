@@ -57,3 +57,8 @@ expect_text out '3  mangroves.txt      51  beyond B1       over 144        50.9%
 expect_text out 'Families to teach: 28'
 expect_text out 'Texts that reach the goal: 2 of 3'
 expect_text out 'storm        A2            2    69.0%      1  storm'
+expect_exit 0 "$PROGRAM" "$sample/tom.txt" --lists "$sample/lists"
+expect_text out '1  tom.txt     12  beyond B1'
+expect_exit 0 "$PROGRAM" "$sample/tom.txt" --lists "$sample/lists" --names "$sample/names.txt"
+expect_text out '1  tom.txt     12  A1                   101       100.0%         0'
+expect_text out 'Likely names: Tom'

@@ -1,0 +1,6 @@
+# First names
+Anna
+Thomas: Tom
+
+# Places
+Lima

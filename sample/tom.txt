@@ -1,0 +1,1 @@
+Tom had a dog. Tom and the dog ran to the farm.
