@@ -46,7 +46,7 @@ A capital at the start of a sentence doesn't show a name, so "Tom had a dog. Tom
 
        Likely names: Tom
 
-A names file is written like a word list, in any case, and may be empty. Each entry is a name of its own, so `Thomas: Tom` gives two. An entry with a space or a hyphen, such as "New York", gives none, and standard error says so. Put its words on lines of their own.
+A names file is written like a word list, in any case, and may be empty. Each entry is a name of its own, so `Thomas: Tom` gives two. An entry with a space or a hyphen, such as "New York", gives none, and standard error says so.
 
 Your names count wherever a text has them with a capital, including a heading, a speaker's label, "TOM" and "Tom's". A word in lower case is never a name, and a listed phrase still wins. Days, months, small words and words that a list writes with a capital are never names either. Names that aren't in your file are found as usual.
 
