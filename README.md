@@ -114,28 +114,55 @@ A listed word keeps its own family. So if "found" is listed, it's never a form o
 - **A word that's broken across lines counts as two,** as "vocab-" and "ulary" do. Join it up in the text.
 
 ## What's proved and what's tested
-The proofs cover every run that finishes. Each says where it stops.
+The proofs cover every run that finishes. They show that the figures are right for the words as they were counted, so the mistakes under *Where it can be wrong* can still happen.
 
-**Counting.** All that's read from a file is split into words. Each line is just its words in order, with numbers and with marks that have no letter between and around them, so no word is skipped or found twice. A number there doesn't start with a letter, and has no space, nor any punctuation but apostrophes and full stops. Each word that's found is counted once: as a name, in its own family, or for a phrase. Each name and family has one count, which is of its own words and no others. Cutting a text into lines, which characters a word can hold, and where a word or a number ends, as in "T-shirt" and "12The", are only tested. So are which unlisted words make one family, and the forms shown under *In the text*.
+Some jobs that every rule depends on are only tested:
+- reading the command line, and using just the files and settings that it gives
+- reading files, and the entries on each line of a list, a table, a taught file or a names file
+- cutting a text into lines, and telling where a word or a number ends, as in "T-shirt" and "12The"
+- telling a capital or a hyphen, and matching words whatever their case or apostrophe
+- printing each figure, word and message in its place, under the right file's name
 
-**Phrases.** A word counts for a phrase only if it's in a run of words that spells a listed one, and then the whole run counts for it. A listed hyphen never matches where the words were read as parted by a space. In that run, a listed word stands only for itself or its family's headword, so "corner field" isn't "corn field". A form of a listed word isn't read as a shorter part of that word, unless that's the headword. It's only tested that hyphens are read as hyphens in lists and texts, that punctuation breaks a run, that every phrase is found, that a listed word stays whole across its hyphens, and which of two matching ones wins.
+**Counting.** Splitting a text into words skips nothing but numbers, spaces and marks, and finds no word twice. Each word is then counted once: as a name, in its own family, or for a phrase. Each name and family has one count, which is of its own words and no others.
 
-**Families.** Each word read from a list has that list's level, and a headword from its own line, unless an easier list has it already. Outside names and phrases, a listed word is counted in the family that lists it. An unlisted one goes to the first listed word that's one step away, if there is one, so "corners" stays with "corner". Every base that's tried is one step from an unlisted word, and not from a listed one. Reading the lines of lists and tables, what one step can be, and the choice among words that are further away are only tested.
+Only tested: which unlisted words make one family, and the forms under *In the text*.
 
-**Names.** A word is a name only if it has a capital, whatever names you give. Unless you gave it, that name is counted at least once for a capital in the middle of a sentence. There it has to follow another word in the same line, across nothing but spaces, numbers, commas, semicolons, closing quotes beside one of those two, a hyphen, a slash, or the full stop of Mr, Mrs, Ms, Dr or Prof. If a comma or a number is among those, the word is in no listed family. A word like "T-shirt" is never a name. Where lines end, telling capitals and numbers, headings, a title that ends its sentence, the rule on words that are also in lower case, and that real names are found, are only tested.
+**Phrases.** Words count for a phrase only if together they spell a listed one, and then they all count for it. A listed hyphen never matches a space. Within a phrase, a listed word stands only for itself or its family's headword, so "corner field" isn't "corn field". Nor is a form of a listed word cut shorter than that word, except to its headword.
 
-**The names that you give.** A names file adds the name of each entry that has no space or hyphen, and nothing else. The names in a text are just those that it has without your files, and yours wherever they have a capital, outside listed phrases and apart from the words that are never names. Giving names never changes a text's number of words, and with the same lists it never makes the text need a harder level. Which words are never names, how case and contractions come off an entry, that what's added is just the files that you name, the messages, and how a name is shown are only tested.
+Only tested: that every phrase is found, that punctuation breaks one, that one doesn't end inside a listed word such as "on-line", and which of two matching phrases wins.
+
+**Families.** A listed word has the level of the easiest list that has it, and a headword from a line that lists it. Outside names and phrases, it's counted in that family, and is never stripped down to another. An unlisted word joins a listed word that's one step away, if there is one, so "corners" stays with "corner". A step takes off an ending, or goes from an irregular form to its base.
+
+Only tested: which steps English spelling allows, their order, and the choice among words that are further away.
+
+**Names.** A word in lower case is never a name, whatever names you give. Nor is a word like "T-shirt".
+
+The rule that a capital at the start of a sentence never makes a name is only partly proved. A name that you didn't give must, at least once, have a capital after another word in the same line. Only these can stand between the two: spaces, numbers, a comma or a semicolon with any closing quote, a hyphen, a slash, or the full stop of Mr, Mrs, Ms, Dr or Prof. If that includes a comma or a number, the word must be in no listed family. But a sentence can start in such a place too. After a label with no colon, as in "TOM Climb the tree.", "Climb" is wrongly taken for a name.
+
+Only tested: that real names are found, headings, a title that ends its sentence, and what happens when the text also has the word in lower case.
+
+**The names that you give.** Each entry with no space or hyphen gives a name, and nothing else does. A text has just the names that it has without your files, plus yours wherever they have a capital. The exceptions are listed phrases and the words that are never names. With the same lists, giving names never changes a text's number of words, and never makes it need a harder level.
+
+Only tested: which words are never names, and how a contraction comes off, as in "Tom's".
 
 **The level.** A reader at a level knows the names, that list and the easier ones, and nothing else. The level needed is the easiest that reaches the goal, with no rounding, and a text is beyond the lists only if none does. A harder level never knows less.
 
 **The short list.** It has only families of the text that the class doesn't know, and no unlisted one goes by the name of a listed word. They're the most frequent, they reach the goal, and no shorter list of any families would. That's the whole list, before `--teach` cuts it.
 
-**What's taught.** Beyond its lists, the class is credited with just those of a text's families that something taught teaches, and never with a name. A listed family teaches only itself. An unlisted one teaches another if a word of each shares a stem or would give its family the same name. A taught file adds what its words and phrases stand for, and nothing else. A word stands for its own family, and a phrase only for a listed one that it spells as a whole. The claims on counting and on the level hold whatever is taught. It's only tested that what's added is just the files that you name, that every listed phrase in one is found and any other named, and that this rule for unlisted words is the same as being one family in a text.
+**What's taught.** A taught file adds the family of each word in it, and of phrases that are listed ones, and nothing else. Beyond its lists, the class is credited with just the families that have been taught. A listed family teaches only itself. An unlisted one also teaches any other unlisted one that it shares a stem or a base word with. The rules on counting and on the level hold whatever is taught.
 
-**The course.** There's one lesson for each assessed text, in the order given, with the same counts and the same level as outside a course. The class starts each with just its lists, the taught files and what the earlier lessons teach. The short list is the shortest for that class, and has nothing that any of those teaches. A lesson teaches just the start of its list, up to the limit that it's given, and its *Reaches* is the true share after that, rounded down. The order of the files' names, that the limit is `--teach`, *Rank*, *Later* and the two totals are only tested.
+Only tested: that every listed phrase in a taught file is found and any other is reported, and that unlisted words teach each other just when they'd be one family in a text.
 
-**The figures.** *Class knows*, *Share*, *So far* and *Reaches* are the true shares, rounded down. *So far* at a level is what a reader at that level knows, and each word is in one row of a text's levels. *Vocabulary*, "It takes N more", and that each figure is printed in its place are only tested.
+**The course.** Each text that isn't left out is one lesson, with the same counts and level as outside a course. The class starts a lesson with just its lists, the taught files and what the earlier lessons teach. The short list is the shortest for that class, and repeats nothing that's been taught. A lesson teaches just the start of its list, up to the limit, and its *Reaches* is the true share after that, rounded down.
 
-**The ranking.** Every file of a folder is found or passed over, unless it's hidden, and there are as many messages as files passed over. Each file that's found is taken, unless it's the same file as one of your tables, taught files or names files. The texts that are assessed and those reported as left out add up to the number taken, and the exit code is 0 only if none was left out. The report is given just the assessed texts, and outside a course never one before another that needs an easier level. Telling a folder from a file, that a table, a taught file or a names file isn't taken for a text, that each message is printed with the right name, and the order of ties are only tested.
+Only tested: that lessons go in order of name, *Rank*, *Later* and the two totals.
 
-The command line and reading files are only tested too. Tests compare these with separate models, on drawn input: the family that a form joins, the phrases in a text, the counts of a story, what a lesson's forms teach, and the program's whole report and messages for a folder, with taught files, with names files and as a course too. A script runs the program on 30,000 families and three million words. That takes about five seconds, and 500 MB for its text of two million words. It also runs that text in capitals, with 50,000 given names. Another runs a course of 1,000 short texts, which takes about 1.7 times as long as ranking them, and fails if that's over three times.
+**The figures.** *Class knows*, *Share*, *So far* and *Reaches* are the true shares, rounded down. *So far* at a level is what a reader at that level knows, and each word is in one row of a text's levels.
+
+Only tested: *Vocabulary* and "It takes N more".
+
+**The ranking.** Each file in the folder is taken as a text or passed over with a message, unless it's hidden or is one of your tables, taught files or names files. The texts in the report and those reported as left out add up to the number taken, and the exit code is 0 only if none was left out. Outside a course, no text comes before one that needs an easier level.
+
+Only tested: that every readable .txt file with words gets into the report, and just once; that a table, a taught file or a names file isn't taken for a text; and the order of ties.
+
+**The tests.** On random input, these are compared with separate models: the family that a form joins, the phrases in a text, the counts of a story, what a lesson's forms teach, and the program's whole report and messages for a folder, with taught files, with names files and as a course too. A script runs the program on 30,000 families and three million words. That takes about five seconds, and 500 MB for its text of two million words. It also runs that text in capitals, with 50,000 given names. Another runs a course of 1,000 short texts, which takes about 1.7 times as long as ranking them, and fails if that's over three times.
