@@ -47,3 +47,53 @@ Other:
 - **Some names with a space stop the run,** though the ticket has such an entry reported and skipped. Besides the open question's "St. Louis", there are "Mr. Brown", "J. K. Rowling" and "Washington, D.C.". So does the line "Tom, Anna", and its message speaks of "happy: unhappy, happiness".
 - **"I" and "A" are lost after a verse number.** "12I saw a dog. 13A man ran." has five words, though "11The" has its word.
 - **"By name" means two orders.** Tied texts are ranked 1, 10, 2, Zoo, apple, but lessons go 1, 2, 10, apple, Zoo.
+
+## 2027-01-07, at 68b403a
+A second look, where the review above didn't. The code hasn't changed, so its two bugs are still open. Inputs were again run with `--lists sample/lists`.
+
+**What I tried.** A teacher's own table of irregular forms, word lists in other layouts, and one file in two roles. Times, abbreviations, lettered answers, and invisible marks between words. The edges of each option, a full disk, and a course with broken links, a folder and other encodings among its texts. A list of 50,000 phrases with one first word, a word of five million letters, and long runs of hyphens, full stops, apostrophes and accents each took under two seconds. 500 texts of 4,000 words took 8 seconds with 25 levels and 31 with 300. With 100 levels and 200,000 taught words, they took 25 seconds as a course. Nothing panicked.
+
+### Bugs
+**1. A table of irregular forms in the usual three columns splits a verb from its own forms.** Coursebooks print "cut, cut, cut" and "overcome, overcame, overcome". Add the line `cut: cut, cut` to a copy of english/irregular.txt, and give that with `--irregular`:
+
+    They cut the corn. He cuts the tree. She is cutting it.
+
+- Right: one family to teach, "cut", with three words, as it is without that line. NOTES.md says that unlisted words that share a stem are one family. It also says that unlisted irregular forms take no endings, but "cut" is the base here, and no teacher means that line to part it from "cuts".
+- Got: three to teach, "cut", "cuts" and "cutting", and no message.
+
+With "cut" in a taught file, the class should know 100%. It gets 83.3%, and is told to teach "cuts" and "cutting", against rule 5. A course teaches "cut" in one lesson and "cuts" in the next. The level can change too: with "cut down" in a further list B2, "He cuts down the tree." goes from B2 to beyond B2. It takes a verb that no list has by itself.
+
+**2. "7a.m." and "9p.m." each give a word "m".**
+
+    We get up at 7a.m. and sleep at 9p.m.
+
+- Right: seven words, A1 and 100.0%, as with "7am" and "9pm". NOTES.md says that what starts with a digit isn't a word, and that "a.m." is one word.
+- Got: nine words, beyond B1 and 77.7%, with "m" to teach. Listing "a.m." and "p.m." doesn't help. "7.30a.m." does the same.
+
+**3. (Minor) An invisible mark just before a word hides a name or a phrase.** Text that's pasted from a web page or a bilingual document can have them. Make the text with `printf 'We give \u200eup. We saw \u200eAnna.\n'`.
+
+- Right: A2, with the name Anna and "give up" to teach, as it is without the marks. NOTES.md says that they make no difference to a word, and one just after "give" makes none.
+- Got: beyond B1, with no name, no "give up", and "anna" to teach. A word joiner or a soft hyphen there does the same.
+
+**4. (Minor) A phrase runs on into a line that starts in capitals.**
+
+    We look
+    AFTER THE STORM
+
+- Right: no phrase, and 80.0%, as with "After the Storm". NOTES.md says that a capital after a line break breaks a phrase.
+- Got: 40.0%, with "look after" to teach. If that's meant for texts that are all in capitals, NOTES.md doesn't say so.
+
+**5. (Minor) A file that's given as both a list and a taught file is refused for a false reason.** Run with `--lists sample/lists/A1.txt --lists sample/lists/A2.txt --taught sample/lists/A2.txt`.
+
+- Right: a report, or a message that the file was given twice.
+- Got: "sample/lists/A2.txt: it has no .txt files", though it's a .txt file and no folder.
+
+### For the owner to decide
+These follow the written rules, or no rule covers them. I saw them all.
+
+- **Giving one of your lists as `--taught` removes that level.** A taught file among the lists is skipped, as you asked, but that meets rule 10. On sample/texts, `--taught sample/lists/B1.txt` takes lighthouse.txt from B1 to A2, and `--taught sample/lists/A2.txt` takes it to beyond B1. The only signs are the report's first line, and messages that the list's own phrases aren't listed. Should such a file stay a list?
+- **Word lists that are kept among the texts are taken for texts,** unlike tables, taught files and names files. In a course they're lessons, and the class is credited with them. With the sample's lists and texts in one folder, each list named by `--lists`, and `--course --teach 50`, the class knows 97.1% of lighthouse.txt in place of 57.7%.
+- **A list in another layout can be misread with no message.** "dog n." and "able adj." are read as phrases, so "dog" is unlisted. Members that are indented under their headword each become a family, which swells *Vocabulary*.
+- **The built-in table splits "lay" and "bore" if they're unlisted.** "They lay eggs. It lays eggs. It is laying eggs." has "lie", "lays" and "laying" to teach. "bored" and "boring" are two families.
+- **Letters and scraps become words to teach:** "b" and "c" from "(a) big (b) small (c) old", "s" from "friend(s)" and "the U.S.'s", and "n-no" from a stammer. An answer's letter with no space swallows a one-letter word, so "A.a dog  B.a cat" has "a.a" to teach and the name "B.a".
+- **A name after an initial or "St." is missed.** "We saw John F. Kennedy in St. Louis." has the names John, F and St, with "kennedy" and "louis" to teach. README.md doesn't warn of it.
