@@ -262,3 +262,51 @@ test "the texts on both sides of a table are ranked" with scenarios {
       """)
   })
 }
+
+test "a sentence's first word is no name after a paragraph's label" with scenarios {
+  scenarios.run(main.main, autostart: false, () => {
+    write_file("lists/A1.txt", "a\ncome\nat\nnight\nevery\nyear\nto\nexample\n")
+    write_file("lists/B1.txt", "flood\nriver\n")
+    write_file(
+      "texts/exam.txt",
+      "A  Floods come at night. Floods come every year.\nB Wombats come at night.\nExample  Rivers come to Lima.\n",
+    )
+    expect run_command("texts --lists lists --words") == printed("""
+      Levels, easiest first: A1, B1
+      Goal: know 95% of a text's words. The class knows up to A1.
+
+      Rank  Text      Words  Level needed  Vocabulary  Class knows  To teach
+         1  exam.txt     19  beyond B1        over 10        73.6%         4
+
+      1. exam.txt
+         Level     Families  Words  Share  So far
+         names            1      1   5.2%    5.2%
+         A1               8     13  68.4%   73.6%
+         B1               2      3  15.7%   89.4%
+         unlisted         2      2  10.5%  100.0%
+
+         Likely names: Lima
+
+         Teach first  Level     Words  Reaches  In the text
+         flood        B1            2    84.2%  floods
+         river        B1            1    89.4%  rivers
+         b            unlisted      1    94.7%  b
+         wombats      unlisted      1   100.0%  wombats
+
+         All words  Level     Words  In the text
+         Lima       names         1  Lima
+         come       A1            4  come
+         at         A1            2  at
+         night      A1            2  night
+         a          A1            1  a
+         every      A1            1  every
+         year       A1            1  year
+         example    A1            1  example
+         to         A1            1  to
+         flood      B1            2  floods
+         river      B1            1  rivers
+         b          unlisted      1  b
+         wombats    unlisted      1  wombats
+      """)
+  })
+}
