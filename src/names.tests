@@ -244,6 +244,58 @@ test "no comma or number hides a name that's unlisted, shown elsewhere or a word
 
 test "a semicolon alone leaves no doubt" { expect names_in("we left; Rose sat.") == "Rose" }
 
+// A label, and whether one space after it is enough to tell that it's one.
+table Label    | text: Str     | is_plain: Bool {
+  capital      | "A"           | true
+  small        | "b"           | true
+  accented     | "E\u{301}"    | true
+  soft_hyphen  | "c\u{ad}"     | true
+  speaker      | "TOM"         | true
+  possessive   | "TOM’s"       | true
+  question     | "Q1"          | true
+  after_number | "3. B"        | true
+  after_bullet | "- ANNA"      | true
+  word         | "Example"     | false
+  roman        | "ii"          | false
+  two_words    | "OLD MAN"     | false
+  with_title   | "Mr Brown"    | false
+  with_number  | "Exercise 1"  | false
+  with_comma   | "Dear Anna,"  | false
+  title        | "Mrs."        | false
+  whole_clause | "so we left;" | false
+}
+
+table Space | text: Str {
+  plain     | " "
+  no_break  | "\u{a0}"
+  wide      | "\u{3000}"
+}
+
+test "a text has the same names whether spaces or a colon follow its labels" (
+  lines: List<(Label, Space, List<Space>, Plain, List<(Plain, Bool)>)>,
+) {
+  var spaced = "", with_colons = ""
+  for (label, space, more, first, rest) in lines {
+    gap = space.text.repeat(if label.is_plain { 1 } else { 2 }) + more.map(it => it.text).join("")
+    others = rest.map(((word, is_name)) => " {if is_name { word.capital } else { word.lower }}")
+    sentence = "{first.capital}{others.join("")} sat.\n"
+    spaced.add("{label.text}{gap}{sentence}")
+    with_colons.add("{label.text}: {sentence}")
+  }
+
+  expect names_in(spaced) == names_in(with_colons)
+}
+
+test "one space hides no name, unless a line's first word is a single letter or all capitals" {
+  before = each("We", "I'm", "As", "Example", "q1", "so I", "A BBC", "Go. A", "TOM,", "A 1")
+  expect names_in("{before}{each(Space.all).text}Okafor sat.") == "Okafor"
+}
+
+test "a label before a title or a street never makes a name of the next sentence's first word" {
+  text = each("on  Elm Dr. Wombats", "b Elm\nDr. Wombats", "Thanks,  Prof. Will", "TOM Dr. Will")
+  expect other_names_in("{text} dig.") == []
+}
+
 test "a given name needs only a capital, wherever it stands" {
   expect names_in("Tom and the Wombat\nTOM: Tom's here. TOM'S HERE! Anna hid.", Set.of(["tom"]))
     == "Tom TOM Tom's TOM'S"
