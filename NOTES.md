@@ -45,6 +45,7 @@ Names
 - Names stay in a text's total, and count as known at every level.
 - A capital in the middle of a sentence makes a name, even of a listed word. The exceptions are "I", days, months, small words, words that a list writes with a capital, and their plurals.
 - A capital shows nothing at the start of a line or of speech, in a heading, in a word that's all capitals (even as "DVDs" or "DVD's"), or after any punctuation but a comma or a semicolon (with any closing quote), a hyphen, a slash or the full stop of Mr, Mrs, Ms, Dr or Prof. That full stop does end a sentence in "the Prof.", or in a Dr. that follows a mid-sentence capital as in "on Elm Dr.", even if the line wraps before the title. It always does before a tab.
+- Nor does a capital show anything straight after two or more spaces, or where just one space parts it from a line's first word that's a single letter or all capitals, as "A", "b", "TOM" and "Q1" are. That word may come after a number or a bullet, as in "3. B". The spaces change nothing else, so the label is a word like any other, and a phrase may cross them.
 - Where a comma or a number stands between a word and the one before, and after a Dr. or Prof. that doesn't open its sentence, a capital shows a name only if the word is in no listed family and the text never has it in lower case. So an unlisted word that starts a sentence there can still be taken for a name.
 - A heading is a line whose words all have capitals, apart from small words and prepositions. Unless it starts with a number or #, it doesn't end with a full stop, a comma, a semicolon or an exclamation mark.
 - A word whose capital shows nothing is still a name if the same text shows it to be one elsewhere, and never has it in lower case. Other texts have no say.

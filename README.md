@@ -107,6 +107,7 @@ A listed word keeps its own family. So if "found" is listed, it's never a form o
 - **A name that's also a listed word can be missed.** A sentence may start after a comma, a number, or a Dr. or Prof. that doesn't open its sentence. So a capital there shows a name only if the word is in no listed family, and the text never has it in lower case. "Hello, Mark" counts as the listed "mark", and "We met Dr. Brown" as "brown". To mend that, give the name with `--names`.
 - **A name that you give can hide an ordinary word.** If your file has "Will", then "Will you come?" has a name, which counts as known. Look over *Likely names*, and leave such a word out of the file.
 - **An unlisted word can be taken for a name** where a sentence starts after a title, a comma or a number, as in "Thanks, Prof. Wombats dig" or "Exercise 1 Underline it". It then counts as known, so look over *Likely names*. List the word, or start its sentence on a new line.
+- **A label can't always be told.** A capital shows nothing after two or more spaces, or one space after a line's first word if that's a single letter or all capitals, as "A", "b", "TOM" and "Q1" are. After any other label it makes a name, so "Example Warn the man.", with one space, still has one. Add a space or a colon. The rule can miss a real name too, as in a line that starts "A London bus".
 - **A heading's capitals show no names,** so a name that's only in a heading is missed unless you give it. But a heading that ends like a sentence is read as one, so "The Wombat Strikes Back!" gives three names. Start its line with # or a number.
 - **An unlisted word joins a listed one that it only looks like.** If no list has "corner", it counts as "corn". Give the word its own line in a list.
 - **A taught word teaches an unlisted one that it only looks like.** If no list has either, "wand" teaches "wander". Look over *Already taught*, and give each word its own line in a list.
@@ -137,9 +138,9 @@ Only tested: which steps English spelling allows, their order, and the choice am
 
 **Names.** A word in lower case is never a name, whatever names you give. Nor is a word like "T-shirt".
 
-The rule that a capital at the start of a sentence never makes a name is only partly proved. A name that you didn't give must, at least once, have a capital after another word in the same line. Only these can stand between the two: spaces, numbers, a comma or a semicolon with any closing quote, a hyphen, a slash, or the full stop of Mr, Mrs, Ms, Dr or Prof. If that includes a comma or a number, the word must be in no listed family. But a sentence can start in such a place too. After a label with no colon, as in "TOM Climb the tree.", "Climb" is wrongly taken for a name.
+The rule that a capital at the start of a sentence never makes a name is only partly proved. A name that you didn't give must, at least once, have a capital after another word in the same line. Only these can stand between the two: spaces, numbers, a comma or a semicolon with any closing quote, a hyphen, a slash, or the full stop of Mr, Mrs, Ms, Dr or Prof. If that includes a comma or a number, the word must be in no listed family. But a sentence can start in such a place too. In "Example Warn the man.", "Warn" is wrongly taken for a name.
 
-Only tested: that real names are found, headings, a title that ends its sentence, and what happens when the text also has the word in lower case.
+Only tested: that real names are found, headings, labels, a title that ends its sentence, and what happens when the text also has the word in lower case.
 
 **The names that you give.** Each entry with no space or hyphen gives a name, and nothing else does. A text has just the names that it has without your files, plus yours wherever they have a capital. The exceptions are listed phrases and the words that are never names. With the same lists, giving names never changes a text's number of words, and never makes it need a harder level.
 

@@ -137,10 +137,11 @@ fn find_shown(text: [Word], in_phrase: [Phrase?], lexicon: Lexicon) -> List<Bool
   })
 }
 
-// The capital is in the middle of a sentence, and if that's in doubt, the word is in no listed
-// family.
+// The capital is in the middle of a sentence and after no label. If that's in doubt, the word is in
+// no listed family.
 pub spec fn has_telling_capital(word: Word, name: Str, lexicon: Lexicon) -> Bool {
   word.is_mid_sentence
+    and not word.may_follow_label
     and word.casing is :capital
     and word.bare() == name
     and if word.is_in_doubt {
@@ -148,10 +149,11 @@ pub spec fn has_telling_capital(word: Word, name: Str, lexicon: Lexicon) -> Bool
     }
 }
 
-// A word in all capitals may only be stressed, so it shows nothing. Nor does an ordinary word where
-// a sentence may have begun.
+// A word in all capitals may only be stressed, so it shows nothing. Nor does any word after a
+// label, or an ordinary word where a sentence may have begun.
 fn shows_name(word: Word, in_lower_case: Set<Text>, lexicon: Lexicon) -> Bool {
-  if not word.is_mid_sentence or word.casing is not :capital { return false }
+  if not word.is_mid_sentence or word.may_follow_label { return false }
+  if word.casing is not :capital { return false }
   bare = word.bare()
   if word.is_in_doubt and (in_lower_case.has(bare) or is_listed(word, lexicon)) { return false }
   can_be_name(bare, lexicon.lists)

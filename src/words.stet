@@ -15,6 +15,8 @@ pub data Word {
   // A sentence may begin here after all, since it follows a comma, a number, or a title as in
   // "Thanks, Prof.".
   is_in_doubt: Bool,
+  // What comes before it may be a label, as in "TOM Climb", though no punctuation says so.
+  may_follow_label: Bool,
   // Only a space or a hyphen parts it from the word before, so the two can be in one phrase.
   is_joined: Bool,
   follows_hyphen: Bool,  // which may end the line before
@@ -237,6 +239,7 @@ fn add_line(edit found: List<Word>, line: Str, last_line: LineEnd) -> LineEnd {
   claim every at in old found.size..found.size { is_doubted_rightly(found[at]) }
   claim fills_line(found[old found.size..], line)
 
+  line_start = found.size
   var rest = unicode.trim(line), is_first = true, is_mid_sentence = false, follows_word = false
   var last_is_adjacent = false, last_is_inside = false
   spec var lead: List<Text> = []
@@ -278,6 +281,8 @@ fn add_line(edit found: List<Word>, line: Str, last_line: LineEnd) -> LineEnd {
     is_mid_sentence = (is_mid_sentence and stays_in_sentence(gap)) or follows_title
     last_is_inside = is_mid_sentence or (is_first and last_line is not :stops)
     last_is_adjacent = is_adjacent
+    may_follow_label = ends_with_two_spaces(gap)
+      or (follows_word and is_label(found[line_start..]) and is_one_space(gap))
     prove if is_mid_sentence {
       found.size > old found.size and goes_on(lead + [gap], found[found.size - 1].written)
     }
@@ -291,6 +296,7 @@ fn add_line(edit found: List<Word>, line: Str, last_line: LineEnd) -> LineEnd {
         casing,
         is_mid_sentence,
         is_in_doubt,
+        may_follow_label,
         is_joined,
         follows_hyphen: is_joined and is_after_hyphen,
         lead: proof_only(lead + [gap]),
@@ -334,10 +340,10 @@ fn split_compound(text: Str) -> (Str, Str) {
 // "a" and "I" are words themselves, so "I-I" is two.
 fn is_prefix_letter(written: Str) -> Bool {
   spelling = spell(written)
-  not is_number(written)
-    and spelling.char_list().count(is_letter_or_digit) == 1
-    and spelling is not "a" | "i"
+  not is_number(written) and is_single_letter(spelling) and spelling is not "a" | "i"
 }
+
+fn is_single_letter(spelling: Str) -> Bool { spelling.char_list().count(is_letter_or_digit) == 1 }
 
 // Splits off the word or number that `text` starts with. It keeps the apostrophe in "don't", and
 // the inner full stop in "a.m.". A footnote's number ends before the next word, as in "12The".
@@ -453,6 +459,17 @@ fn stays_in_sentence(gap: Str) -> Bool {
   marks.chars.all(c => c is ',' | ';' | '"' | '”' | '\'' | '’' | 'ʼ')
     and (marks.is_empty() or marks.chars.any(c => c is ',' | ';'))
     and spaces.chars.all(is_space)
+}
+
+fn is_one_space(gap: Str) -> Bool { gap.char_count() == 1 and gap.chars.all(is_space) }
+
+fn ends_with_two_spaces(gap: Str) -> Bool {
+  unicode.split_suffix_where(gap, is_space).1.char_count() >= 2
+}
+
+// Whether a line's words so far are just one like "b", "TOM" or "Q1".
+fn is_label(so_far: [Word]) -> Bool {
+  so_far is [word] and (word.casing is :all_capitals or is_single_letter(word.spelling))
 }
 
 fn is_full_stop(gap: Str) -> Bool {

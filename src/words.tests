@@ -125,12 +125,18 @@ test "no word is lost, cut or doubled" (pieces: List<(Sample, Gap)>) {
 }
 
 // All that's noted of each word.
-fn notes(text: Str) -> List<(Text, Casing, [Bool; 4])> {
+fn notes(text: Str) -> List<(Text, Casing, [Bool; 5])> {
   split(text).map(word => {
     (
       word.spelling,
       word.casing,
-      [word.is_mid_sentence, word.is_in_doubt, word.is_joined, word.follows_hyphen],
+      [
+        word.is_mid_sentence,
+        word.is_in_doubt,
+        word.may_follow_label,
+        word.is_joined,
+        word.follows_hyphen,
+      ],
     )
   })
 }
