@@ -258,3 +258,77 @@ test "a sentence's first word is no name after a speaker's label" with scenarios
       """
   })
 }
+
+test "a given name doesn't hide a listed word" with scenarios {
+  scenarios.run(main.main, autostart: false, () => {
+    write_file("lists/A1.txt", "you\ncome\nthe\nanswer\nI\nyes\n")
+    write_file("lists/A2.txt", "will\nmark\n")
+    write_file(
+      "texts/story.txt",
+      "Will you come? Yes, I will. Mark the answer. Yes, Mark the answer.\n",
+    )
+    write_file("names.txt", "Will\nMark\n")
+    result = run_command("texts --lists lists --names names.txt")
+    expect result.exit_code == 0 and result.stderr == ""
+    expect result.stdout == """
+      Levels, easiest first: A1, A2
+      Goal: know 95% of a text's words. The class knows up to A1.
+
+      Rank  Text       Words  Level needed  Vocabulary  Class knows  To teach
+         1  story.txt     13  A2                     8        69.2%         2
+
+      1. story.txt
+         Level  Families  Words  Share  So far
+         A1            6      9  69.2%   69.2%
+         A2            2      4  30.7%  100.0%
+
+         Teach first  Level  Words  Reaches  In the text
+         will         A2         2    84.6%  will
+         mark         A2         2   100.0%  mark
+
+      """
+  })
+}
+
+test "a given name that's listed, or also in lower case, is found as if it weren't given"
+    with scenarios {
+  scenarios.run(main.main, autostart: false, () => {
+    write_file("lists/A1.txt", "we\nmeet\nhave\na\ndog\nthe\nman\n")
+    write_file("lists/A2.txt", "rose\n")
+    write_file("texts/story.txt", "We met Rose. Rose had a dog. Bill the man. Tom had the bill.\n")
+    write_file("names.txt", "Rose\nBill\nTom\n")
+    result = run_command("texts --lists lists --names names.txt --words")
+    expect result.exit_code == 0 and result.stderr == ""
+    expect result.stdout == """
+      Levels, easiest first: A1, A2
+      Goal: know 95% of a text's words. The class knows up to A1.
+
+      Rank  Text       Words  Level needed  Vocabulary  Class knows  To teach
+         1  story.txt     14  beyond A2         over 8        85.7%         1
+
+      1. story.txt
+         Level     Families  Words  Share  So far
+         names            2      3  21.4%   21.4%
+         A1               7      9  64.2%   85.7%
+         unlisted         1      2  14.2%  100.0%
+
+         Likely names: Rose, Tom
+
+         Teach first  Level     Words  Reaches  In the text
+         bill         unlisted      2   100.0%  bill
+
+         All words  Level     Words  In the text
+         Rose       names         2  Rose
+         Tom        names         1  Tom
+         have       A1            2  had
+         the        A1            2  the
+         we         A1            1  we
+         meet       A1            1  met
+         a          A1            1  a
+         dog        A1            1  dog
+         man        A1            1  man
+         bill       unlisted      2  bill
+
+      """
+  })
+}
