@@ -61,6 +61,16 @@ pub fn find(text: [Word], in_phrase: [Phrase?], lexicon: Lexicon, given: Given) 
         or (in_phrase[at] is none and is_given_with_capital(text[at], given, lexicon)))
   }
 
+  // Whatever is given, a capital at the start of a sentence never makes a name of an ordinary word.
+  // Nor does one after a comma or a number, if the word is in a listed family.
+  claim every at in 0..text.size {
+    if result[at] and (is_ordinary(text[at], text, lexicon) or not given.has(text[at].bare())) {
+      any other in 0..text.size {
+        result[other] and has_telling_capital(text[other], text[at].bare(), lexicon)
+      }
+    }
+  }
+
   // Whatever is given, a word in lower case, like "T-shirt" or in a listed phrase is no name.
   claim every at in 0..text.size {
     if text[at].casing is :lower or text[at].bare().has('-') or in_phrase[at] is not none {
@@ -72,6 +82,13 @@ pub fn find(text: [Word], in_phrase: [Phrase?], lexicon: Lexicon, given: Given) 
   List.filled_by(text.size, at => {
     is_shown[at] or (in_phrase[at] is none and is_given(text[at], given, lexicon.lists))
   })
+}
+
+// The word is in a listed family, or the text also has it in lower case.
+pub spec fn is_ordinary(word: Word, text: [Word], lexicon: Lexicon) -> Bool {
+  lexicon.listed_family(word.spelling) is not none
+    or lexicon.listed_family(word.bare()) is not none
+    or any other in text { other.casing is :lower and other.bare() == word.bare() }
 }
 
 pub spec fn is_given_with_capital(word: Word, given: Given, lexicon: Lexicon) -> Bool {

@@ -110,8 +110,8 @@ table Plain | lower: Str | capital: Str {
 }
 
 // "Elm Dr" and the titles have capitals inside their sentences.
-fn other_names_in(text: Str) -> List<Text> {
-  names_in(text)
+fn other_names_in(text: Str, given: Given = Given()) -> List<Text> {
+  names_in(text, given)
     .words()
     .filter(name => name is not "Elm" | "Dr" | "Mr" | "Prof")
     .map(name => "{name}")
@@ -121,6 +121,16 @@ test "no way to end one sentence and open the next makes a name" {
   end = each(End.all)
   for opening in Opening.all {
     expect other_names_in("they saw it{end.text}{opening.text}Wombats dig.") == []
+  }
+}
+
+test "nor does it of a given name that's listed, or that's also in lower case" {
+  end = each(End.all)
+  for opening in Opening.all {
+    for word in ["Will", "Browner", "Emus"] {
+      text = "emus saw it{end.text}{opening.text}{word} dig."
+      expect other_names_in(text, Set.of([word.lower_ascii()])) == []
+    }
   }
 }
 
@@ -142,6 +152,10 @@ test "a text whose only capitals start sentences has no names" (
   }
 
   expect other_names_in(text) == []
+
+  // Giving them changes nothing if they're listed, as "rose" is, or are also in lower case.
+  in_lower_case = sentences.flat_map(((_, _, rest, _)) => rest.map(word => "{word.name}"))
+  expect other_names_in(text, Set.of(in_lower_case + ["rose"])) == []
 }
 
 test "a name inside a sentence is found, whatever comes before that sentence" {
@@ -185,6 +199,7 @@ test "whatever leads up to Dr. or Prof., an ordinary word after it is no name" (
   }
 
   expect other_names_in(text) == []
+  expect other_names_in(text, Set.of(["will", "browner", "emus"])) == []
 }
 
 test "a title that opens its sentence, or can't end one, makes a name even of a listed word" {
@@ -231,7 +246,9 @@ fn commas_and_numbers() -> List<Text> {
 test "no comma or number makes a name of a word that's listed, or that's also in lower case" {
   word = each("Will", "Browner", "Rose's", "Won't", "Let's", "Emus")
   text = commas_and_numbers().map(lead => "we left{lead}{word} emus.\n").join("")
-  expect names_in(text).words().first() is none
+  var given = Given()
+  _ = add_file(edit given, each("", word))
+  expect names_in(text, given).words().first() is none
 }
 
 test "no comma or number hides a name that's unlisted, shown elsewhere or a word further on" {

@@ -68,8 +68,8 @@ pub spec fn is_counted_in_phrase(groups: [Group], at: Int, text: [Word], lexicon
   }
 }
 
-// Each name is given, or else is counted at least once for a capital in the middle of a sentence.
-// Any other word is counted in its own family, or for a phrase that it's part of.
+// Each name is counted at least once for a capital in the middle of a sentence, unless it's given and
+// is no ordinary word. Any other word is counted in its own family, or for a phrase that it's part of.
 pub spec fn is_counted_rightly(
   groups: [Group],
   at: Int,
@@ -81,7 +81,7 @@ pub spec fn is_counted_rightly(
   match groups.get(at) {
     some(:name(name)) => name == word.bare()
       and word.casing is not :lower
-      and (given.has(name) or any other in 0..min(text.size, groups.size) {
+      and ((given.has(name) and not names.is_ordinary(word, text, lexicon)) or any other in 0..min(text.size, groups.size) {
         names.has_telling_capital(text[other], name, lexicon) and groups[other] == groups[at]
       })
     some(:family(family)) => families.belongs_to(word.spelling, family, lexicon)
@@ -138,6 +138,18 @@ pub fn of(text: [Word], lexicon: Lexicon, given: Given = Given()) -> Profile {
   claim result.is_within(lexicon.lists.levels.size)
 
   tally(read_each(text, lexicon, given))
+}
+
+// Giving names never decides whether an ordinary word is a name.
+pub proof fn names_hide_no_ordinary_word(text: [Word], at: Int, lexicon: Lexicon, given: Given) {
+  require 0 <= at < text.size
+  claim if of(text, lexicon, Given()) returns without {
+    if of(text, lexicon, given) returns named {
+      if names.is_ordinary(text[at], text, lexicon) {
+        (named.counted_as[at] is :name(_)) == (without.counted_as[at] is :name(_))
+      }
+    }
+  }
 }
 
 fn tally(readings: [Reading]) -> Profile {
