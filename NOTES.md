@@ -16,6 +16,7 @@
 10. What's taught never changes how a word is counted, or the level that a text needs.
 11. A word in lower case is never a name, whatever my names file says.
 12. Giving names never changes a text's number of words, and never makes it need a harder level.
+13. My names file never makes a name of a word in a listed family.
 
 ## Other rules
 Words
@@ -51,7 +52,8 @@ Names
 - A word whose capital shows nothing is still a name if the same text shows it to be one elsewhere, and never has it in lower case. Other texts have no say.
 
 The names that I give
-- A given name is a name wherever it starts with a capital, even where that capital shows nothing, the word is listed, or the text also has it in lower case. A listed phrase still wins, and the exceptions above and words like "T-shirt" are still never names.
+- A given name is a name wherever it starts with a capital, even where that capital shows nothing. A listed phrase still wins, and the exceptions above and words like "T-shirt" are still never names.
+- But one that's in a listed family, or that the text also has in lower case, is found just as if I hadn't given it, with no message. Lower case means the same word, with or without a contraction, so "bill's" counts against "Bill" and "bills" doesn't.
 - Each entry on a line of a names file is a name of its own, in any case. A contraction comes off it as it does in a text, so "Tom" and "Tom's" give the same name. No other ending does, so "Tom" doesn't give "Toms".
 - An entry with a space or a hyphen, even "J-Lo", gives no name. It's named on standard error with its file and line, and doesn't change the exit code. An entry that's never a name, such as "May", gets no message.
 - A name is shown as the text writes it, and not as my file does. One that's only in capitals, as "TOM" or "TOM'S", is shown as "TOM".

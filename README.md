@@ -28,7 +28,7 @@ The report begins with the ranking:
 | `--coverage PERCENT` | The share of a text's words that a reader has to know, to one decimal place. The default is 95. |
 | `--class LEVEL` | The hardest list that the class knows. The default is the easiest. |
 | `--taught FILE` | Words and phrases that you've taught the class. It may be repeated. |
-| `--names FILE` | Names that count as names wherever they have a capital. It may be repeated. |
+| `--names FILE` | Names that need only a capital, unless they're also ordinary words. It may be repeated. |
 | `--course` | Make each text a lesson, and remember what each one teaches. |
 | `--teach COUNT` | The most families in a short list. The default is 10. |
 | `--endings PATH`, `--irregular PATH` | Your own tables, in place of the built-in ones from english/. |
@@ -49,6 +49,8 @@ A capital at the start of a sentence doesn't show a name, so "Tom had a dog. Tom
 A names file is written like a word list, in any case, and may be empty. Each entry is a name of its own, so `Thomas: Tom` gives two. An entry with a space or a hyphen, such as "New York", gives none, and standard error says so.
 
 Your names count wherever a text has them with a capital, including a heading, a speaker's label, "TOM" and "Tom's". A word in lower case is never a name, and a listed phrase still wins. Days, months, small words and words that a list writes with a capital are never names either. Names that aren't in your file are found as usual.
+
+So is a name of yours that's in a listed family, or that the text also has in lower case. If "will" and "rose" are listed, then "Will you come?" has no name even if you give Will, and "We met Rose. Rose had a dog." has Rose twice whether you give it or not.
 
 ## What you've taught
 A taught file is written like a word list, and may be empty. Any form will do, so sample/taught.txt has "climbed", "storm", "ships" and "gave up":
@@ -104,8 +106,8 @@ A listed word keeps its own family. So if "found" is listed, it's never a form o
 ## Where it can be wrong
 `--words` shows how each word was counted.
 
-- **A name that's also a listed word can be missed.** A sentence may start after a comma, a number, or a Dr. or Prof. that doesn't open its sentence. So a capital there shows a name only if the word is in no listed family, and the text never has it in lower case. "Hello, Mark" counts as the listed "mark", and "We met Dr. Brown" as "brown". To mend that, give the name with `--names`.
-- **A name that you give can hide an ordinary word.** If your file has "Will", then "Will you come?" has a name, which counts as known. Look over *Likely names*, and leave such a word out of the file.
+- **A name that's also a listed word can be missed.** A sentence may start after a comma, a number, or a Dr. or Prof. that doesn't open its sentence. So a capital there shows a name only if the word is in no listed family, and the text never has it in lower case. "Hello, Mark" counts as the listed "mark", and "We met Dr. Brown" as "brown". Giving the name with `--names` doesn't help, even if it only looks like a form of a listed word, as "Carter" does of "cart". The text has to show it somewhere, as in "We met Mark", and never have it in lower case.
+- **A name that you give can still hide an unlisted word.** If your file has "Bill", no list has "bill", and the text never has it in lower case, then "Bill the man." has a name, which counts as known. Look over *Likely names*, and list the word.
 - **An unlisted word can be taken for a name** where a sentence starts after a title, a comma or a number, as in "Thanks, Prof. Wombats dig" or "Exercise 1 Underline it". It then counts as known, so look over *Likely names*. List the word, or start its sentence on a new line.
 - **A label can't always be told.** A capital shows nothing after two or more spaces, or one space after a line's first word if that's a single letter or all capitals, as "A", "b", "TOM" and "Q1" are. After any other label it makes a name, so "Example Warn the man.", with one space, still has one. Add a space or a colon. The rule can miss a real name too, as in a line that starts "A London bus".
 - **A heading's capitals show no names,** so a name that's only in a heading is missed unless you give it. But a heading that ends like a sentence is read as one, so "The Wombat Strikes Back!" gives three names. Start its line with # or a number.
@@ -138,11 +140,11 @@ Only tested: which steps English spelling allows, their order, and the choice am
 
 **Names.** A word in lower case is never a name, whatever names you give. Nor is a word like "T-shirt".
 
-The rule that a capital at the start of a sentence never makes a name is only partly proved. A name that you didn't give must, at least once, have a capital after another word in the same line. Only these can stand between the two: spaces, numbers, a comma or a semicolon with any closing quote, a hyphen, a slash, or the full stop of Mr, Mrs, Ms, Dr or Prof. If that includes a comma or a number, the word must be in no listed family. But a sentence can start in such a place too. In "Example Warn the man.", "Warn" is wrongly taken for a name.
+The rule that a capital at the start of a sentence never makes a name is only partly proved. A name must, at least once, have a capital after another word in the same line. The only exception is a name that you gave, that's in no listed family, and that the text never has in lower case. Only these can stand between the two words: spaces, numbers, a comma or a semicolon with any closing quote, a hyphen, a slash, or the full stop of Mr, Mrs, Ms, Dr or Prof. If that includes a comma or a number, the word must be in no listed family. But a sentence can start in such a place too. In "Example Warn the man.", "Warn" is wrongly taken for a name.
 
 Only tested: that real names are found, headings, labels, a title that ends its sentence, and what happens when the text also has the word in lower case.
 
-**The names that you give.** Each entry with no space or hyphen gives a name, and nothing else does. A text has just the names that it has without your files, plus yours wherever they have a capital. The exceptions are listed phrases and the words that are never names. With the same lists, giving names never changes a text's number of words, and never makes it need a harder level.
+**The names that you give.** Each entry with no space or hyphen gives a name, and nothing else does. A text has just the names that it has without your files, plus yours wherever they have a capital. The exceptions are listed phrases, the words that are never names, words in a listed family, and words that the text also has in lower case. So your files never make a name of a word in a listed family. With the same lists, giving names never changes a text's number of words, and never makes it need a harder level.
 
 Only tested: which words are never names, and how a contraction comes off, as in "Tom's".
 

@@ -29,7 +29,7 @@ data Options {
   lists: List<cli.File>,  // a word list or a folder of them, easiest first
   endings: cli.File?,  // a table of endings, in place of the built-in one
   irregular: cli.File?,  // a table of irregular forms, in place of the built-in one
-  names: List<cli.File>,  // a file of names, which count as names wherever they have a capital
+  names: List<cli.File>,  // a file of names, for those that a text's capitals don't show
   coverage: Percent = 95,  // the share of a text's words that a reader has to know
   class: Text?,  // the hardest list that the class knows (default: the easiest)
   taught: List<cli.File>,  // a file of words that the class has been taught

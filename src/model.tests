@@ -52,9 +52,12 @@ test "a story is profiled as its pieces say" (
 ) {
   placed: List<(Gap, Piece)> = [(Gap.stop, Piece.corn)] + story
   anna_is_shown = story.any(((gap, piece)) => piece is :anna and not gap.starts_sentence)
+  wombat_is_in_lower_case =
+    story.any(((gap, piece)) => piece is :wombat and not gap.starts_sentence)
   uses = placed.map(((gap, piece)) => {
     has_capital = gap.starts_sentence or piece is :anna
-    is_given = given.has(piece) and has_capital and piece.size == 1
+    is_ordinary = piece.level != 9 or (piece is :wombat and wombat_is_in_lower_case)
+    is_given = given.has(piece) and has_capital and not is_ordinary
     (piece, is_given or (piece is :anna and anna_is_shown))
   })
 

@@ -57,8 +57,8 @@ pub fn find(text: [Word], in_phrase: [Phrase?], lexicon: Lexicon, given: Given) 
   claim result.size == text.size
   claim every at in 0..text.size {
     result[at]
-      == (find_shown(text, in_phrase, lexicon)[at]
-        or (in_phrase[at] is none and is_given_with_capital(text[at], given, lexicon)))
+      == (find_shown(text, in_phrase, lower_case_words(text), lexicon)[at]
+        or (in_phrase[at] is none and is_given_with_capital(text[at], text, given, lexicon)))
   }
 
   // Whatever is given, a capital at the start of a sentence never makes a name of an ordinary word.
@@ -78,10 +78,24 @@ pub fn find(text: [Word], in_phrase: [Phrase?], lexicon: Lexicon, given: Given) 
     }
   }
 
-  is_shown = find_shown(text, in_phrase, lexicon)
+  in_lower_case = lower_case_words(text)
+  is_shown = find_shown(text, in_phrase, in_lower_case, lexicon)
   List.filled_by(text.size, at => {
-    is_shown[at] or (in_phrase[at] is none and is_given(text[at], given, lexicon.lists))
+    is_shown[at] or (in_phrase[at] is none and is_given(text[at], given, in_lower_case, lexicon))
   })
+}
+
+fn lower_case_words(text: [Word]) -> Set<Text> {
+  claim every bare: Text {
+    result.has(bare) == any word in text { word.casing is :lower and word.bare() == bare }
+  }
+
+  var found = Set<Text>()
+  for word in text {
+    if word.casing is :lower { found.add(word.bare()) }
+  }
+
+  found
 }
 
 // The word is in a listed family, or the text also has it in lower case.
@@ -91,20 +105,36 @@ pub spec fn is_ordinary(word: Word, text: [Word], lexicon: Lexicon) -> Bool {
     or any other in text { other.casing is :lower and other.bare() == word.bare() }
 }
 
-pub spec fn is_given_with_capital(word: Word, given: Given, lexicon: Lexicon) -> Bool {
+pub spec fn is_given_with_capital(
+  word: Word,
+  text: [Word],
+  given: Given,
+  lexicon: Lexicon,
+) -> Bool {
   word.casing is :capital | :all_capitals
     and given.has(word.bare())
     and can_be_name(word.bare(), lexicon.lists)
+    and not is_ordinary(word, text, lexicon)
 }
 
-fn is_given(word: Word, given: Given, lists: Lists) -> Bool {
-  word.casing is not :lower and given.has(word.bare()) and can_be_name(word.bare(), lists)
+// A name that's also an ordinary word, as "Will" is, has to be shown by the text.
+fn is_given(word: Word, given: Given, in_lower_case: Set<Text>, lexicon: Lexicon) -> Bool {
+  word.casing is not :lower
+    and given.has(word.bare())
+    and can_be_name(word.bare(), lexicon.lists)
+    and not in_lower_case.has(word.bare())
+    and not is_listed(word, lexicon)
 }
 
 // Returns whether the text itself shows each word to be a name. A capital in the middle of a
 // sentence shows one. Any other capital needs the text to show the same name elsewhere, and never
 // to write it in lower case. A word of a listed phrase is no name, and shows none.
-fn find_shown(text: [Word], in_phrase: [Phrase?], lexicon: Lexicon) -> List<Bool> {
+fn find_shown(
+  text: [Word],
+  in_phrase: [Phrase?],
+  in_lower_case: Set<Text>,
+  lexicon: Lexicon,
+) -> List<Bool> {
   require in_phrase.size == text.size
   claim result.size == text.size
 
@@ -123,11 +153,7 @@ fn find_shown(text: [Word], in_phrase: [Phrase?], lexicon: Lexicon) -> List<Bool
     }
   }
 
-  var shown = Set<Text>(), in_lower_case = Set<Text>()
-  for word in text {
-    if word.casing is :lower { in_lower_case.add(word.bare()) }
-  }
-
+  var shown = Set<Text>()
   is_shown_at = List.filled_by(text.size, at => {
     in_phrase[at] is none and shows_name(text[at], in_lower_case, lexicon)
   })

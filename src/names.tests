@@ -321,14 +321,15 @@ test "a given name needs only a capital, wherever it stands" {
 test "a given name is found however its sentence starts" {
   end = each(End.all)
   for opening in Opening.all {
-    text = "they saw it{end.text}{opening.text}Rose sat."
-    expect names_in(text, Set.of(["rose"])).words().last() == "Rose"
+    text = "they saw it{end.text}{opening.text}Tom sat."
+    expect names_in(text, Set.of(["tom"])).words().last() == "Tom"
   }
 }
 
-test "a given name may be listed, and is no name in lower case" {
-  expect names_in("Rose had a rose. Hello, Rose. Tom's tom.", Set.of(["rose", "tom"]))
-    == "Rose Rose Tom's"
+test "a given name that's listed or also in lower case is a name only if the text shows it" {
+  given: Given = Set.of(["rose", "tom", "let"])
+  expect names_in("Rose had a rose. Hello, Rose. Tom's tom. Let's go.", given) == ""
+  expect names_in("We met Rose. Rose sat. Tom met Tom's tom.", given) == "Rose Rose Tom's"
 }
 
 test "a given name has no forms but its contractions" {

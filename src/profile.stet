@@ -68,8 +68,9 @@ pub spec fn is_counted_in_phrase(groups: [Group], at: Int, text: [Word], lexicon
   }
 }
 
-// Each name is counted at least once for a capital in the middle of a sentence, unless it's given and
-// is no ordinary word. Any other word is counted in its own family, or for a phrase that it's part of.
+// Each name is counted at least once for a capital in the middle of a sentence, unless it's given
+// and is no ordinary word. Any other word is counted in its own family, or for a phrase that it's
+// part of.
 pub spec fn is_counted_rightly(
   groups: [Group],
   at: Int,
@@ -81,9 +82,10 @@ pub spec fn is_counted_rightly(
   match groups.get(at) {
     some(:name(name)) => name == word.bare()
       and word.casing is not :lower
-      and ((given.has(name) and not names.is_ordinary(word, text, lexicon)) or any other in 0..min(text.size, groups.size) {
-        names.has_telling_capital(text[other], name, lexicon) and groups[other] == groups[at]
-      })
+      and ((given.has(name) and not names.is_ordinary(word, text, lexicon))
+        or any other in 0..min(text.size, groups.size) {
+          names.has_telling_capital(text[other], name, lexicon) and groups[other] == groups[at]
+        })
     some(:family(family)) => families.belongs_to(word.spelling, family, lexicon)
       or is_counted_in_phrase(groups, at, text, lexicon)
     none => false

@@ -22,8 +22,9 @@ test "a listed phrase isn't a name" {
 }
 
 test "a listed phrase wins over a given name" {
-  expect counts("United Kingdom. Kingdom, kingdom.", Set.of(["kingdom"]))
-    == "United Kingdom@1 2, name kingdom 1, kingdom@-1 1"
+  given: Given = Set.of(["kingdom"])
+  expect counts("United Kingdom. Kingdom.", given) == "United Kingdom@1 2, name kingdom 1"
+  expect counts("United Kingdom. Kingdom, kingdom.", given) == "United Kingdom@1 2, kingdom@-1 2"
 }
 
 test "a text may have no words" { expect counts("1, 2, 3!") == "" }

@@ -7,7 +7,8 @@ import ./main
 type Animal = cat | elk | emu | fox | owl | yak
 
 // A word of a text. Anna is always a name, since an animal opens each sentence. An animal with a
-// capital opens a new one, so it's a name just if a names file has it.
+// capital opens a new one, so it's a name just if a names file has it, no list does, and the text
+// never has it in lower case.
 type Token = one(Animal) | possessive(Animal) | capital(Animal) | anna
 
 type Content =
@@ -245,7 +246,9 @@ test "every file is ranked with the model's figures, or else is named" (
         :story(opening, rest) => {
           text: List<Token> = [Token.one(opening)] + rest
           write_file("texts/{at}.txt", text.map(token => token.in_story()).join(" ") + ".")
-          texts.push(("{at}.txt", without_idle_capitals(text, given)))
+          names =
+            given.filter(animal => model.level(animal) == unlisted and uses_of(animal, text) == 0)
+          texts.push(("{at}.txt", without_idle_capitals(text, names)))
         }
         :wordless => {
           write_file("texts/{at}.txt", "1, 2, 3!")
