@@ -1,7 +1,7 @@
 # Notes
 
 ## Open questions
-- **Should "St. Louis" stop the run?** A full stop inside an entry makes a bad line in a word list, so a names file that has one is refused, as it is for "Anna (girl)". The alternative is to report it and go on, as for "New York".
+None.
 
 ## Rules that must always hold
 1. Every word in a text is counted once, including the words inside phrases, whatever marks stand around it.
@@ -56,6 +56,7 @@ The names that I give
 - But one that's in a listed family, or that the text also has in lower case, is found just as if I hadn't given it, with no message. Lower case means the same word, with or without a contraction, so "bill's" counts against "Bill" and "bills" doesn't.
 - Each entry on a line of a names file is a name of its own, in any case. A contraction comes off it as it does in a text, so "Tom" and "Tom's" give the same name. No other ending does, so "Tom" doesn't give "Toms".
 - An entry with a space or a hyphen, even "J-Lo", gives no name. It's named on standard error with its file and line, and doesn't change the exit code. An entry that's never a name, such as "May", gets no message.
+- A full stop inside an entry makes a bad line, as it does in a word list, so a names file that has "St. Louis" is refused.
 - A name is shown as the text writes it, and not as my file does. One that's only in capitals, as "TOM" or "TOM'S", is shown as "TOM".
 
 What's taught
