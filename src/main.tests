@@ -318,3 +318,53 @@ test "a list that's named directly, and given as a names file, is refused" with 
       == refusal("lists/A2.txt: it's both a word list and a names file")
   })
 }
+
+table Role | option: Str | noun: Str {
+  taught   | "--taught"  | "a taught file"
+  names    | "--names"   | "a names file"
+}
+
+// A file that may be given in a role, and whether giving the folder of lists makes it a list.
+table Candidate | path: Str          | in_folder: Bool {
+  easiest       | "lists/1k.txt"     | true
+  hardest       | "lists/10k.txt"    | true
+  capitals      | "lists/20k.TXT"    | true
+  hidden        | "lists/.week.txt"  | false
+  not_txt       | "lists/week.lst"   | false
+  below         | "lists/old/2k.txt" | false
+  among_texts   | "texts/week.txt"   | false
+  same_name     | "1k.txt"           | false
+}
+
+type Roles = List<(Role, Candidate, Detour)> where 1 <= it.size <= 3
+
+table Detour | prefix: Str {
+  straight   | ""
+  dot        | "./"
+  back       | "texts/../"
+}
+
+test "a taught file or a names file is refused if it's a list, and else changes no level" (
+  roles: Roles,
+  named_directly: Candidate?,
+) with scenarios {
+  with_tool(() => {
+    for file in Candidate.all { write_file(file.path, "wombat") }
+    lists = "texts -l {named_directly?.path else "lists"}"
+    options = roles.map(((role, file, detour)) => " {role.option} {detour.prefix}{file.path}")
+    result = run_command(lists + options.join(""))
+    clashes = roles.filter(((_, file, _)) => {
+      if named_directly is some(list) { file == list } else { file.in_folder }
+    })
+
+    if clashes.is_empty() {
+      expect result.exit_code == 0
+      expect result.stdout.lines()[0] == run_command(lists).stdout.lines()[0]
+    } else {
+      expect result.exit_code == 2 and result.stdout == ""
+      expect clashes.any(((role, file, _)) => {
+        result.stderr.ends_with("vocab-load: {file.path}: it's both a word list and {role.noun}\n")
+      })
+    }
+  })
+}
