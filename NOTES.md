@@ -17,6 +17,7 @@ None.
 11. A word in lower case is never a name, whatever my names file says.
 12. Giving names never changes a text's number of words, and never makes it need a harder level.
 13. My names file never makes a name of a word in a listed family.
+14. No taught file or names file ever changes which levels there are.
 
 ## Other rules
 Words
@@ -78,4 +79,5 @@ The report
 - In a short list, a phrase is worth all its words. Ties go to the higher *Later* in a course, then to the easier level, and then to the family that comes first in the text.
 - *In the text* shows a phrase with the text's hyphens.
 - A table cuts a headword to 60 columns, and shows its forms whole.
-- Hidden files are skipped silently, as is a table, a taught file or a names file that's kept in the folder of lists or texts. Anything else that isn't a .txt file is named on standard error, and doesn't change the exit code.
+- Hidden files are skipped silently, as is a table in the folder of lists or texts, and a taught file or a names file among the texts. Anything else that isn't a .txt file is named on standard error, and doesn't change the exit code.
+- A taught file or a names file that would otherwise be a list is refused, by whatever path or link it's given, and the message has the list's path. One that's hidden, is no .txt file or is also a table wouldn't be a list, so it may be in their folder.

@@ -88,6 +88,8 @@ With `--course`, the texts are lessons in order of name, with 2.txt before 10.tx
 ## The files
 All files are UTF-8. From a folder it takes the .txt files, and doesn't look in subfolders. In lists, tables, taught files and names files, `#` starts a comment.
 
+A table may be kept among the lists or the texts, and a taught file or a names file among the texts. But a taught file or a names file that would be one of the lists is refused, so keep it out of their folder. To say that the class knows a whole list, use `--class`.
+
 **A word list** is one level, named after its file. A folder's lists go in order of name, with 2.txt before 10.txt, and the report's first line shows that order. Each line is a family: a word or a set phrase, with any other members after a colon. Give a capital to a word that always has one, so that it isn't taken for a name.
 
     corner
@@ -147,6 +149,10 @@ Only tested: that real names are found, headings, labels, a title that ends its 
 **The names that you give.** Each entry with no space or hyphen gives a name, and nothing else does. A text has just the names that it has without your files, plus yours wherever they have a capital. The exceptions are listed phrases, the words that are never names, words in a listed family, and words that the text also has in lower case. So your files never make a name of a word in a listed family. With the same lists, giving names never changes a text's number of words, and never makes it need a harder level.
 
 Only tested: which words are never names, and how a contraction comes off, as in "Tom's".
+
+**The lists.** In finding the lists, nothing is skipped without a message but hidden files and your tables, so a taught file or a names file never hides one.
+
+Only tested: that each list that's found becomes a level, and that a taught file or a names file is refused just if it's one of them.
 
 **The level.** A reader at a level knows the names, that list and the easier ones, and nothing else. The level needed is the easiest that reaches the goal, with no rounding, and a text is beyond the lists only if none does. A harder level never knows less.
 

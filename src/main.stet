@@ -50,6 +50,8 @@ Options is cli.Cli {
   teach as "-t --teach COUNT"
 }
 
+fn Options.tables(self) -> List<cli.File> { [@endings, @irregular].filter_map(file => file) }
+
 fn main() -> u8 {
   options = cli.read<Options>("vocab-load") catch e { return cli.report(e) }
   run(options) catch e {
@@ -68,6 +70,16 @@ fn run(options: Options) -> u8 {
   claim before assess_each(given, _, _, _, _) {
     any files_in(_, _) returned found {
       given.map(file => file.name) == found.map(file => file.name)
+    }
+  }
+
+  // Only a table, a taught file or a names file is skipped among the texts.
+  claim before files_in(_, skipped) {
+    every file in skipped {
+      options.endings == file
+        or options.irregular == file
+        or options.taught.has(file)
+        or options.names.has(file)
     }
   }
 
@@ -103,7 +115,7 @@ fn run(options: Options) -> u8 {
   goal = Goal { class: class_level(options.class, lexicon.lists), target: options.coverage }
   taught = read_taught(options.taught, lexicon)
   given_names = read_names(options.names)
-  files = files_in(options.texts, options)
+  files = files_in(options.texts, options.tables() + options.taught + options.names)
   var assessed = assess_each(files, lexicon, given_names, taught, goal)
   if assessed.is_empty() { fail Unusable { message: "there is no text to profile" } }
   is_complete = assessed.size == files.size
@@ -172,9 +184,16 @@ fn leave_out(file_and_reason: Str) {
 }
 
 fn read_lexicon(options: Options) -> Lexicon {
+  // Only a table is skipped among the lists, so no other file can take a level away.
+  claim before files_in(_, skipped) {
+    every file in skipped { options.endings == file or options.irregular == file }
+  }
+
   var lists = Lists()
   for place in options.lists {
-    for file in files_in(place, options) {
+    for file in files_in(place, options.tables()) {
+      refuse_if_among(file.path, options.taught, "a taught file")
+      refuse_if_among(file.path, options.names, "a names file")
       name = inputs.without_extension(file.name)
       if find_level(name, lists) is not none {
         fail Unusable { message: "two word lists are named {name}" }
@@ -188,6 +207,12 @@ fn read_lexicon(options: Options) -> Lexicon {
     lists,
     endings: read_table(options.endings, english_endings, endings.read),
     irregular: read_table(options.irregular, english_irregular, irregular.read),
+  }
+}
+
+fn refuse_if_among(list: Path, others: [cli.File], role: Str) {
+  if others.any(named => is_same(named, list)) {
+    fail Unusable { message: "{list}: it's both a word list and {role}" }
   }
 }
 
@@ -233,15 +258,14 @@ fn parse_file<T: Owned>(path: Path, parse: fn(Str) -> T fails entries.Mistake) -
   }
 }
 
-// Tables, taught files and names files may be kept beside the lists or the texts, and mustn't be
-// taken for them.
-fn files_in(place: cli.File, options: Options) -> List<inputs.File> {
+// `skipped` are files with another job, which may be kept there too.
+fn files_in(place: cli.File, skipped: [cli.File]) -> List<inputs.File> {
   // It drops no file but one that it has found to be one of those, and adds none.
   claim if succeeds {
     any inputs.find(_, _) returned listed {
       result.size <= listed.files.size
         and (result.size == listed.files.size or is_same(_, _) returned true)
-        and every file in listed.files { result.has(file) or is_found_skipped(file, options) }
+        and every file in listed.files { result.has(file) or is_found_skipped(file, skipped) }
     }
   }
 
@@ -260,13 +284,9 @@ fn files_in(place: cli.File, options: Options) -> List<inputs.File> {
   var files = List<inputs.File>()
   for at, file in found.files {
     invariant files.size == at or is_same(_, _) returned true
-    invariant every done in found.files[..at] { files.has(done) or is_found_skipped(done, options) }
+    invariant every done in found.files[..at] { files.has(done) or is_found_skipped(done, skipped) }
 
-    is_skipped = is_same(options.endings, file.path)
-      or is_same(options.irregular, file.path)
-      or options.taught.any(named => is_same(named, file.path))
-      or options.names.any(named => is_same(named, file.path))
-    if not is_skipped { files.push(file) }
+    if not skipped.any(named => is_same(named, file.path)) { files.push(file) }
   }
 
   if files.is_empty() {
@@ -276,20 +296,15 @@ fn files_in(place: cli.File, options: Options) -> List<inputs.File> {
   files
 }
 
-spec fn is_found_skipped(file: inputs.File, options: Options) -> Bool {
-  is_same(options.endings, file.path) returned true
-    or is_same(options.irregular, file.path) returned true
-    or (any named in options.taught { is_same(named, file.path) returned true })
-    or any named in options.names { is_same(named, file.path) returned true }
+spec fn is_found_skipped(file: inputs.File, skipped: [cli.File]) -> Bool {
+  any named in skipped { is_same(named, file.path) returned true }
 }
 
 // A file that can't be looked at is reported when it's read.
-fn is_same(option: cli.File?, path: Path) -> Bool {
-  claim if result {
-    option is some(named) and io.is_same_file(named.path(), path) returned true
-  }
+fn is_same(named: cli.File, path: Path) -> Bool {
+  claim if result { io.is_same_file(named.path(), path) returned true }
 
-  option is some(named) and (io.is_same_file(named.path(), path) catch _ { false })
+  io.is_same_file(named.path(), path) catch _ { false }
 }
 
 fn class_level(name: Text?, lists: Lists) -> Level {

@@ -224,13 +224,13 @@ test "wherever the tables are kept, every list is read and every text is ranked"
   })
 }
 
-test "a taught file is no list or text, wherever it's kept, and may be empty" with scenarios {
+test "a taught file is no text, wherever it's kept among them, and may be empty" with scenarios {
   with_tool(() => {
     write_file("week.txt", "wombat")
     apart = run_command("texts -l lists --taught week.txt")
     expect apart.stdout.contains("Already taught: wombat")
 
-    places = ["texts/0", "texts/b", "texts/z", "lists/0", "lists/3", "lists/z"]
+    places = ["texts/0", "texts/b", "texts/z"]
     (week, empty) = ("{each(places)}w.txt", "{each(places)}e.txt")
     write_file(week, "wombat")
     write_file(empty, "")
@@ -248,13 +248,13 @@ test "a taught file that can't be read is refused as a list is" with scenarios {
   })
 }
 
-test "a names file is no list or text, wherever it's kept, and may be empty" with scenarios {
+test "a names file is no text, wherever it's kept among them, and may be empty" with scenarios {
   with_tool(() => {
     write_file("pets.txt", "Wombats")
     apart = run_command("texts -l lists --names pets.txt")
     expect apart.stdout.contains("Likely names: Wombats")
 
-    places = ["texts/0", "texts/b", "texts/z", "lists/0", "lists/3", "lists/z"]
+    places = ["texts/0", "texts/b", "texts/z"]
     (pets, empty) = ("{each(places)}p.txt", "{each(places)}e.txt")
     write_file(pets, "Wombats")
     write_file(empty, "")
@@ -366,5 +366,16 @@ test "a taught file or a names file is refused if it's a list, and else changes 
         result.stderr.ends_with("vocab-load: {file.path}: it's both a word list and {role.noun}\n")
       })
     }
+  })
+}
+
+test "a table among the lists is skipped, even if it's a taught file or a names file too"
+    with scenarios {
+  with_tool(() => {
+    write_file("lists/forms.txt", "give: gave")
+    option = each(Role.all).option
+    result = run_command("texts -l lists --irregular lists/forms.txt {option} lists/forms.txt")
+    expect result.exit_code == 0
+    expect result.stdout.starts_with("Levels, easiest first: 1k, 2k, 10k\n")
   })
 }

@@ -32,6 +32,17 @@ expect_text out '1  story.txt      2  A2'
 expect_text err 'broken.txt'
 expect_text err 'folder.txt'
 
+# A list is the same file by any path or link.
+ln -s lists/A2.txt soft.txt
+ln lists/A2.txt hard.txt
+ln -s lists shelf
+for path in soft.txt hard.txt shelf/A2.txt lists//A2.txt "$PWD/lists/A2.txt"; do
+  expect_exit 2 "$PROGRAM" texts --lists lists --taught "$path"
+  expect_text err "lists/A2.txt: it's both a word list and a taught file"
+  expect_exit 2 "$PROGRAM" texts --lists "$path" --names lists/A2.txt
+  expect_text err "$path: it's both a word list and a names file"
+done
+
 expect_exit 2 "$PROGRAM" missing --lists lists
 expect_text err 'no such file or folder'
 
