@@ -379,3 +379,20 @@ test "a table among the lists is skipped, even if it's a taught file or a names 
     expect result.stdout.starts_with("Levels, easiest first: 1k, 2k, 10k\n")
   })
 }
+
+test "a place whose only files are skipped isn't just said to have no .txt files" with scenarios {
+  with_tool(() => {
+    write_file("other/forms.txt", "give: gave")
+    arguments = each(
+      "PLACE -l lists --taught other/forms.txt",
+      "PLACE -l lists --names other/forms.txt",
+      "PLACE -l lists --irregular other/forms.txt",
+      "texts -l PLACE --irregular other/forms.txt",
+    )
+
+    expect run_command(arguments.replace("PLACE", "other/forms.txt"))
+      == refusal("other/forms.txt: it's also given as a table, a taught file or a names file")
+    expect run_command(arguments.replace("PLACE", "other"))
+      == refusal("other: it has no .txt files besides tables, taught files and names files")
+  })
+}
