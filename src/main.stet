@@ -290,7 +290,15 @@ fn files_in(place: cli.File, skipped: [cli.File]) -> List<inputs.File> {
   }
 
   if files.is_empty() {
-    fail Unusable { message: "{place.text()}: it has no .txt files" }
+    reason = if found.files.is_empty() {
+      "it has no .txt files"
+    } else if skipped.any(named => is_same(named, place.path())) {
+      "it's also given as a table, a taught file or a names file"
+    } else {
+      "it has no .txt files besides tables, taught files and names files"
+    }
+
+    fail Unusable { message: "{place.text()}: {reason}" }
   }
 
   files
