@@ -310,3 +310,36 @@ test "a sentence's first word is no name after a paragraph's label" with scenari
       """)
   })
 }
+
+test "a verb's forms stay one family when its table repeats the base" with scenarios {
+  scenarios.run(main.main, autostart: false, () => {
+    write_file("lists/A1.txt", "they\nhe\nit\nbe\ntree\n")
+    write_file("lists/B1.txt", "cut down\n")
+    write_file(
+      "texts/story.txt",
+      "They cut it. He cuts it. He is cutting it. He cuts down trees. They overcame it. He overcomes it.\n",
+    )
+    write_file("taught.txt", "cut\n")
+    write_file("irregular.txt", "be: is\ncut: cut, cut\novercome: overcame, overcome\n")
+    expect run_command("texts --lists lists --taught taught.txt --irregular irregular.txt")
+      == printed("""
+        Levels, easiest first: A1, B1
+        Goal: know 95% of a text's words. The class knows up to A1.
+
+        Rank  Text       Words  Level needed  Vocabulary  Class knows  To teach
+           1  story.txt     20  beyond B1         over 6        80.0%         2
+
+        1. story.txt
+           Level     Families  Words  Share  So far
+           A1               5     13  65.0%   65.0%
+           B1               1      2  10.0%   75.0%
+           unlisted         2      5  25.0%  100.0%
+
+           Already taught: cut
+
+           Teach first  Level     Words  Reaches  In the text
+           cut down     B1            2    90.0%  cuts down
+           overcome     unlisted      2   100.0%  overcame, overcomes
+        """)
+  })
+}
