@@ -3,6 +3,8 @@ import ./entries
 
 // A form can have several bases, as "better" has "good" and "well". They're in the table's order.
 pub type Irregular { pub readonly bases: Map<Text, List<Text>> }
+  // No word is an irregular form of itself, which would stop it from taking endings.
+  claim every form, its_bases in @bases { not its_bases.has(form) }
 
 pub fn read(text: Str) -> Irregular {
   var bases = Map<Text, List<Text>>()
@@ -29,4 +31,20 @@ test "a line has to give one word and its forms" {
 
 test "a letter, a hyphen and a word are one word here too" {
   expect read("e-mouse: e-mice").bases == Map.of_pairs([("e-mice", ["e-mouse"])])
+}
+
+test "a table is the same without the forms that repeat their line's base" (
+  lines: List<(u8, u8, List<u8>)>,
+) {
+  spellings = ["cut", "lie", "lay", "can't"]
+  var repeating = "", plain = ""
+  for (base, first, more) in lines {
+    headword = spellings[base % 4]
+    forms = ([first] + more).map(form => spellings[form % 4])
+    repeating.add("{headword}: {forms.join(", ").upper_ascii().replace("'", "’")}\n")
+    others = forms.filter(form => form != headword)
+    if not others.is_empty() { plain.add("{headword}: {others.join(", ")}\n") }
+  }
+
+  expect read(repeating).bases == read(plain).bases
 }
