@@ -18,6 +18,7 @@ None.
 12. Giving names never changes a text's number of words, and never makes it need a harder level.
 13. My names file never makes a name of a word in a listed family.
 14. No taught file or names file ever changes which levels there are.
+15. A form that repeats its own base never changes a report.
 
 ## Other rules
 Words

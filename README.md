@@ -101,7 +101,7 @@ A hyphen in a list matches only a hyphen in the text, and a space matches either
 
 **The table of endings** has one on each line, such as `ing`, or `ies -> y` if something takes its place. Doubled consonants, as in "hopping", need no lines of their own.
 
-**The table of irregular forms** has lines such as `go: went, gone`.
+**The table of irregular forms** has lines such as `go: went, gone`. A form that repeats its line's base makes no difference, so the usual three columns will do, as in `cut: cut, cut`.
 
 A listed word keeps its own family. So if "found" is listed, it's never a form of "find", and to recognize "found out" you'd list `find out: found out`. NOTES.md has the finer rules.
 
@@ -136,9 +136,9 @@ Only tested: which unlisted words make one family, and the forms under *In the t
 
 Only tested: that every phrase is found, that punctuation breaks one, that one doesn't end inside a listed word such as "on-line", and which of two matching phrases wins.
 
-**Families.** A listed word has the level of the easiest list that has it, and a headword from a line that lists it. Outside names and phrases, it's counted in that family, and is never stripped down to another. An unlisted word joins a listed word that's one step away, if there is one, so "corners" stays with "corner". A step takes off an ending, or goes from an irregular form to its base.
+**Families.** A listed word has the level of the easiest list that has it, and a headword from a line that lists it. Outside names and phrases, it's counted in that family, and is never stripped down to another. An unlisted word joins a listed word that's one step away, if there is one, so "corners" stays with "corner". A step takes off an ending, or goes from an irregular form to its base. No word is taken for an irregular form of itself.
 
-Only tested: which steps English spelling allows, their order, and the choice among words that are further away.
+Only tested: which steps English spelling allows, their order, the choice among words that are further away, and that repeating a base leaves the rest of a table as it was.
 
 **Names.** A word in lower case is never a name, whatever names you give. Nor is a word like "T-shirt".
 

@@ -11,8 +11,9 @@ pub fn read(text: Str) -> Irregular {
   for line in entries.lines(text) {
     entry = line.entry() catch _ { fail line.mistake(:bad_irregular) }
     if entry.size < 2 or entry.any(term => term.is_phrase) { fail line.mistake(:bad_irregular) }
+    base = entry[0].spelling
     for form in entry[1..] {
-      bases.get_or_insert(form.spelling, []).push_unique(entry[0].spelling)
+      if form.spelling != base { bases.get_or_insert(form.spelling, []).push_unique(base) }
     }
   }
 
