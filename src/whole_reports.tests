@@ -343,3 +343,39 @@ test "a verb's forms stay one family when its table repeats the base" with scena
         """)
   })
 }
+
+test "a.m. or p.m. straight after a digit belongs to the number" with scenarios {
+  scenarios.run(main.main, autostart: false, () => {
+    write_file("lists/A1.txt", "we\nget up\nat\nand\neat\nsleep\nnot\n")
+    write_file("lists/A2.txt", "p.m.\n")
+    write_file(
+      "texts/story.txt",
+      "We get up at 7a.m. and eat at 7.30a.m. We sleep at 9P.M. and not at 10 p.m.\n",
+    )
+    expect run_command("texts --lists lists --words") == printed("""
+      Levels, easiest first: A1, A2
+      Goal: know 95% of a text's words. The class knows up to A1.
+
+      Rank  Text       Words  Level needed  Vocabulary  Class knows  To teach
+         1  story.txt     14  A2                     8        92.8%         1
+
+      1. story.txt
+         Level  Families  Words  Share  So far
+         A1            7     13  92.8%   92.8%
+         A2            1      1   7.1%  100.0%
+
+         Teach first  Level  Words  Reaches  In the text
+         p.m.         A2         1   100.0%  p.m
+
+         All words  Level  Words  In the text
+         at         A1         4  at
+         we         A1         2  we
+         get up     A1         2  get up
+         and        A1         2  and
+         eat        A1         1  eat
+         sleep      A1         1  sleep
+         not        A1         1  not
+         p.m.       A2         1  p.m
+      """)
+  })
+}
