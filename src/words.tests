@@ -246,3 +246,29 @@ test "nor does any run of marks" (pieces: List<(Sample, Text)>) {
 
   expect split(text).map(word => word.written) == pieces.map(((sample, _)) => sample.text)
 }
+
+type Pieces = List<(Sample, Gap)> where it.size <= 3
+
+fn written_out(pieces: Pieces) -> Text {
+  pieces.map(((sample, gap)) => "{sample.text}{gap.text}").join("")
+}
+
+test "a time of day is read the same with or without the full stop inside it" (
+  before: Pieces,
+  gap: Gap,
+  after: Pieces,
+) {
+  for number in ["7", "7.30", "11:05", "6h30", "٣", "7\u{2060}"] {
+    for half in ["a.m", "p.m.", "A.M.", "P.M", "a.M.", "a\u{ad}.m\u{200e}."] {
+      (start, end) = (written_out(before) + number, gap.text + written_out(after))
+      (letter, rest) = half.cut('.')
+      expect notes("{start}{half}{end}") == notes("{start}{letter}{rest else ""}{end}")
+    }
+  }
+}
+
+test "a time of day takes no other word with it" {
+  expect spellings("7a.m.I ran. 9P.m.We sat. 7a.m.-9p.m.a day") == "i ran we sat a day"
+  expect spellings("1a.Many 2p.men 3b.m 4a.I 5pa.m 6a. m") == "many men m i m m"
+  expect spellings("7 a.m. 7.p.m. 1.A cat") == "a.m p.m a cat"
+}
