@@ -23,6 +23,7 @@ None.
 ## Other rules
 Words
 - Numbers, and anything else that starts with a digit, aren't words. But leading digits that are followed by a capital and then a lower-case letter are read as if a space came after them, so "12The" and "12‘The" have a word, while "3rd", "3D" and "12A" don't.
+- Straight after a digit, "a.m." or "p.m." belongs to the number, in either case and with or without its last full stop. So "7a.m." has no word, though "7 a.m." has one.
 - "don't" and "a.m." are one word each, but the "A" of "1.A cat" is a word of its own. A hyphen parts two words, so a listed "well-known" is a phrase.
 - But a single letter other than a or i, a hyphen, and the word directly after it in that line are one word, in texts, lists and tables. Such a word, as "T-shirt", takes endings, keeps its hyphen in the report and is never a name. They stay two words if a hyphen comes just before the letter, even in "--" or at the end of the line before. A listed "X-ray" is then found as a phrase, as it is if a line ends after its hyphen.
 - A word that's broken across lines, as "vocab-" and "ulary", counts as two.

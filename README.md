@@ -124,7 +124,7 @@ The proofs cover every run that finishes. They show that the figures are right f
 Some jobs that every rule depends on are only tested:
 - reading the command line, and using just the files and settings that it gives
 - reading files, and the entries on each line of a list, a table, a taught file or a names file
-- cutting a text into lines, and telling where a word or a number ends, as in "T-shirt" and "12The"
+- cutting a text into lines, and telling where a word or a number ends, as in "T-shirt", "12The" and "7a.m."
 - telling a capital or a hyphen, and matching words whatever their case or apostrophe
 - printing each figure, word and message in its place, under the right file's name
 

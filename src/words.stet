@@ -346,7 +346,8 @@ fn is_prefix_letter(written: Str) -> Bool {
 fn is_single_letter(spelling: Str) -> Bool { spelling.char_list().count(is_letter_or_digit) == 1 }
 
 // Splits off the word or number that `text` starts with. It keeps the apostrophe in "don't", and
-// the inner full stop in "a.m.". A footnote's number ends before the next word, as in "12The".
+// the inner full stop in "a.m." and "7a.m.". A footnote's number ends before the next word, as in
+// "12The".
 fn split_word(text: Str) -> (Str, Str) {
   claim result.0.bytes + result.1.bytes == text.bytes
   claim is_unbroken(result.0.bytes)
@@ -362,7 +363,7 @@ fn split_word(text: Str) -> (Str, Str) {
     is_initials = is_initials and part.size == 1
     (marks, beyond) = split_while(after, c => is_apostrophe(c) or c == '.')
     has_more = if marks == "." {
-      is_initials and starts_with_initial(beyond)
+      (is_initials and starts_with_initial(beyond)) or is_inside_time(part, beyond)
     } else {
       marks.char_count() == 1 and starts_with_letter(beyond)
     }
@@ -417,6 +418,13 @@ fn starts_like_sentence(text: Str) -> Bool {
 
 fn starts_with_initial(text: Str) -> Bool {
   starts_with_letter(text) and unicode.split_prefix_where(text, is_inside_word).0.size == 1
+}
+
+// Whether a full stop between these is the inner one of "7a.m." or "9P.M.".
+fn is_inside_time(before: Str, after: Str) -> Bool {
+  spell(unicode.split_prefix_where(after, is_inside_word).0) == "m"
+    and spell(before).char_list() is [.., digit, 'a' | 'p']
+    and unicode.is_digit(digit)
 }
 
 fn is_number(written: Str) -> Bool { not starts_with_letter(written) }
