@@ -50,7 +50,7 @@ A names file is written like a word list, in any case, and may be empty. Each en
 
 Your names count wherever a text has them with a capital, including a heading, a speaker's label, "TOM" and "Tom's". A word in lower case is never a name, and a listed phrase still wins. Days, months, small words and words that a list writes with a capital are never names either. Names that aren't in your file are found as usual.
 
-So is a name of yours that's in a listed family, or that the text also has in lower case. If "will" and "rose" are listed, then "Will you come?" has no name even if you give Will, and "We met Rose. Rose had a dog." has Rose twice whether you give it or not.
+A name of yours that's in a listed family, or that the text also has in lower case, is found just as if you hadn't given it. If "will" and "rose" are listed, then "Will you come?" has no name even if you give Will, and "We met Rose. Rose had a dog." has Rose twice whether you give it or not.
 
 ## What you've taught
 A taught file is written like a word list, and may be empty. Any form will do, so sample/taught.txt has "climbed", "storm", "ships" and "gave up":
@@ -108,10 +108,10 @@ A listed word keeps its own family. So if "found" is listed, it's never a form o
 ## Where it can be wrong
 `--words` shows how each word was counted.
 
-- **A name that's also a listed word can be missed.** A sentence may start after a comma, a number, or a Dr. or Prof. that doesn't open its sentence. So a capital there shows a name only if the word is in no listed family, and the text never has it in lower case. "Hello, Mark" counts as the listed "mark", and "We met Dr. Brown" as "brown". Giving the name with `--names` doesn't help, even if it only looks like a form of a listed word, as "Carter" does of "cart". The text has to show it somewhere, as in "We met Mark", and never have it in lower case.
+- **A name that's also a listed word can be missed.** A sentence may start after a comma, a number, or a Dr. or Prof. that doesn't open its sentence. So a capital there shows a name only if the word is in no listed family, and the text never has it in lower case. "Hello, Mark" counts as the listed "mark", and "We met Dr. Brown" as "brown". Giving the name with `--names` doesn't help, even if it only looks like a form of a listed word, as "Carter" does of "cart". The text has to show it somewhere, as in "We met Mark" or "Mr. Brown", and never have it in lower case.
 - **A name that you give can still hide an unlisted word.** If your file has "Bill", no list has "bill", and the text never has it in lower case, then "Bill the man." has a name, which counts as known. Look over *Likely names*, and list the word.
 - **An unlisted word can be taken for a name** where a sentence starts after a title, a comma or a number, as in "Thanks, Prof. Wombats dig" or "Exercise 1 Underline it". It then counts as known, so look over *Likely names*. List the word, or start its sentence on a new line.
-- **A label can't always be told.** A capital shows nothing after two or more spaces, or one space after a line's first word if that's a single letter or all capitals, as "A", "b", "TOM" and "Q1" are. After any other label it makes a name, so "Example Warn the man.", with one space, still has one. Add a space or a colon. The rule can miss a real name too, as in a line that starts "A London bus".
+- **A label can't always be told.** A capital shows nothing after two or more spaces, or one space after a line's first word if that's a single letter or all capitals, as "A", "b", "TOM" and "Q1" are. After any other label with no punctuation it can make a name, so "Example Warn the man.", with one space, still has one. Add a space or a colon. The rule can miss a real name too, as in a line that starts "A London bus".
 - **A heading's capitals show no names,** so a name that's only in a heading is missed unless you give it. But a heading that ends like a sentence is read as one, so "The Wombat Strikes Back!" gives three names. Start its line with # or a number.
 - **An unlisted word joins a listed one that it only looks like.** If no list has "corner", it counts as "corn". Give the word its own line in a list.
 - **A taught word teaches an unlisted one that it only looks like.** If no list has either, "wand" teaches "wander". Look over *Already taught*, and give each word its own line in a list.
