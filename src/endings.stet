@@ -1,7 +1,7 @@
 // The table of endings, and the rules of English spelling for taking one off.
 import unicode
 import ./entries
-import ./words
+import ./spelling { spell }
 
 data Ending { suffix: Text, replacement: Text }
 
@@ -26,7 +26,7 @@ fn read_ending(line: Str) -> Ending? {
 
 // Dictionaries write an ending with a dash before it, so that's allowed.
 fn read_letters(text: Str) -> Text? {
-  letters = words.spell(unicode.trim(text).trim_prefix("-"))
+  letters = spell(unicode.trim(text).trim_prefix("-"))
   if letters.chars.all(c => unicode.is_letter(c) or c == '\'') { letters } else { none }
 }
 

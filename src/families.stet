@@ -1,7 +1,7 @@
 // Sorts the words of one text into families, including those that no list holds.
 import ./lexicon { Lexicon }
 import ./lists { Family }
-import ./words
+import ./spelling { without_contraction }
 
 // A word belongs to the family that lists it, or else to that of its nearest listed base. Failing
 // that it's unlisted, and its family never bears the name of a listed word, which a class may know.
@@ -63,7 +63,7 @@ fn join_unlisted(edit headwords_by_stem: Map<Text, Text>, spelling: Str, lexicon
 // Names the family that an unlisted word starts. A stem may be no word at all, so a family is named
 // after its shortest word, unless the table of irregular forms knows better.
 pub fn own_headword(spelling: Str, lexicon: Lexicon) -> Text {
-  bare = words.without_contraction(spelling)
+  bare = without_contraction(spelling)
   base: Text = lexicon.irregular.bases.get(bare)?.first() else bare
 
   // If the teacher's endings leave out 's, then "cat's" is unlisted though "cat" is listed.

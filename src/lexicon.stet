@@ -2,7 +2,7 @@
 import ./endings { Endings }
 import ./irregular { Irregular }
 import ./lists { Family, Lists }
-import ./words
+import ./spelling { is_small_word }
 
 // Enough for "care-less-ness-es". A table whose endings lead in a circle needs some limit.
 const max_endings = 3
@@ -110,5 +110,5 @@ fn is_inner_plural(base: Str, form: Str, spelling: Str) -> Bool {
 // Small words and irregular forms only take contractions, as in "weren't". So "offer" doesn't come
 // from "of", nor "bored" from "bear" by way of "bore".
 fn Lexicon.takes_endings(self, stem: Str) -> Bool {
-  not words.is_small_word(stem) and (@lists.families.has(stem) or not @irregular.bases.has(stem))
+  not is_small_word(stem) and (@lists.families.has(stem) or not @irregular.bases.has(stem))
 }

@@ -3,6 +3,7 @@ import ./entries { Term }
 import ./lexicon { Lexicon }
 import ./lists { Lists }
 import ./phrases { Phrase }
+import ./spelling { is_small_word, without_contraction }
 import ./words { Word }
 
 // English gives these a capital, but a learner still has to learn them.
@@ -37,7 +38,7 @@ pub fn add_file(edit given: Given, text: Str) -> List<Compound> {
       if term.spelling.has(' ') or term.spelling.has('-') {
         compounds.push(Compound { line_number: line.number, written: term.written })
       } else {
-        given.add(words.without_contraction(term.spelling))
+        given.add(without_contraction(term.spelling))
       }
     }
   }
@@ -48,7 +49,7 @@ pub fn add_file(edit given: Given, text: Str) -> List<Compound> {
 spec fn gives(term: Term, name: Str) -> Bool {
   not term.spelling.has(' ')
     and not term.spelling.has('-')
-    and name == words.without_contraction(term.spelling)
+    and name == without_contraction(term.spelling)
 }
 
 // Returns whether each word is a name, either because the text shows it or because it's given.
@@ -204,7 +205,7 @@ fn shows_name(word: Word, in_lower_case: Set<Text>, lexicon: Lexicon) -> Bool {
 
 // Words such as "T-shirt", "The" and "May" are never names.
 fn can_be_name(bare: Str, lists: Lists) -> Bool {
-  not bare.has('-') and not words.is_small_word(bare) and not takes_capital(bare, lists)
+  not bare.has('-') and not is_small_word(bare) and not takes_capital(bare, lists)
 }
 
 // A list may have "let's" without "let", and a table of endings may leave out 's.

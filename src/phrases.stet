@@ -1,6 +1,7 @@
 // Recognizes the set phrases of the word lists in a text.
 import ./lexicon { Lexicon }
 import ./lists { Family }
+import ./spelling { is_small_word, spell }
 import ./words { Word }
 
 part proofs/phrases
@@ -17,12 +18,12 @@ pub spec fn stands_for(spelling: Str, form: Str, lexicon: Lexicon) -> Bool {
 
   if form == spelling { return true }
   listed = lexicon.lists.families
-  if listed.get(spelling) is some(family) { return form == words.spell(family.headword) }
+  if listed.get(spelling) is some(family) { return form == spell(family.headword) }
 
   forms = lexicon.forms(spelling)
   base = forms.first_where(each => listed.has(each)) else return forms.has(form)
   form == base
-    or form == words.spell(listed[base].headword)
+    or form == spell(listed[base].headword)
     or (forms.has(form) and not base.starts_with(form))
 }
 
@@ -142,7 +143,7 @@ fn longest_match(text: [Word], openings: [Text], lexicon: Lexicon) -> Match? {
 
       word = text[at]
       if not word.is_joined { break }
-      closings: List<Text> = if words.is_small_word(opening) and not word.follows_hyphen {
+      closings: List<Text> = if is_small_word(opening) and not word.follows_hyphen {
         [word.spelling]
       } else {
         variants(word.spelling, lexicon)
@@ -185,6 +186,6 @@ fn variants(spelling: Str, lexicon: Lexicon) -> List<Text> {
   var forms = lexicon.forms(spelling)
   listed: Text = forms.first_where(form => lexicon.lists.families.has(form)) else return forms
   forms.retain(form => form == spelling or form == listed or not listed.starts_with(form))
-  forms.push_unique(words.spell(lexicon.lists.families[listed].headword))
+  forms.push_unique(spell(lexicon.lists.families[listed].headword))
   forms
 }

@@ -4,6 +4,7 @@ import ./lexicon { Lexicon }
 import ./lists { Family, Level }
 import ./names { Given }
 import ./phrases { Phrase }
+import ./spelling { casing_of, plainly_typed, spell, without_contraction }
 import ./words { Word }
 
 // What a word is counted as.
@@ -25,8 +26,8 @@ pub fn Usage.headword(self) -> Text {
 // A given name may be in capitals throughout, and then "ANNA'S" is shown as "ANNA".
 fn as_shown(name: Str, forms: Set<Text>) -> Text {
   form = forms.keys().max() else panic("a usage has at least one form")
-  is_only_in_capitals = forms.all(each => words.casing_of(each) is :all_capitals)
-  has_contraction = words.spell(form) != name
+  is_only_in_capitals = forms.all(each => casing_of(each) is :all_capitals)
+  has_contraction = spell(form) != name
   if is_only_in_capitals and has_contraction { form.cut_last('\'').0 } else { form }
 }
 
@@ -208,7 +209,7 @@ fn read_each(text: [Word], lexicon: Lexicon, given: Given) -> List<Reading> {
     if in_phrase[at] is some(phrase) {
       Reading { group: :family(phrase.family), form: phrase.form }
     } else if is_name[at] {
-      form = words.without_contraction(words.plainly_typed(word.written))
+      form = without_contraction(plainly_typed(word.written))
       Reading { group: :name(word.bare()), form }
     } else {
       Reading { group: :family(family_of[word.spelling]), form: word.spelling }

@@ -1,9 +1,12 @@
 // Splits a text into words, and notes what the punctuation around each one says about it.
 import unicode
+import ./characters {
+  is_accent_or_invisible, is_apostrophe, is_hyphen, is_inside_word, is_invisible,
+  is_letter_or_digit, is_space,
+}
+import ./spelling { Casing, casing_of, is_single_letter, is_small_word, spell, without_contraction }
 
 part proofs/words
-
-pub type Casing = lower | capital | all_capitals
 
 pub data Word {
   written: Str,
@@ -40,18 +43,6 @@ pub fn spell_run(run: [Word]) -> Text {
   run[0].spelling + run[1..].map(word => word.link() + word.spelling).join("")
 }
 
-// Turns "Anna's" and "Anna'll" into "Anna", but leaves "O'Brien" whole.
-pub fn without_contraction(spelling: Str) -> Str {
-  (before, after) = spelling.cut_last('\'')
-  if after is some("s" | "d" | "m" | "ll" | "re" | "ve") { before } else { spelling }
-}
-
-// These take no endings, and stay in lower case even in a heading.
-const small_words: Set<Text> = Set.of([
-  "a", "about", "an", "and", "as", "at", "but", "by", "for", "from", "in", "into", "nor", "of",
-  "on", "or", "the", "to", "with",
-])
-
 // A heading may leave these in lower case too.
 const linking_words: Set<Text> = Set.of([
   "above", "across", "after", "against", "along", "among", "around", "before", "behind", "below",
@@ -62,8 +53,6 @@ const linking_words: Set<Text> = Set.of([
 
 // The full stop after one of these doesn't end a sentence.
 const titles: Set<Text> = Set.of(["Mr", "Mrs", "Ms", "Dr", "Prof"])
-
-pub fn is_small_word(spelling: Str) -> Bool { small_words.has(spelling) }
 
 spec fn is_spaces(text: Str) -> Bool {
   every c in text.chars { unicode.category(c) is :space_separator }
@@ -270,7 +259,7 @@ fn add_line(edit found: List<Word>, line: Str, last_line: LineEnd) -> LineEnd {
     is_adjacent = if is_first {
       last_line is :runs_on | :hyphen and gap.is_empty()
     } else {
-      follows_word and (is_hyphen(gap) or gap.chars.all(is_space))
+      follows_word and (is_one_hyphen(gap) or gap.chars.all(is_space))
     }
 
     is_joined = is_adjacent and not (is_first and casing is :capital)
@@ -318,7 +307,7 @@ fn add_line(edit found: List<Word>, line: Str, last_line: LineEnd) -> LineEnd {
 
 fn end_of_line(gap: Str, follows_word: Bool) -> LineEnd {
   if follows_word and gap.is_empty() { return :runs_on }
-  if follows_word and is_hyphen(gap) { return :hyphen }
+  if follows_word and is_one_hyphen(gap) { return :hyphen }
   if gap == "," { :pauses } else { :stops }
 }
 
@@ -329,7 +318,7 @@ fn split_compound(text: Str) -> (Str, Str) {
 
   (first, after) = split_word(text)
   (mark, size) = after.bytes.decode_char(0) else return (first, after)
-  if not (is_hyphen_mark(mark) and is_prefix_letter(first) and starts_with_letter(after[size..])) {
+  if not (is_hyphen(mark) and is_prefix_letter(first) and starts_with_letter(after[size..])) {
     return (first, after)
   }
 
@@ -342,8 +331,6 @@ fn is_prefix_letter(written: Str) -> Bool {
   spelling = spell(written)
   not is_number(written) and is_single_letter(spelling) and spelling is not "a" | "i"
 }
-
-fn is_single_letter(spelling: Str) -> Bool { spelling.char_list().count(is_letter_or_digit) == 1 }
 
 // Splits off the word or number that `text` starts with. It keeps the apostrophe in "don't", and
 // the inner full stop in "a.m." and "7a.m.". A footnote's number ends before the next word, as in
@@ -429,31 +416,12 @@ fn is_inside_time(before: Str, after: Str) -> Bool {
 
 fn is_number(written: Str) -> Bool { not starts_with_letter(written) }
 
-fn is_letter_or_digit(c: Char) -> Bool {
-  (unicode.is_letter(c) or unicode.is_digit(c)) and not is_apostrophe(c)
+fn is_one_hyphen(gap: Str) -> Bool {
+  gap.bytes.decode_char(0) is some((c, size)) and size == gap.size and is_hyphen(c)
 }
-
-fn is_inside_word(c: Char) -> Bool { is_letter_or_digit(c) or is_accent_or_invisible(c) }
-
-fn is_accent_or_invisible(c: Char) -> Bool {
-  is_invisible(c) or unicode.category(c) is :nonspacing_mark
-}
-
-// Soft hyphens, joiners and the like. A space of no width still parts two words.
-fn is_invisible(c: Char) -> Bool { unicode.category(c) is :format and c != '\u{200b}' }
-
-// Between letters, keyboards and word processors give any of these for one.
-fn is_apostrophe(c: Char) -> Bool { c is '\'' | '’' | 'ʼ' | '‘' | '´' | '`' | '′' | '＇' }
-
-// A tab isn't one, since it parts the cells of a table.
-fn is_space(c: Char) -> Bool { unicode.category(c) is :space_separator }
-
-fn is_hyphen(gap: Str) -> Bool { gap is "-" | "\u{2010}" | "\u{2011}" }
-
-fn is_hyphen_mark(c: Char) -> Bool { c is '-' | '\u{2010}' | '\u{2011}' }
 
 fn ends_with_hyphen(gap: Str) -> Bool {
-  not unicode.split_suffix_where(gap, is_hyphen_mark).1.is_empty()
+  not unicode.split_suffix_where(gap, is_hyphen).1.is_empty()
 }
 
 // Names what can't begin a sentence, so that unfamiliar punctuation never makes a name. A quote
@@ -463,7 +431,7 @@ fn stays_in_sentence(gap: Str) -> Bool {
   claim if result { is_inner_gap(gap) }
 
   (marks, spaces) = unicode.split_prefix_where(gap, c => not is_space(c))
-  if spaces.is_empty() { return is_hyphen(gap) or gap is "" | "," | "/" }
+  if spaces.is_empty() { return is_one_hyphen(gap) or gap is "" | "," | "/" }
   marks.chars.all(c => c is ',' | ';' | '"' | '”' | '\'' | '’' | 'ʼ')
     and (marks.is_empty() or marks.chars.any(c => c is ',' | ';'))
     and spaces.chars.all(is_space)
@@ -510,31 +478,4 @@ fn is_heading(line: Str, words: [Word]) -> Bool {
         or is_small_word(word.spelling)
         or linking_words.has(word.spelling)
     )
-}
-
-// "DVDs" and "DVD's" are in capitals, as "DVD" is.
-pub fn casing_of(written: Str) -> Casing {
-  if not (written.bytes.decode_char(0) is some((c, _)) and unicode.is_upper(c)) { return :lower }
-  plain = plainly_typed(written)
-  stem = without_contraction(plain).trim_suffix("s")
-  is_shouted = stem.char_count() > 1 and not stem.chars.any(unicode.is_lower)
-  if is_shouted { :all_capitals } else { :capital }
-}
-
-// NFKC joins accents to their letters, and undoes the ligatures in text that came from a PDF.
-pub fn spell(written: Str) -> Text {
-  if written.is_ascii() and not written.has('`') { return written.lower_ascii() }
-  unicode.lower(unicode.nfkc(plainly_typed(written)))
-}
-
-// Gives a word plain apostrophes and hyphens, and leaves out its invisible marks.
-pub fn plainly_typed(written: Str) -> Text {
-  var plain = ""
-  for c in written.chars {
-    if not is_invisible(c) {
-      plain.push_char(if is_apostrophe(c) { '\'' } else if is_hyphen_mark(c) { '-' } else { c })
-    }
-  }
-
-  plain
 }
