@@ -6,7 +6,7 @@ import ./characters {
 }
 import ./spelling { Casing, casing_of, is_single_letter, is_small_word, spell, without_contraction }
 
-part proofs/words
+part words/cutting, words/spec, proofs/words
 
 pub data Word {
   written: Str,
@@ -53,124 +53,6 @@ const linking_words: Set<Text> = Set.of([
 
 // The full stop after one of these doesn't end a sentence.
 const titles: Set<Text> = Set.of(["Mr", "Mrs", "Ms", "Dr", "Prof"])
-
-spec fn is_spaces(text: Str) -> Bool {
-  every c in text.chars { unicode.category(c) is :space_separator }
-}
-
-// Nothing, a hyphen, a slash or a comma alone, or else spaces after any commas, semicolons and
-// closing quotes. A quote needs a comma or a semicolon with it, since speech may end its sentence.
-spec fn is_inner_gap(gap: Str) -> Bool {
-  opaque
-
-  gap is "" | "-" | "\u{2010}" | "\u{2011}" | "/" | "," or any marks: Text, spaces: Text {
-    gap.bytes == marks.bytes + spaces.bytes
-      and (every c in marks.chars { c is ',' | ';' | '"' | '”' | '\'' | '’' | 'ʼ' })
-      and (marks.size == 0 or any c in marks.chars { c is ',' | ';' })
-      and spaces.size > 0
-      and is_spaces(spaces)
-  }
-}
-
-spec fn is_after_title(gap: Str, before: Str) -> Bool {
-  opaque
-
-  before is "Mr" | "Mrs" | "Ms" | "Dr" | "Prof"
-    and any spaces: Text { gap.bytes == ['.'] + spaces.bytes and is_spaces(spaces) }
-}
-
-// Whether no sentence can start in this lead, given the word before it.
-spec fn goes_on(lead: [Text], before: Str) -> Bool {
-  every at in 0..lead.size by 2 {
-    is_inner_gap(lead[at]) or (at == 0 and is_after_title(lead[at], before))
-  }
-}
-
-// A comma or a number before a word leaves it in doubt.
-spec fn is_doubted_rightly(word: Word) -> Bool {
-  word.is_in_doubt or (word.lead.size == 1 and not word.lead[0].has(','))
-}
-
-spec fn as_printed(word: Word) -> [u8] {
-  word.lead.flat_map(piece => piece.bytes) + word.written.bytes
-}
-
-spec fn all_printed(run: [Word], tail: [Text]) -> [u8] {
-  opaque
-
-  run.flat_map(word => as_printed(word)) + tail.flat_map(piece => piece.bytes)
-}
-
-spec fn has_char(text: [u8], c: Char) -> Bool { utf8_chars(text).has(Int(c)) }
-
-// It has no letter or digit, though Unicode calls one of the apostrophes a letter.
-spec fn is_gap(piece: [u8]) -> Bool {
-  opaque
-
-  every c: Char {
-    if has_char(piece, c) {
-      is_apostrophe(c) or not (unicode.is_letter(c) or unicode.is_digit(c))
-    }
-  }
-}
-
-// It has no space, and no punctuation but apostrophes and full stops.
-spec fn is_unbroken(piece: [u8]) -> Bool {
-  opaque
-
-  every c: Char {
-    if has_char(piece, c) { is_inside_word(c) or is_apostrophe(c) or c == '.' }
-  }
-}
-
-spec fn is_one_number(piece: Str) -> Bool {
-  opaque
-
-  piece.size <= Size.max_items() and is_unbroken(piece.bytes) and not starts_with_letter(piece)
-}
-
-// Whether these are gaps and numbers by turns.
-spec fn is_wordless(pieces: [Text]) -> Bool {
-  opaque
-
-  every at, piece in pieces {
-    if at % 2 == 0 { is_gap(piece.bytes) } else { is_one_number(piece) }
-  }
-}
-
-// What a line has after its last word.
-spec data Tail { pieces: List<Text> }
-
-// Whether the line is just these words, with only gaps and numbers around them.
-spec fn fills_line(run: [Word], line: Str) -> Bool {
-  opaque
-
-  (every word in run { is_wordless(word.lead) }) and any tail: Tail {
-    is_wordless(tail.pieces) and all_printed(run, tail.pieces) == unicode.trim(line).bytes
-  }
-}
-
-// Whether these are the words of each line in turn, and no others.
-spec fn fills_lines(found: [Word], lines: [Str]) -> Bool {
-  last = lines.last() else return found.is_empty()
-  any first in 0..=found.size {
-    fills_lines(found[..first], lines[..lines.size - 1]) and fills_line(found[first..], last)
-  }
-}
-
-// The word stands in a line of the text, and is only mid-sentence if it goes on from the word
-// before it in that line.
-spec fn is_read_rightly(found: [Word], at: Int, lines: [Str]) -> Bool {
-  opaque
-
-  0 <= at < found.size and any first in 0..=at {
-    any end in at + 1..=found.size {
-      (any line in lines { fills_line(found[first..end], line) })
-        and (not found[at].is_mid_sentence
-          or (first < at and goes_on(found[at].lead, found[at - 1].written)))
-    }
-  }
-}
 
 // Besides LF and CR LF, old Macs end a line with CR alone, and word processors with the others.
 pub fn lines_of(text: Str) -> List<Str> {
@@ -310,111 +192,6 @@ fn end_of_line(gap: Str, follows_word: Bool) -> LineEnd {
   if follows_word and is_one_hyphen(gap) { return :hyphen }
   if gap == "," { :pauses } else { :stops }
 }
-
-// Like split_word, but a single letter keeps a hyphen and the word after it, as in "T-shirt".
-fn split_compound(text: Str) -> (Str, Str) {
-  claim result.0.bytes + result.1.bytes == text.bytes
-  claim is_unbroken(result.0.bytes) or starts_with_letter(result.0)
-
-  (first, after) = split_word(text)
-  (mark, size) = after.bytes.decode_char(0) else return (first, after)
-  if not (is_hyphen(mark) and is_prefix_letter(first) and starts_with_letter(after[size..])) {
-    return (first, after)
-  }
-
-  end = first.size + size + split_word(after[size..]).0.size
-  (text[..end], text[end..])
-}
-
-// "a" and "I" are words themselves, so "I-I" is two.
-fn is_prefix_letter(written: Str) -> Bool {
-  spelling = spell(written)
-  not is_number(written) and is_single_letter(spelling) and spelling is not "a" | "i"
-}
-
-// Splits off the word or number that `text` starts with. It keeps the apostrophe in "don't", and
-// the inner full stop in "a.m." and "7a.m.". A footnote's number ends before the next word, as in
-// "12The".
-fn split_word(text: Str) -> (Str, Str) {
-  claim result.0.bytes + result.1.bytes == text.bytes
-  claim is_unbroken(result.0.bytes)
-
-  (digits, after_digits) = split_while(text, c => unicode.is_digit(c) or is_invisible(c))
-  if not digits.is_empty() and starts_like_sentence(after_digits) { return (digits, after_digits) }
-
-  var size = 0, is_initials = starts_with_letter(text)
-  loop {
-    (part, after) = split_while(text[size..], is_inside_word)
-    proof stays_unbroken(text, size, part)
-    size += part.size
-    is_initials = is_initials and part.size == 1
-    (marks, beyond) = split_while(after, c => is_apostrophe(c) or c == '.')
-    has_more = if marks == "." {
-      (is_initials and starts_with_initial(beyond)) or is_inside_time(part, beyond)
-    } else {
-      marks.char_count() == 1 and starts_with_letter(beyond)
-    }
-
-    if not has_more { break }
-    proof stays_unbroken(text, size, marks)
-    size += marks.size
-  }
-
-  (text[..size], text[size..])
-}
-
-fn split_gap(text: Str) -> (Str, Str) {
-  claim result.0.bytes + result.1.bytes == text.bytes and is_gap(result.0.bytes)
-
-  split_while(text, c => not is_letter_or_digit(c))
-}
-
-// Like unicode.split_prefix_where, which claims nothing about what's in the prefix.
-fn split_while(text: Str, test: pure fn(Char) -> Bool) -> (Str, Str) {
-  from text
-  claim result.0.bytes + result.1.bytes == text.bytes
-  claim every c: Char {
-    if has_char(result.0.bytes, c) { test(c) }
-  }
-
-  var size = 0
-  for next in text.chars {
-    invariant text[size..] == _rest
-
-    if not test(next) { break }
-    proof reads_one_more(text, size, next)
-    size += next.utf8_size()
-  }
-
-  (text[..size], text[size..])
-}
-
-fn starts_with_letter(text: Str) -> Bool {
-  text.bytes.decode_char(0) is some((c, _)) and unicode.is_letter(c)
-}
-
-// With a capital and then a small letter, after any opening quote.
-fn starts_like_sentence(text: Str) -> Bool {
-  (_, unquoted) = unicode.split_prefix_where(text, is_apostrophe)
-  (first, size) = unquoted.bytes.decode_char(0) else return false
-  (_, rest) = unicode.split_prefix_where(unquoted[size..], is_accent_or_invisible)
-  unicode.is_upper(first)
-    and rest.bytes.decode_char(0) is some((second, _))
-    and unicode.is_lower(second)
-}
-
-fn starts_with_initial(text: Str) -> Bool {
-  starts_with_letter(text) and unicode.split_prefix_where(text, is_inside_word).0.size == 1
-}
-
-// Whether a full stop between these is the inner one of "7a.m." or "9P.M.".
-fn is_inside_time(before: Str, after: Str) -> Bool {
-  spell(unicode.split_prefix_where(after, is_inside_word).0) == "m"
-    and spell(before).char_list() is [.., digit, 'a' | 'p']
-    and unicode.is_digit(digit)
-}
-
-fn is_number(written: Str) -> Bool { not starts_with_letter(written) }
 
 fn is_one_hyphen(gap: Str) -> Bool {
   gap.bytes.decode_char(0) is some((c, size)) and size == gap.size and is_hyphen(c)
