@@ -184,11 +184,10 @@ fn find_shown(
 // The capital is in the middle of a sentence and after no label. If that's in doubt, the word is in
 // no listed family.
 pub spec fn has_telling_capital(word: Word, name: Str, lexicon: Lexicon) -> Bool {
-  word.is_mid_sentence
-    and not word.may_follow_label
+  word.place is :mid_sentence | :in_doubt
     and word.casing is :capital
     and word.bare() == name
-    and if word.is_in_doubt {
+    and if word.place is :in_doubt {
       lexicon.listed_family(word.spelling) is none and lexicon.listed_family(name) is none
     }
 }
@@ -196,11 +195,14 @@ pub spec fn has_telling_capital(word: Word, name: Str, lexicon: Lexicon) -> Bool
 // A word in all capitals may only be stressed, so it shows nothing. Nor does any word after a
 // label, or an ordinary word where a sentence may have begun.
 fn shows_name(word: Word, in_lower_case: Set<Text>, lexicon: Lexicon) -> Bool {
-  if not word.is_mid_sentence or word.may_follow_label { return false }
   if word.casing is not :capital { return false }
-  bare = word.bare()
-  if word.is_in_doubt and (in_lower_case.has(bare) or is_listed(word, lexicon)) { return false }
-  can_be_name(bare, lexicon.lists)
+  is_telling = match word.place {
+    :opening | :after_label => false
+    :in_doubt => not (in_lower_case.has(word.bare()) or is_listed(word, lexicon))
+    :mid_sentence => true
+  }
+
+  is_telling and can_be_name(word.bare(), lexicon.lists)
 }
 
 // Words such as "T-shirt", "The" and "May" are never names.

@@ -6,20 +6,14 @@ import ./characters {
 }
 import ./spelling { Casing, casing_of, is_single_letter, is_small_word, spell, without_contraction }
 
-part words/cutting, words/spec, proofs/words
+part words/capitals, words/cutting, words/spec, proofs/words
 
 pub data Word {
   written: Str,
   // The form that words are compared by: in lower case, and with a plain apostrophe or hyphen.
   spelling: Text,
   casing: Casing,
-  // False wherever a sentence may begin, and in headings, since any word gets a capital there.
-  is_mid_sentence: Bool,
-  // A sentence may begin here after all, since it follows a comma, a number, or a title as in
-  // "Thanks, Prof.".
-  is_in_doubt: Bool,
-  // What comes before it may be a label, as in "TOM Climb", though no punctuation says so.
-  may_follow_label: Bool,
+  place: Place,
   // Only a space or a hyphen parts it from the word before, so the two can be in one phrase.
   is_joined: Bool,
   follows_hyphen: Bool,  // which may end the line before
@@ -42,17 +36,6 @@ pub fn Word.link(self) -> Str {
 pub fn spell_run(run: [Word]) -> Text {
   run[0].spelling + run[1..].map(word => word.link() + word.spelling).join("")
 }
-
-// A heading may leave these in lower case too.
-const linking_words: Set<Text> = Set.of([
-  "above", "across", "after", "against", "along", "among", "around", "before", "behind", "below",
-  "beneath", "beside", "between", "beyond", "down", "during", "inside", "near", "off", "onto",
-  "out", "outside", "over", "per", "than", "through", "throughout", "toward", "towards", "under",
-  "until", "up", "upon", "versus", "via", "vs", "within", "without",
-])
-
-// The full stop after one of these doesn't end a sentence.
-const titles: Set<Text> = Set.of(["Mr", "Mrs", "Ms", "Dr", "Prof"])
 
 // Besides LF and CR LF, old Macs end a line with CR alone, and word processors with the others.
 pub fn lines_of(text: Str) -> List<Str> {
@@ -84,7 +67,7 @@ pub fn split(text: Str) -> List<Word> {
     line_end = add_line(edit found, line, line_end)
     spec added = found
     if is_heading(line, found[first..]) {
-      for edit word in found[first..] { word.is_mid_sentence = false }
+      for edit word in found[first..] { word.place = :opening }
     }
 
     proof fills_the_same(added[first..], found[first..], line)
@@ -102,7 +85,7 @@ fn add_line(edit found: List<Word>, line: Str, last_line: LineEnd) -> LineEnd {
   from line
   claim (old found).is_prefix_of(found)
   claim every at in old found.size..found.size {
-    if found[at].is_mid_sentence {
+    if found[at].place is not :opening {
       at > old found.size and goes_on(found[at].lead, found[at - 1].written)
     }
   }
@@ -160,14 +143,22 @@ fn add_line(edit found: List<Word>, line: Str, last_line: LineEnd) -> LineEnd {
 
     follows_word = not is_number(written)
     if follows_word {
+      place: Place = if not is_mid_sentence {
+        :opening
+      } else if may_follow_label {
+        :after_label
+      } else if is_in_doubt {
+        :in_doubt
+      } else {
+        :mid_sentence
+      }
+
       spec run = found[old found.size..]
       found.push(Word {
         written,
         spelling: spell(written),
         casing,
-        is_mid_sentence,
-        is_in_doubt,
-        may_follow_label,
+        place,
         is_joined,
         follows_hyphen: is_joined and is_after_hyphen,
         lead: proof_only(lead + [gap]),
@@ -199,60 +190,4 @@ fn is_one_hyphen(gap: Str) -> Bool {
 
 fn ends_with_hyphen(gap: Str) -> Bool {
   not unicode.split_suffix_where(gap, is_hyphen).1.is_empty()
-}
-
-// Names what can't begin a sentence, so that unfamiliar punctuation never makes a name. A quote
-// closes speech if a space follows it, and then ends the sentence unless it has a comma or a
-// semicolon. The empty gap in "1999Okafor" stands for a space.
-fn stays_in_sentence(gap: Str) -> Bool {
-  claim if result { is_inner_gap(gap) }
-
-  (marks, spaces) = unicode.split_prefix_where(gap, c => not is_space(c))
-  if spaces.is_empty() { return is_one_hyphen(gap) or gap is "" | "," | "/" }
-  marks.chars.all(c => c is ',' | ';' | '"' | '”' | '\'' | '’' | 'ʼ')
-    and (marks.is_empty() or marks.chars.any(c => c is ',' | ';'))
-    and spaces.chars.all(is_space)
-}
-
-fn is_one_space(gap: Str) -> Bool { gap.char_count() == 1 and gap.chars.all(is_space) }
-
-fn ends_with_two_spaces(gap: Str) -> Bool {
-  unicode.split_suffix_where(gap, is_space).1.char_count() >= 2
-}
-
-// Whether a line's words so far are just one like "b", "TOM" or "Q1".
-fn is_label(so_far: [Word]) -> Bool {
-  so_far is [word] and (word.casing is :all_capitals or is_single_letter(word.spelling))
-}
-
-fn is_full_stop(gap: Str) -> Bool {
-  gap.strip_prefix(".") is some(spaces) and spaces.chars.all(is_space)
-}
-
-// In "Elm Dr." or "the Prof." no name follows, and the full stop may well end the sentence. That's
-// so even if the line wraps before the title.
-fn ends_with_title(found: [Word], last_is_adjacent: Bool) -> Bool {
-  claim if result {
-    found.last() is some(last) and last.written is "Mr" | "Mrs" | "Ms" | "Dr" | "Prof"
-  }
-
-  last = found.last() else return false
-  if not titles.has(last.written) { return false }
-  before = found.get(found.size - 2) else return true
-  is_street = last.written == "Dr" and before.is_mid_sentence and before.casing is :capital
-  is_noun = before.spelling is "a" | "the" | "my" | "your" | "his" | "our" | "their"
-  not (last_is_adjacent and (is_street or is_noun))
-}
-
-// Punctuation at the end, as in "Hello, Anna!", shows a sentence, unless the line is numbered or
-// starts with #.
-fn is_heading(line: Str, words: [Word]) -> Bool {
-  (_, ending) = unicode.split_suffix_where(line, c => not is_letter_or_digit(c))
-  is_marked = unicode.trim(line).get(0) is some('0'..='9' | '#')
-  (is_marked or not ending.chars.any(c => c is '.' | '!' | ',' | ';'))
-    and words.all(
-      word => word.casing is not :lower
-        or is_small_word(word.spelling)
-        or linking_words.has(word.spelling)
-    )
 }

@@ -3,7 +3,7 @@ fn spellings(text: Str) -> Text { split(text).map(word => word.spelling).join(" 
 // The words whose capital isn't explained by where they stand.
 fn telling(text: Str) -> Text {
   split(text)
-    .filter(word => word.is_mid_sentence and word.casing is :capital)
+    .filter(word => word.place is not :opening and word.casing is :capital)
     .map(word => word.written)
     .join(" ")
 }
@@ -125,19 +125,9 @@ test "no word is lost, cut or doubled" (pieces: List<(Sample, Gap)>) {
 }
 
 // All that's noted of each word.
-fn notes(text: Str) -> List<(Text, Casing, [Bool; 5])> {
+fn notes(text: Str) -> List<(Text, Casing, Place, [Bool; 2])> {
   split(text).map(word => {
-    (
-      word.spelling,
-      word.casing,
-      [
-        word.is_mid_sentence,
-        word.is_in_doubt,
-        word.may_follow_label,
-        word.is_joined,
-        word.follows_hyphen,
-      ],
-    )
+    (word.spelling, word.casing, word.place, [word.is_joined, word.follows_hyphen])
   })
 }
 

@@ -68,15 +68,15 @@ spec fn as_printed(word: Word) -> [u8] {
   word.lead.flat_map(piece => piece.bytes) + word.written.bytes
 }
 
-// The word stands in a line of the text, and is only mid-sentence if it goes on from the word
-// before it in that line.
+// The word stands in a line of the text, and is an opening unless it goes on from the word before
+// it in that line.
 spec fn is_read_rightly(found: [Word], at: Int, lines: [Str]) -> Bool {
   opaque
 
   0 <= at < found.size and any first in 0..=at {
     any end in at + 1..=found.size {
       (any line in lines { fills_line(found[first..end], line) })
-        and (not found[at].is_mid_sentence
+        and (found[at].place is :opening
           or (first < at and goes_on(found[at].lead, found[at - 1].written)))
     }
   }
@@ -116,5 +116,5 @@ spec fn is_spaces(text: Str) -> Bool {
 
 // A comma or a number before a word leaves it in doubt.
 spec fn is_doubted_rightly(word: Word) -> Bool {
-  word.is_in_doubt or (word.lead.size == 1 and not word.lead[0].has(','))
+  word.place is not :mid_sentence or (word.lead.size == 1 and not word.lead[0].has(','))
 }
