@@ -6,7 +6,7 @@ import ./characters {
 }
 import ./spelling { Casing, casing_of, is_single_letter, is_small_word, spell, without_contraction }
 
-part words/capitals, words/cutting, words/spec, proofs/words
+part words/capitals, words/cutting, words/joins, words/spec, proofs/words
 
 pub data Word {
   written: Str,
@@ -21,9 +21,8 @@ pub data Word {
   lead: ProofOnly<List<Text>>,
 }
 
-// Whether a line ends with a word that a phrase can run on from, with such a word and a hyphen,
-// with a comma, or in another way.
-type LineEnd = runs_on | hyphen | pauses | stops
+// What comes just before a gap. It's all that has to be remembered from one gap to the next.
+type Behind = line_break(LineEnd) | word(FullStop) | number(is_in_sentence: Bool)
 
 pub fn Word.bare(self) -> Str { without_contraction(@spelling) }
 
@@ -80,7 +79,7 @@ pub fn split(text: Str) -> List<Word> {
   found
 }
 
-// Any line may begin a sentence, since titles, list items and verses often end without a full stop.
+// Adds a line's words, reading a gap and then a word or a number by turns.
 fn add_line(edit found: List<Word>, line: Str, last_line: LineEnd) -> LineEnd {
   from line
   claim (old found).is_prefix_of(found)
@@ -94,100 +93,55 @@ fn add_line(edit found: List<Word>, line: Str, last_line: LineEnd) -> LineEnd {
   claim fills_line(found[old found.size..], line)
 
   line_start = found.size
-  var rest = unicode.trim(line), is_first = true, is_mid_sentence = false, follows_word = false
-  var last_is_adjacent = false, last_is_inside = false
+  var rest = unicode.trim(line), behind = Behind.line_break(last_line)
   spec var lead: List<Text> = []
   loop {
     invariant lead.size % 2 == 0 and is_wordless(lead)
-    invariant if follows_word { lead.size == 0 and found.size > old found.size }
-    invariant if is_mid_sentence {
-      found.size > old found.size and goes_on(lead, found[found.size - 1].written)
-    }
-
+    invariant is_remembered_rightly(behind, found[old found.size..], lead)
     invariant all_printed(found[old found.size..], lead) + rest.bytes == unicode.trim(line).bytes
 
     (gap, after_gap) = split_gap(rest)
     if after_gap.is_empty() {
       proof ends_line(found[old found.size..], Tail { pieces: lead + [gap] }, line)
-      return end_of_line(gap, follows_word)
+      return end_of_line(behind, gap)
     }
 
-    is_after_hyphen =
-      ends_with_hyphen(gap) or (is_first and gap.is_empty() and last_line is :hyphen)
-    (written, after_word) = if is_after_hyphen {
+    has_hyphen = is_after_hyphen(behind, gap)
+    (written, after_written) = if has_hyphen {
       split_word(after_gap)
     } else {
       split_compound(after_gap)
     }
 
-    casing = casing_of(written)
-    is_adjacent = if is_first {
-      last_line is :runs_on | :hyphen and gap.is_empty()
-    } else {
-      follows_word and (is_one_hyphen(gap) or gap.chars.all(is_space))
-    }
-
-    is_joined = is_adjacent and not (is_first and casing is :capital)
-    follows_title = follows_word and is_full_stop(gap) and ends_with_title(found, last_is_adjacent)
-    is_in_doubt = gap.has(',')
-      or not follows_word
-      or (follows_title and last_is_inside and found.last()?.written is some("Dr" | "Prof"))
-    is_mid_sentence = (is_mid_sentence and stays_in_sentence(gap)) or follows_title
-    last_is_inside = is_mid_sentence or (is_first and last_line is not :stops)
-    last_is_adjacent = is_adjacent
-    may_follow_label = ends_with_two_spaces(gap)
-      or (follows_word and is_label(found[line_start..]) and is_one_space(gap))
-    prove if is_mid_sentence {
+    prove if is_in_sentence(behind, gap) {
       found.size > old found.size and goes_on(lead + [gap], found[found.size - 1].written)
     }
 
-    follows_word = not is_number(written)
-    if follows_word {
-      place: Place = if not is_mid_sentence {
-        :opening
-      } else if may_follow_label {
-        :after_label
-      } else if is_in_doubt {
-        :in_doubt
-      } else {
-        :mid_sentence
-      }
-
-      spec run = found[old found.size..]
-      found.push(Word {
-        written,
-        spelling: spell(written),
-        casing,
-        place,
-        is_joined,
-        follows_hyphen: is_joined and is_after_hyphen,
-        lead: proof_only(lead + [gap]),
-      })
-
-      proof prints_word(run, lead, gap, found[old found.size..])
-      is_mid_sentence = true
-      spec lead = []
-    } else {
+    if is_number(written) {
+      behind = :number(is_in_sentence(behind, gap))
       proof stays_wordless(lead + [gap], written)
       proof prints_number(found[old found.size..], lead, gap, written)
       spec lead = lead + [gap] + [written]
+    } else {
+      casing = casing_of(written)
+      is_joined = can_join(behind, gap, casing)
+      word = Word {
+        written,
+        spelling: spell(written),
+        casing,
+        place: place_after(behind, gap, found[line_start..]),
+        is_joined,
+        follows_hyphen: is_joined and has_hyphen,
+        lead: proof_only(lead + [gap]),
+      }
+
+      behind = :word(full_stop_after(word, behind, gap, found))
+      spec run = found[old found.size..]
+      found.push(word)
+      proof prints_word(run, lead, gap, found[old found.size..])
+      spec lead = []
     }
 
-    rest = after_word
-    is_first = false
+    rest = after_written
   }
-}
-
-fn end_of_line(gap: Str, follows_word: Bool) -> LineEnd {
-  if follows_word and gap.is_empty() { return :runs_on }
-  if follows_word and is_one_hyphen(gap) { return :hyphen }
-  if gap == "," { :pauses } else { :stops }
-}
-
-fn is_one_hyphen(gap: Str) -> Bool {
-  gap.bytes.decode_char(0) is some((c, size)) and size == gap.size and is_hyphen(c)
-}
-
-fn ends_with_hyphen(gap: Str) -> Bool {
-  not unicode.split_suffix_where(gap, is_hyphen).1.is_empty()
 }

@@ -1,6 +1,17 @@
 // Why what holds for the words of each line holds for a whole text.
 part of words
 
+// What `behind` says of a line's words so far, and of the gaps and numbers since the last one.
+spec fn is_remembered_rightly(behind: Behind, run: [Word], lead: [Text]) -> Bool {
+  last = run.last() else return behind is :line_break(_) | :number(false)
+  match behind {
+    :line_break(_) => false
+    :word(stop) => lead.is_empty()
+      and (stop is :ends_sentence or last.written is "Mr" | "Mrs" | "Ms" | "Dr" | "Prof")
+    :number(is_inside) => not is_inside or goes_on(lead, last.written)
+  }
+}
+
 proof fn ends_line(run: [Word], tail: Tail, line: Str) {
   require is_wordless(tail.pieces), every word in run { is_wordless(word.lead) }
   require all_printed(run, tail.pieces) == unicode.trim(line).bytes
