@@ -2,9 +2,6 @@
 import io
 import unicode
 
-// A message for the user about input that can't be used.
-pub data Unusable { message: Text }
-
 pub data File { name: Text, path: Path }
 
 // `passed_over` names what's in a folder besides its .txt files and hidden ones.

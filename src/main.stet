@@ -1,56 +1,28 @@
 // Reads the lists, tables and texts that the command line names, and prints the report.
 import cli
 import io
-import system
 import unicode
 import ./course
-import ./coverage { Percent }
+import ./coverage
 import ./endings
 import ./entries
-import ./inputs { Unusable }
+import ./inputs
 import ./irregular
 import ./lesson
 import ./lexicon { Lexicon }
 import ./lists { Level, Lists }
+import ./messages { Unusable, complain }
 import ./names { Given }
+import ./options { Options }
 import ./profile
 import ./ranking { Assessment, Goal }
 import ./report { Report }
+import ./roles
 import ./taught { Taught, is_credited_rightly }
 import ./words
 
 const english_endings: Str = embed "../english/endings.txt"
 const english_irregular: Str = embed "../english/irregular.txt"
-
-// Ranks reading texts by the vocabulary that they demand, and says which words to teach first.
-// TEXTS is a folder of .txt files, or one file.
-data Options {
-  texts: cli.File,
-  lists: List<cli.File>,  // a word list or a folder of them, easiest first
-  endings: cli.File?,  // a table of endings, in place of the built-in one
-  irregular: cli.File?,  // a table of irregular forms, in place of the built-in one
-  names: List<cli.File>,  // a file of names, for those that a text's capitals don't show
-  coverage: Percent = 95,  // the share of a text's words that a reader has to know
-  class: Text?,  // the hardest list that the class knows (default: the easiest)
-  taught: List<cli.File>,  // a file of words that the class has been taught
-  teach: ListSize = 10,  // the most families to list for each text
-  course: Bool,  // make each text a lesson, in order of name, and remember what it teaches
-  words: Bool,  // also list every family in each text
-} where lists.size > 0, "--lists is needed"
-
-type ListSize = Int where it >= 1
-
-Options is cli.Cli {
-  texts as "TEXTS",
-  lists as "-l --lists PATH",
-  names as "--names FILE",
-  coverage as "-c --coverage PERCENT",
-  class as "--class LEVEL",
-  taught as "--taught FILE",
-  teach as "-t --teach COUNT"
-}
-
-fn Options.tables(self) -> List<cli.File> { [@endings, @irregular].filter_map(file => file) }
 
 fn main() -> u8 {
   options = cli.read<Options>("vocab-load") catch e { return cli.report(e) }
@@ -68,13 +40,13 @@ fn main() -> u8 {
 fn run(options: Options) -> u8 {
   claim if succeeds { (result == 0) == (leave_out.calls.size == 0) }
   claim before assess_each(given, _, _, _, _) {
-    any files_in(_, _) returned found {
+    any roles.files_in(_, _) returned found {
       given.map(file => file.name) == found.map(file => file.name)
     }
   }
 
   // Only a table, a taught file or a names file is skipped among the texts.
-  claim before files_in(_, skipped) {
+  claim before roles.files_in(_, skipped) {
     every file in skipped {
       options.endings == file
         or options.irregular == file
@@ -115,7 +87,7 @@ fn run(options: Options) -> u8 {
   goal = Goal { class: class_level(options.class, lexicon.lists), target: options.coverage }
   taught = read_taught(options.taught, lexicon)
   given_names = read_names(options.names)
-  files = files_in(options.texts, options.tables() + options.taught + options.names)
+  files = roles.files_in(options.texts, options.tables() + options.taught + options.names)
   var assessed = assess_each(files, lexicon, given_names, taught, goal)
   if assessed.is_empty() { fail Unusable { message: "there is no text to profile" } }
   is_complete = assessed.size == files.size
@@ -185,15 +157,14 @@ fn leave_out(file_and_reason: Str) {
 
 fn read_lexicon(options: Options) -> Lexicon {
   // Only a table is skipped among the lists, so no other file can take a level away.
-  claim before files_in(_, skipped) {
+  claim before roles.files_in(_, skipped) {
     every file in skipped { options.endings == file or options.irregular == file }
   }
 
   var lists = Lists()
   for place in options.lists {
-    for file in files_in(place, options.tables()) {
-      refuse_if_among(file.path, options.taught, "a taught file")
-      refuse_if_among(file.path, options.names, "a names file")
+    for file in roles.files_in(place, options.tables()) {
+      roles.refuse_second_role(file, options)
       name = inputs.without_extension(file.name)
       if find_level(name, lists) is not none {
         fail Unusable { message: "two word lists are named {name}" }
@@ -207,12 +178,6 @@ fn read_lexicon(options: Options) -> Lexicon {
     lists,
     endings: read_table(options.endings, english_endings, endings.read),
     irregular: read_table(options.irregular, english_irregular, irregular.read),
-  }
-}
-
-fn refuse_if_among(list: Path, others: [cli.File], role: Str) {
-  if others.any(named => is_same(named, list)) {
-    fail Unusable { message: "{list}: it's both a word list and {role}" }
   }
 }
 
@@ -258,63 +223,6 @@ fn parse_file<T: Owned>(path: Path, parse: fn(Str) -> T fails entries.Mistake) -
   }
 }
 
-// `skipped` are files with another job, which may be kept there too.
-fn files_in(place: cli.File, skipped: [cli.File]) -> List<inputs.File> {
-  // It drops no file but one that it has found to be one of those, and adds none.
-  claim if succeeds {
-    any inputs.find(_, _) returned listed {
-      result.size <= listed.files.size
-        and (result.size == listed.files.size or is_same(_, _) returned true)
-        and every file in listed.files { result.has(file) or is_found_skipped(file, skipped) }
-    }
-  }
-
-  // There's a message for each name that's passed over.
-  claim if succeeds {
-    any inputs.find(_, _) returned listed { complain.calls.size == listed.passed_over.size }
-  }
-
-  found = inputs.find(place.path(), place.text())
-  for at, name in found.passed_over {
-    invariant complain.calls.size == at
-
-    complain("passed over {name} in {place.text()}: not a .txt file")
-  }
-
-  var files = List<inputs.File>()
-  for at, file in found.files {
-    invariant files.size == at or is_same(_, _) returned true
-    invariant every done in found.files[..at] { files.has(done) or is_found_skipped(done, skipped) }
-
-    if not skipped.any(named => is_same(named, file.path)) { files.push(file) }
-  }
-
-  if files.is_empty() {
-    reason = if found.files.is_empty() {
-      "it has no .txt files"
-    } else if skipped.any(named => is_same(named, place.path())) {
-      "it's also given as a table, a taught file or a names file"
-    } else {
-      "it has no .txt files besides tables, taught files and names files"
-    }
-
-    fail Unusable { message: "{place.text()}: {reason}" }
-  }
-
-  files
-}
-
-spec fn is_found_skipped(file: inputs.File, skipped: [cli.File]) -> Bool {
-  any named in skipped { is_same(named, file.path) returned true }
-}
-
-// A file that can't be looked at is reported when it's read.
-fn is_same(named: cli.File, path: Path) -> Bool {
-  claim if result { io.is_same_file(named.path(), path) returned true }
-
-  io.is_same_file(named.path(), path) catch _ { false }
-}
-
 fn class_level(name: Text?, lists: Lists) -> Level {
   wanted = name else return 0
   choices = lists.levels.map(grade => grade.name).join(", ")
@@ -324,5 +232,3 @@ fn class_level(name: Text?, lists: Lists) -> Level {
 fn find_level(name: Str, lists: Lists) -> Level? {
   lists.levels.find_where(grade => unicode.name_key(grade.name) == unicode.name_key(name))
 }
-
-fn complain(message: Str) { Log.line("vocab-load: {system.unquoted_line(message)}") }
