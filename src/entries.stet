@@ -15,6 +15,9 @@ pub data Line { number: Int, text: Str }
 // A word or a set phrase. A phrase's spelling has one space or hyphen between its words.
 pub data Term { written: Text, spelling: Text, has_capital: Bool, is_phrase: Bool }
 
+// A term that's well formed, but that its kind of file has no use for.
+pub data Ignored { line_number: Int, written: Text }
+
 // The headword comes first.
 pub type Entry = List<Term> where it.size > 0
 

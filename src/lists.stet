@@ -1,4 +1,5 @@
 // The graded word lists.
+import unicode
 import ./entries { Entry }
 
 const links = ascii_set(" -")
@@ -23,6 +24,10 @@ pub type Lists {
 pub data Grade { name: Text, family_count: Int }
 
 pub fn Lists.new() -> Lists { Lists {} }
+
+pub fn Lists.find_level(self, name: Str) -> Level? {
+  @levels.find_where(grade => unicode.name_key(grade.name) == unicode.name_key(name))
+}
 
 // The most words that a phrase can have if it starts with this one, or none if no phrase can.
 pub fn Lists.longest_phrase(self, first: Str) -> Int? { @most_parts.get(first.cut('-').0) }

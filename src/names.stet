@@ -1,5 +1,5 @@
 // Decides which words of a text are likely to be names.
-import ./entries { Term }
+import ./entries { Ignored, Term }
 import ./lexicon { Lexicon }
 import ./lists { Lists }
 import ./phrases { Phrase }
@@ -16,12 +16,9 @@ const always_capital: Set<Text> = Set.of([
 // The spellings of the names that the teacher gives.
 pub type Given = Set<Text>
 
-// An entry of a names file that has a space or a hyphen, and so gives no name.
-pub data Compound { line_number: Int, written: Text }
-
 // Adds each name of a file that's written like a word list. As in a text, "Tom's" is the name
-// "Tom".
-pub fn add_file(edit given: Given, text: Str) -> List<Compound> {
+// "Tom". Returns the entries that have a space or a hyphen, and so give no name.
+pub fn add_file(edit given: Given, text: Str) -> List<Ignored> {
   // It adds what each entry gives, and nothing else.
   claim if succeeds {
     every name: Text {
@@ -32,18 +29,18 @@ pub fn add_file(edit given: Given, text: Str) -> List<Compound> {
     }
   }
 
-  var compounds = List<Compound>()
+  var ignored = List<Ignored>()
   for line in entries.lines(text) {
     for term in line.entry() {
       if term.spelling.has(' ') or term.spelling.has('-') {
-        compounds.push(Compound { line_number: line.number, written: term.written })
+        ignored.push(Ignored { line_number: line.number, written: term.written })
       } else {
         given.add(without_contraction(term.spelling))
       }
     }
   }
 
-  compounds
+  ignored
 }
 
 spec fn gives(term: Term, name: Str) -> Bool {

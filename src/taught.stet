@@ -1,6 +1,6 @@
 // Remembers the families that a class has been taught.
 import ./coverage
-import ./entries { Term }
+import ./entries { Ignored, Term }
 import ./families
 import ./knowledge { Knowledge }
 import ./lexicon { Lexicon }
@@ -21,9 +21,6 @@ pub type Taught {
     @tags.has(tag) == any usage in @usages { teaching.has_tag(usage, tag, @lexicon) }
   }
 
-// A phrase of a taught file that isn't a listed one, and so teaches nothing.
-pub data UnlistedPhrase { line_number: Int, written: Text }
-
 pub fn Taught.new(lexicon: Lexicon) -> Taught { Taught { lexicon } }
 
 pub fn Taught.add(edit self, usage: Usage) {
@@ -33,8 +30,9 @@ pub fn Taught.add(edit self, usage: Usage) {
   @usages = proof_only(@usages + [usage])
 }
 
-// Adds each word and phrase of a file that's written like a word list.
-pub fn Taught.add_file(edit self, text: Str) -> List<UnlistedPhrase> {
+// Adds each word and phrase of a file that's written like a word list. Returns the phrases that
+// aren't listed ones, and so teach nothing.
+pub fn Taught.add_file(edit self, text: Str) -> List<Ignored> {
   claim identical(@lexicon, old @lexicon)
 
   // It adds what each of them stands for, and nothing else.
@@ -45,7 +43,7 @@ pub fn Taught.add_file(edit self, text: Str) -> List<UnlistedPhrase> {
     )
   }
 
-  var unlisted = List<UnlistedPhrase>()
+  var unlisted = List<Ignored>()
   lines = entries.lines(text)
   for done, line in lines {
     invariant identical(
@@ -61,7 +59,7 @@ pub fn Taught.add_file(edit self, text: Str) -> List<UnlistedPhrase> {
       if counted_alone(term, @lexicon) is some(usage) {
         @add(usage)
       } else {
-        unlisted.push(UnlistedPhrase { line_number: line.number, written: term.written })
+        unlisted.push(Ignored { line_number: line.number, written: term.written })
       }
     }
   }
