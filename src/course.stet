@@ -1,7 +1,6 @@
 // Plans a course, in which each lesson builds on what the earlier ones teach.
 import ./coverage { Percent, percent }
 import ./later { Later }
-import ./lesson
 import ./lexicon { Lexicon }
 import ./profile { Usage }
 import ./ranking { Assessment, Goal }
@@ -19,16 +18,16 @@ pub data Lesson {
 }
 
 // The lesson's text, how its words are counted and the level that it needs are as they were.
-spec fn is_about(planned: Lesson, item: Assessment) -> Bool {
-  planned.assessed.title == item.title
-    and identical(planned.assessed.text, item.text)
-    and planned.assessed.level == item.level
+spec fn is_about(lesson: Lesson, item: Assessment) -> Bool {
+  lesson.assessed.title == item.title
+    and identical(lesson.assessed.text, item.text)
+    and lesson.assessed.level == item.level
 }
 
 // The class starts with its lists and with `taught`, and nothing else. The short list is the
 // shortest for that class, and the lesson teaches as much of it as may be shown.
 spec fn is_planned_rightly(
-  planned: Lesson,
+  lesson: Lesson,
   taught: [Usage],
   lexicon: Lexicon,
   goal: Goal,
@@ -36,17 +35,17 @@ spec fn is_planned_rightly(
 ) -> Bool {
   opaque
 
-  assessed = planned.assessed
-  known = assessed.class.words_known(assessed.text) + planned.teaches.sum(usage => usage.count)
+  assessed = lesson.assessed
+  known = assessed.class.words_known(assessed.text) + lesson.teaches.sum(usage => usage.count)
   assessed.class.level == goal.class
     and is_credited_rightly(assessed.class, assessed.text, taught, lexicon)
     and ranking.is_right_for_class(assessed, goal.target)
-    and identical(planned.teaches, assessed.lesson.first_items(max_to_teach))
-    and coverage.is_rounded_down(planned.reaches, known, assessed.text.word_count)
+    and identical(lesson.teaches, assessed.to_teach.first_items(max_to_teach))
+    and coverage.is_rounded_down(lesson.reaches, known, assessed.text.word_count)
 }
 
-spec fn repeats_nothing(planned: Lesson, taught: [Usage], lexicon: Lexicon) -> Bool {
-  every usage in planned.assessed.lesson {
+spec fn repeats_nothing(lesson: Lesson, taught: [Usage], lexicon: Lexicon) -> Bool {
+  every usage in lesson.assessed.to_teach {
     every earlier in taught {
       not teaching.teaches(earlier, usage, lexicon)
         and (usage.level() is none or usage.group != earlier.group)
@@ -54,7 +53,7 @@ spec fn repeats_nothing(planned: Lesson, taught: [Usage], lexicon: Lexicon) -> B
   }
 }
 
-spec fn all_taught(lessons: [Lesson]) -> [Usage] { lessons.flat_map(planned => planned.teaches) }
+spec fn all_taught(lessons: [Lesson]) -> [Usage] { lessons.flat_map(lesson => lesson.teaches) }
 
 // Makes a lesson of each text in turn. They come assessed for the class as the course starts.
 pub fn plan(
@@ -65,10 +64,10 @@ pub fn plan(
 ) -> List<Lesson> {
   require max_to_teach >= 0
   claim result.size == old texts.size
-  claim every at, planned in result {
-    is_about(planned, (old texts)[at])
+  claim every at, lesson in result {
+    is_about(lesson, (old texts)[at])
       and is_planned_rightly(
-        planned,
+        lesson,
         old taught.usages + all_taught(result[..at]),
         old taught.lexicon,
         goal,
@@ -77,11 +76,11 @@ pub fn plan(
   }
 
   // No short list has a family that's been taught, before the course or in it.
-  claim every at, planned in result {
-    repeats_nothing(planned, old taught.usages + all_taught(result[..at]), old taught.lexicon)
+  claim every at, lesson in result {
+    repeats_nothing(lesson, old taught.usages + all_taught(result[..at]), old taught.lexicon)
   } by {
     never_repeats(
-      planned,
+      lesson,
       old taught.usages + all_taught(result[..at]),
       old taught.lexicon,
       goal,
@@ -100,8 +99,8 @@ pub fn plan(
     class = taught.knowledge_by_tags(item.text, tags[at], goal.class)
     later_counts = replace(edit counts[at], Later())
     assessed = item.for_class(class, goal.target, later_counts)
-    teaches: List<Usage> = assessed.lesson.first_items(max_to_teach)
-    known = assessed.class.known_count(assessed.text) + lesson.word_count(teaches)
+    teaches: List<Usage> = assessed.to_teach.first_items(max_to_teach)
+    known = assessed.class.known_count(assessed.text) + profile.word_count(teaches)
     reaches = percent(known, assessed.text.word_count)
     spec before = taught.usages
     for added, usage in teaches {

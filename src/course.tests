@@ -38,7 +38,7 @@ test "a lesson starts from the earlier ones, but keeps the rank that it has alon
   lessons = planned(["fox, owl, yak", "fox, fox, owl", "yak, yak, emu", "yak, owl"], "yak", 1)
   expect lessons.map(each => each.rank) == [2, 3, 4, 1]
   expect lessons.map(each => each.assessed.class_knows) == [33.3, 33.3, 66.6, 100]
-  expect lessons.map(each => each.assessed.lesson.size) == [2, 1, 1, 0]
+  expect lessons.map(each => each.assessed.to_teach.size) == [2, 1, 1, 0]
   expect lessons.map(each => each.reaches) == [66.6, 100, 100, 100]
 }
 
@@ -70,12 +70,12 @@ test "a lesson's forms teach just the words that would be one family with them" 
       forms = usage.forms.keys()
       is_taught = so_far.any(word => forms.any(form => are_one_family(word, form, lexicon)))
       expect each.assessed.class.taught.has(usage.group) == is_taught
-      expect not (is_taught and each.assessed.lesson.has(usage))
+      expect not (is_taught and each.assessed.to_teach.has(usage))
       expect each.later[usage.group] == texts[at + 1..].count(text => {
         text.any(word => forms.any(form => are_one_family(word.name, form, lexicon)))
       })
     }
 
-    for usage in each.assessed.lesson.first_items(max_to_teach) { so_far += usage.forms.keys() }
+    for usage in each.assessed.to_teach.first_items(max_to_teach) { so_far += usage.forms.keys() }
   }
 }

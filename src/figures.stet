@@ -1,7 +1,6 @@
 // Works out the running shares that the report prints for a text.
 import ./coverage { Percent, is_rounded_down, known_count, percent, words_known }
 import ./knowledge { Knowledge }
-import ./lesson
 import ./lists { Level }
 import ./profile { Group, Profile, Usage }
 
@@ -74,7 +73,7 @@ fn band_of(kind: Kind, text: Profile) -> Band {
   claim result.kind == kind and is_right(result, text)
 
   usages = text.usages.filter(usage => kind_of(usage) == kind)
-  count = lesson.word_count(usages)
+  count = profile.word_count(usages)
   total = text.word_count
   so_far = match kind {
     :names => count
@@ -92,20 +91,20 @@ fn kind_of(usage: Usage) -> Kind {
   if usage.level() is some(level) { :listed(level) } else { :unlisted }
 }
 
-// The share that the class reaches as it learns each family of a lesson in turn.
-pub fn progress(text: Profile, class: Knowledge, taught: [Usage]) -> List<Percent> {
+// The share that the class reaches as it learns each family of a short list in turn.
+pub fn progress(text: Profile, class: Knowledge, to_teach: [Usage]) -> List<Percent> {
   require text.word_count > 0
-  claim result.size == taught.size
+  claim result.size == to_teach.size
   claim every at, share in result {
     is_rounded_down(
       share,
-      class.words_known(text) + taught[..=at].sum(usage => usage.count),
+      class.words_known(text) + to_teach[..=at].sum(usage => usage.count),
       text.word_count,
     )
   }
 
   var shares = List<Percent>(), known = class.known_count(text)
-  for usage in taught {
+  for usage in to_teach {
     known += usage.count
     shares.push(percent(known, text.word_count))
   }

@@ -4,7 +4,7 @@ import io
 import ./course
 import ./coverage
 import ./inputs
-import ./lesson
+import ./short_list
 import ./lexicon { Lexicon }
 import ./lists { Level, Lists }
 import ./loading
@@ -118,7 +118,7 @@ fn assess_each(
       and coverage.is_level_needed(item.level, item.text, lexicon.lists.levels.size, goal.target)
       and item.class.level == goal.class
       and is_credited_rightly(item.class, item.text, taught.usages, taught.lexicon)
-      and lesson.is_shortest(item.lesson, item.text, item.class, goal.target)
+      and short_list.is_shortest(item.to_teach, item.text, item.class, goal.target)
   }
 
   // All that's read from a file is split into words, and all of those are counted.

@@ -36,6 +36,8 @@ pub fn Usage.level(self) -> Level? {
   if @group is :family(family) { family.level } else { none }
 }
 
+pub fn word_count(usages: [Usage]) -> Int { usages.sum(usage => usage.count) }
+
 pub type Profile {
   pub readonly word_count: Size,
   pub readonly usages: List<Usage>,

@@ -2,7 +2,7 @@
 import ./coverage { Percent, percent }
 import ./knowledge { Knowledge }
 import ./later { Later }
-import ./lesson
+import ./short_list
 import ./lists { Level }
 import ./profile { Profile, Usage }
 
@@ -15,7 +15,7 @@ pub data Assessment {
   level: Level?,  // none if the text is beyond the lists
   class: Knowledge,
   class_knows: Percent,
-  lesson: List<Usage>,
+  to_teach: List<Usage>,  // the whole short list, before --teach cuts it
 }
 
 // The share and the short list are those of the class that it names.
@@ -24,7 +24,7 @@ pub spec fn is_right_for_class(item: Assessment, target: Percent) -> Bool {
     item.class_knows,
     item.class.words_known(item.text),
     item.text.word_count,
-  ) and lesson.is_shortest(item.lesson, item.text, item.class, target)
+  ) and short_list.is_shortest(item.to_teach, item.text, item.class, target)
 }
 
 pub fn assess(
@@ -45,7 +45,7 @@ pub fn assess(
     title,
     level: coverage.level_needed(text, level_count, target),
     class_knows: percent(class.known_count(text), text.word_count),
-    lesson: lesson.plan(text, class, target),
+    to_teach: short_list.choose(text, class, target),
     class,
     text,
   }
@@ -65,7 +65,7 @@ pub fn Assessment.for_class(
   claim identical(result.class, old class) and is_right_for_class(result, target)
 
   @class_knows = percent(class.known_count(@text), @text.word_count)
-  @lesson = lesson.plan(@text, class, target, later)
+  @to_teach = short_list.choose(@text, class, target, later)
   @class = class
   self
 }

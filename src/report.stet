@@ -6,10 +6,10 @@ import ./course { Lesson }
 import ./coverage { Percent }
 import ./figures { Kind }
 import ./later { Later }
-import ./lesson
 import ./lists { Grade, Level }
 import ./profile { Profile, Usage }
 import ./ranking { Assessment, Goal }
+import ./short_list { most_useful_first }
 
 const line_width = 75.0
 const headword_width = 60
@@ -28,7 +28,7 @@ pub fn Report.text(self, ranked: [Assessment]) -> Text {
 
   var parts: List<Text> = [@heading(), @ranking(ranked)]
   for index, assessed in ranked {
-    short_list = @short_list(assessed, assessed.lesson.first_items(@max_to_teach), none)
+    short_list = @short_list(assessed, assessed.to_teach.first_items(@max_to_teach), none)
     parts.push(@section(index + 1, assessed, short_list))
   }
 
@@ -37,9 +37,9 @@ pub fn Report.text(self, ranked: [Assessment]) -> Text {
 
 pub fn Report.course_text(self, lessons: [Lesson]) -> Text {
   var parts: List<Text> = [@heading(), @lesson_table(lessons), @totals(lessons)]
-  for index, planned in lessons {
-    short_list = @short_list(planned.assessed, planned.teaches, planned.later)
-    parts.push(@section(index + 1, planned.assessed, short_list))
+  for index, lesson in lessons {
+    short_list = @short_list(lesson.assessed, lesson.teaches, lesson.later)
+    parts.push(@section(index + 1, lesson.assessed, short_list))
   }
 
   parts.join("\n")
@@ -73,9 +73,9 @@ fn Report.ranking(self, ranked: [Assessment]) -> Text {
 
 fn Report.lesson_table(self, lessons: [Lesson]) -> Text {
   var rows: List<List<Text>> = [["Lesson"] + ranking_headers + ["Reaches"]]
-  for index, planned in lessons {
-    cells = @ranking_row(planned.rank, planned.assessed)
-    rows.push(["{index + 1}"] + cells + [with_sign(planned.reaches)])
+  for index, lesson in lessons {
+    cells = @ranking_row(lesson.rank, lesson.assessed)
+    rows.push(["{index + 1}"] + cells + [with_sign(lesson.reaches)])
   }
 
   unicode.format_table(rows, [Align.right] + ranking_alignments + [Align.right])
@@ -96,13 +96,13 @@ fn Report.ranking_row(self, rank: Int, assessed: Assessment) -> List<Text> {
     level,
     vocabulary,
     with_sign(assessed.class_knows),
-    assessed.lesson.size.with_commas(),
+    assessed.to_teach.size.with_commas(),
   ]
 }
 
 fn Report.totals(self, lessons: [Lesson]) -> Text {
-  family_count = lessons.sum(planned => planned.teaches.size)
-  reaching = lessons.count(planned => planned.reaches >= @goal.target)
+  family_count = lessons.sum(lesson => lesson.teaches.size)
+  reaching = lessons.count(lesson => lesson.reaches >= @goal.target)
   "Families to teach: {family_count.with_commas()}\n"
     + "Texts that reach the goal: {reaching.with_commas()} of {lessons.size.with_commas()}\n"
 }
@@ -133,7 +133,7 @@ fn Report.label(self, kind: Kind) -> Text {
 // Shows the `first` families of the list. Says so if that cuts it short, since it then won't unlock
 // the text. Only a course has `later`.
 fn Report.short_list(self, assessed: Assessment, first: [Usage], later: Later?) -> Text {
-  if assessed.lesson.is_empty() { return "The class can read this now.\n" }
+  if assessed.to_teach.is_empty() { return "The class can read this now.\n" }
   reached = figures.progress(assessed.text, assessed.class, first)
   var headers: List<Text> = ["Teach first", "Level", "Words", "Reaches"]
   var alignments: List<Align> = [:left, :left, :right, :right]
@@ -155,7 +155,7 @@ fn Report.short_list(self, assessed: Assessment, first: [Usage], later: Later?) 
     rows.push(cells + [forms(usage)])
   }
 
-  rest = assessed.lesson.size - first.size
+  rest = assessed.to_teach.size - first.size
   unicode.format_table(rows, alignments)
     + if rest > 0 { "It takes {rest.with_commas()} more to reach the goal.\n" } else { "" }
 }
@@ -165,7 +165,7 @@ fn Report.all_words(self, text: Profile) -> Text {
   var rows: List<List<Text>> = [["All words", "Level", "Words", "In the text"]]
   for band in figures.bands(text, @levels.size) {
     label = @label(band.kind)
-    for usage in lesson.most_useful_first(band.usages) {
+    for usage in most_useful_first(band.usages) {
       rows.push([headword(usage), label, usage.count.with_commas(), forms(usage)])
     }
   }
@@ -180,7 +180,7 @@ fn headword(usage: Usage) -> Text { unicode.truncate(usage.headword(), headword_
 fn forms(usage: Usage) -> Text { usage.forms.keys().sorted().join(", ") }
 
 fn word_list(label: Str, usages: [Usage]) -> Text {
-  line = "{label}: {lesson.most_useful_first(usages).map(usage => usage.headword()).join(", ")}"
+  line = "{label}: {most_useful_first(usages).map(usage => usage.headword()).join(", ")}"
   wrapping.at_spaces(line, line_width, word => F64(unicode.display_width(word))).join("\n  ")
 }
 

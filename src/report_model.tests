@@ -96,8 +96,8 @@ fn Model.needed(self, text: [Token]) -> Int {
   unlisted
 }
 
-fn Model.class_knows(self, text: [Token], lesson: [Animal] = []) -> Int {
-  @known(text, @class, @taught + lesson)
+fn Model.class_knows(self, text: [Token], chosen: [Animal] = []) -> Int {
+  @known(text, @class, @taught + chosen)
 }
 
 fn uses_of(animal: Animal, text: [Token]) -> Int { text.count(token => token.animal() == animal) }
@@ -106,17 +106,17 @@ fn Model.later(self, animal: Animal) -> Int {
   @later_texts.count(text => uses_of(animal, text) > 0)
 }
 
-fn Model.lesson(self, text: [Token]) -> List<Animal> {
-  var lesson = List<Animal>()
-  while not @is_enough(@class_knows(text, lesson), text) {
+fn Model.to_teach(self, text: [Token]) -> List<Animal> {
+  var chosen = List<Animal>()
+  while not @is_enough(@class_knows(text, chosen), text) {
     best = text
       .filter_map(token => token.animal())
-      .filter(animal => @level(animal) > @class and not (@taught + lesson).has(animal))
+      .filter(animal => @level(animal) > @class and not (@taught + chosen).has(animal))
       .min_by(animal => (-uses_of(animal, text), -@later(animal), @level(animal)))
-    lesson.push(best else panic("a class that knows every word has reached any goal"))
+    chosen.push(best else panic("a class that knows every word has reached any goal"))
   }
 
-  lesson
+  chosen
 }
 
 fn Model.ranking_row(self, text: [Token]) -> Text {
@@ -129,7 +129,7 @@ fn Model.ranking_row(self, text: [Token]) -> Text {
     "L{level} {vocabulary}"
   }
 
-  "{text.size} {demand} {share(@class_knows(text), text.size)} {@lesson(text).size}"
+  "{text.size} {demand} {share(@class_knows(text), text.size)} {@to_teach(text).size}"
 }
 
 fn Model.breakdown(self, text: [Token]) -> List<Text> {
@@ -161,20 +161,20 @@ fn Model.breakdown(self, text: [Token]) -> List<Text> {
 }
 
 fn Model.short_list(self, text: [Token]) -> List<Text> {
-  lesson = @lesson(text)
-  if lesson.is_empty() { return ["The class can read this now."] }
+  chosen = @to_teach(text)
+  if chosen.is_empty() { return ["The class can read this now."] }
   later_header = if @is_course { " Later" } else { "" }
   var lines: List<Text> = ["Teach first Level Words Reaches{later_header} In the text"]
-  for at, animal in lesson.first_items(@teach) {
+  for at, animal in chosen.first_items(@teach) {
     tokens = text.filter(token => token.animal() == animal)
     forms = Set.of(tokens.map(token => token.written())).keys().sorted().join(", ")
-    reached = share(@class_knows(text, lesson[..=at]), text.size)
+    reached = share(@class_knows(text, chosen[..=at]), text.size)
     later: Text = if @is_course { " {@later(animal)}" } else { "" }
     lines.push("{animal.name} {label(@level(animal))} {tokens.size} {reached}{later} {forms}")
   }
 
-  if lesson.size > @teach {
-    lines.push("It takes {lesson.size - @teach} more to reach the goal.")
+  if chosen.size > @teach {
+    lines.push("It takes {chosen.size - @teach} more to reach the goal.")
   }
 
   lines
@@ -207,8 +207,8 @@ fn Model.course(self, texts: [(Text, List<Token>)], by_rank: [Text]) -> List<Tex
     rank = by_rank.find(name) else panic("every text is ranked")
     row = "{at + 1} {rank + 1} {name} {now.ranking_row(text)}"
     sections += ["{at + 1}. {name}"] + now.breakdown(text) + now.short_list(text)
-    lesson = now.lesson(text)
-    now.taught += lesson.first_items(@teach)
+    chosen = now.to_teach(text)
+    now.taught += chosen.first_items(@teach)
     rows.push("{row} {share(now.class_knows(text), text.size)}")
     if @is_enough(now.class_knows(text), text) { reaching += 1 }
   }

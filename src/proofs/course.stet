@@ -2,19 +2,19 @@
 part of course
 
 proof fn never_repeats(
-  planned: Lesson,
+  lesson: Lesson,
   taught: [Usage],
   lexicon: Lexicon,
   goal: Goal,
   max_to_teach: Int,
 ) {
-  require max_to_teach >= 0, is_planned_rightly(planned, taught, lexicon, goal, max_to_teach)
-  claim repeats_nothing(planned, taught, lexicon)
+  require max_to_teach >= 0, is_planned_rightly(lesson, taught, lexicon, goal, max_to_teach)
+  claim repeats_nothing(lesson, taught, lexicon)
 
-  prove every usage in planned.assessed.lesson {
+  prove every usage in lesson.assessed.to_teach {
     every earlier in taught { not teaching.teaches(earlier, usage, lexicon) }
   } by {
-    if planned.assessed.text.usages.first_where(each => each == usage) is some(same) {
+    if lesson.assessed.text.usages.first_where(each => each == usage) is some(same) {
       prove not teaching.teaches(earlier, same, lexicon)
       ignores_order_of_forms(earlier, usage, same, lexicon)
     }

@@ -4,29 +4,29 @@ import ./knowledge { Knowledge }
 import ./later { Later }
 import ./profile { Group, Profile, Usage }
 
-part proofs/lesson
+part proofs/short_list
 
 // Whether a class would reach the target if it were also taught these families.
-pub spec fn unlocks(taught: [Group], text: Profile, class: Knowledge, target: Percent) -> Bool {
+pub spec fn unlocks(chosen: [Group], text: Profile, class: Knowledge, target: Percent) -> Bool {
   known = text.usages.sum(usage => {
-    if class.knows(usage.group) or taught.has(usage.group) { usage.count } else { 0 }
+    if class.knows(usage.group) or chosen.has(usage.group) { usage.count } else { 0 }
   })
 
   reaches(known, text.word_count, target)
 }
 
 // It has nothing that the class knows, it unlocks the text, and no shorter list of any kind would.
-pub spec fn is_shortest(lesson: [Usage], text: Profile, class: Knowledge, target: Percent) -> Bool {
-  (every usage in lesson { text.usages.has(usage) and not class.knows(usage.group) })
-    and unlocks(lesson.map(usage => usage.group), text, class, target)
+pub spec fn is_shortest(list: [Usage], text: Profile, class: Knowledge, target: Percent) -> Bool {
+  (every usage in list { text.usages.has(usage) and not class.knows(usage.group) })
+    and unlocks(list.map(usage => usage.group), text, class, target)
     and every other: List<Group> {
-      if unlocks(other, text, class, target) { other.size >= lesson.size }
+      if unlocks(other, text, class, target) { other.size >= list.size }
     }
 }
 
 // Returns the families to teach, most useful first. No word is in two families, so taking the most
 // frequent ones gives the shortest list. Only a course has later lessons.
-pub fn plan(
+pub fn choose(
   text: Profile,
   class: Knowledge,
   target: Percent,
@@ -76,8 +76,6 @@ pub fn plan(
 
   unknown[..size]
 }
-
-pub fn word_count(usages: [Usage]) -> Int { usages.sum(usage => usage.count) }
 
 // Of two families that are equally frequent, the one that more later lessons have comes first.
 // Failing that, the one on the easier list is likelier to come up again. After that, they stay in

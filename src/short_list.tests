@@ -1,43 +1,43 @@
 import ./fixtures { animals }
 import ./lists { Level }
 
-fn taught(text: Str, class: Level, target: Percent) -> Text {
-  plan(animals(text), Knowledge { level: class }, target)
+fn to_teach(text: Str, class: Level, target: Percent) -> Text {
+  choose(animals(text), Knowledge { level: class }, target)
     .map(usage => usage.forms.keys()[0])
     .join(", ")
 }
 
 test "the most frequent families come first, and the list stops at the target" {
   text = "cat cat cat dog fox wombat wombats wombat yak yaks"
-  expect taught(text, 0, 40) == ""
-  expect taught(text, 0, 70) == "wombat"
-  expect taught(text, 0, 70.1) == "wombat, yak"
-  expect taught(text, 0, 100) == "wombat, yak, fox"
-  expect taught(text, 2, 100) == "wombat"
+  expect to_teach(text, 0, 40) == ""
+  expect to_teach(text, 0, 70) == "wombat"
+  expect to_teach(text, 0, 70.1) == "wombat, yak"
+  expect to_teach(text, 0, 100) == "wombat, yak, fox"
+  expect to_teach(text, 2, 100) == "wombat"
 }
 
 test "a tie goes to the easier list, and then to the word that comes first" {
-  expect taught("wombat emu yak owl fox", 0, 100) == "owl, fox, yak, wombat, emu"
+  expect to_teach("wombat emu yak owl fox", 0, 100) == "owl, fox, yak, wombat, emu"
 }
 
 test "in a course, a tie goes first to the family that more later lessons have" {
   text = animals("owl owl wombat emu yak fox")
   later = Map.of(text.usages, usage => (usage.group, if usage.headword() == "emu" { 3 } else { 0 }))
-  expect plan(text, Knowledge { level: 0 }, 100, later).map(usage => usage.headword())
+  expect choose(text, Knowledge { level: 0 }, 100, later).map(usage => usage.headword())
     == ["owl", "emu", "fox", "yak", "wombat"]
-  expect plan(text, Knowledge { level: 0 }, 50, later).map(usage => usage.headword())
+  expect choose(text, Knowledge { level: 0 }, 50, later).map(usage => usage.headword())
     == ["owl", "emu"]
 }
 
 test "a phrase is worth all its words, and a name isn't taught" {
-  expect taught("fox, Anna, Anna, Anna, sea lion", 0, 100) == "sea lion, fox"
+  expect to_teach("fox, Anna, Anna, Anna, sea lion", 0, 100) == "sea lion, fox"
 }
 
 test "a family that's been taught counts toward the target, and isn't taught again" {
   text = animals("fox fox fox yak yak owl")
   class = Knowledge { level: 0, taught: Set.of([text.usages[0].group]) }
-  expect plan(text, class, 50).is_empty()
-  expect plan(text, class, 100).map(usage => usage.headword()) == ["yak", "owl"]
+  expect choose(text, class, 50).is_empty()
+  expect choose(text, class, 100).map(usage => usage.headword()) == ["yak", "owl"]
 }
 
 type Animal = cat | fox | owl | yak | emu | wombat
@@ -62,5 +62,5 @@ test "no other choice of fewer words unlocks the text" (
 
   groups = earlier.map(animal => animals(animal.name).usages[0].group)
   class = Knowledge { level, taught: Set.of(groups) }
-  expect plan(animals(text.map(animal => animal.name).join(" ")), class, target).size == fewest
+  expect choose(animals(text.map(animal => animal.name).join(" ")), class, target).size == fewest
 }
