@@ -36,9 +36,9 @@ spec fn is_planned_rightly(
   opaque
 
   assessed = lesson.assessed
-  known = assessed.class.words_known(assessed.text) + lesson.teaches.sum(usage => usage.count)
-  assessed.class.level == goal.class
-    and is_credited_rightly(assessed.class, assessed.text, taught, lexicon)
+  known = assessed.knowledge.words_known(assessed.text) + lesson.teaches.sum(usage => usage.count)
+  assessed.knowledge.level == goal.class_level
+    and is_credited_rightly(assessed.knowledge, assessed.text, taught, lexicon)
     and ranking.is_right_for_class(assessed, goal.target)
     and identical(lesson.teaches, assessed.to_teach.first_items(max_to_teach))
     and coverage.is_rounded_down(lesson.reaches, known, assessed.text.word_count)
@@ -96,11 +96,11 @@ pub fn plan(
     invariant lessons.size == at and identical(taught.lexicon, old taught.lexicon)
     invariant identical(taught.usages, old taught.usages + all_taught(lessons))
 
-    class = taught.knowledge_by_tags(item.text, tags[at], goal.class)
+    knowledge = taught.knowledge_by_tags(item.text, tags[at], goal.class_level)
     later_counts = replace(edit counts[at], Later())
-    assessed = item.for_class(class, goal.target, later_counts)
+    assessed = item.for_class(knowledge, goal.target, later_counts)
     teaches: List<Usage> = assessed.to_teach.first_items(max_to_teach)
-    known = assessed.class.known_count(assessed.text) + profile.word_count(teaches)
+    known = assessed.knowledge.known_count(assessed.text) + profile.word_count(teaches)
     reaches = percent(known, assessed.text.word_count)
     spec before = taught.usages
     for added, usage in teaches {

@@ -12,7 +12,7 @@ fn planned(texts: [Text], taught_file: Str, max_to_teach: Size) -> List<Lesson> 
     ranking.assess(text, counted, 2, taught.knowledge(counted, 0), 100)
   })
 
-  plan(assessed, taught, Goal { class: 0, target: 100 }, max_to_teach)
+  plan(assessed, taught, Goal { class_level: 0, target: 100 }, max_to_teach)
 }
 
 fn teaching_order(texts: [Text], taught_file: Str, max_to_teach: Size) -> Text {
@@ -69,7 +69,7 @@ test "a lesson's forms teach just the words that would be one family with them" 
     for usage in each.assessed.text.usages {
       forms = usage.forms.keys()
       is_taught = so_far.any(word => forms.any(form => are_one_family(word, form, lexicon)))
-      expect each.assessed.class.taught.has(usage.group) == is_taught
+      expect each.assessed.knowledge.taught.has(usage.group) == is_taught
       expect not (is_taught and each.assessed.to_teach.has(usage))
       expect each.later[usage.group] == texts[at + 1..].count(text => {
         text.any(word => forms.any(form => are_one_family(word.name, form, lexicon)))

@@ -92,18 +92,18 @@ fn kind_of(usage: Usage) -> Kind {
 }
 
 // The share that the class reaches as it learns each family of a short list in turn.
-pub fn progress(text: Profile, class: Knowledge, to_teach: [Usage]) -> List<Percent> {
+pub fn progress(text: Profile, knowledge: Knowledge, to_teach: [Usage]) -> List<Percent> {
   require text.word_count > 0
   claim result.size == to_teach.size
   claim every at, share in result {
     is_rounded_down(
       share,
-      class.words_known(text) + to_teach[..=at].sum(usage => usage.count),
+      knowledge.words_known(text) + to_teach[..=at].sum(usage => usage.count),
       text.word_count,
     )
   }
 
-  var shares = List<Percent>(), known = class.known_count(text)
+  var shares = List<Percent>(), known = knowledge.known_count(text)
   for usage in to_teach {
     known += usage.count
     shares.push(percent(known, text.word_count))

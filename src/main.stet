@@ -4,7 +4,6 @@ import io
 import ./course
 import ./coverage
 import ./inputs
-import ./short_list
 import ./lexicon { Lexicon }
 import ./lists { Level, Lists }
 import ./loading
@@ -15,6 +14,7 @@ import ./profile
 import ./ranking { Assessment, Goal }
 import ./report { Report }
 import ./roles
+import ./short_list
 import ./taught { Taught, is_credited_rightly }
 import ./words
 
@@ -78,7 +78,8 @@ fn run(options: Options) -> u8 {
 
   lexicon = loading.read_lexicon(options)
   levels = lexicon.lists.levels
-  goal = Goal { class: class_level(options.class, lexicon.lists), target: options.coverage }
+  class_level = level_of_class(options.class, lexicon.lists)
+  goal = Goal { class_level, target: options.coverage }
   taught = loading.read_taught(options.taught, lexicon)
   given_names = loading.read_names(options.names)
   files = roles.files_in(options.texts, options.tables() + options.taught + options.names)
@@ -97,7 +98,7 @@ fn run(options: Options) -> u8 {
   if is_complete { 0 } else { 1 }
 }
 
-fn class_level(name: Text?, lists: Lists) -> Level {
+fn level_of_class(name: Text?, lists: Lists) -> Level {
   wanted = name else return 0
   choices = lists.levels.map(grade => grade.name).join(", ")
   lists.find_level(wanted) else fail Unusable { message: "--class has to be one of {choices}" }
@@ -116,9 +117,9 @@ fn assess_each(
     (any file in files { file.name == item.title })
       and item.text.is_within(lexicon.lists.levels.size)
       and coverage.is_level_needed(item.level, item.text, lexicon.lists.levels.size, goal.target)
-      and item.class.level == goal.class
-      and is_credited_rightly(item.class, item.text, taught.usages, taught.lexicon)
-      and short_list.is_shortest(item.to_teach, item.text, item.class, goal.target)
+      and item.knowledge.level == goal.class_level
+      and is_credited_rightly(item.knowledge, item.text, taught.usages, taught.lexicon)
+      and short_list.is_shortest(item.to_teach, item.text, item.knowledge, goal.target)
   }
 
   // All that's read from a file is split into words, and all of those are counted.
@@ -142,8 +143,10 @@ fn assess_each(
       continue
     }
 
-    class = taught.knowledge(text, goal.class)
-    assessed.push(ranking.assess(file.name, text, lexicon.lists.levels.size, class, goal.target))
+    knowledge = taught.knowledge(text, goal.class_level)
+    assessed.push(
+      ranking.assess(file.name, text, lexicon.lists.levels.size, knowledge, goal.target)
+    )
   }
 
   assessed

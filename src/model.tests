@@ -30,7 +30,7 @@ table Gap   | text: Str | starts_sentence: Bool {
   paragraph | "!\n\n"   | true
 }
 
-type Class = Size where it < 3
+type ClassLevel = Size where it < 3
 
 fn with_capital(text: Str) -> Text { text[..1].upper_ascii() + text[1..] }
 
@@ -46,7 +46,7 @@ fn write(story: [(Gap, Piece)]) -> Text {
 
 test "a story is profiled as its pieces say" (
   story: List<(Gap, Piece)>,
-  class: Class,
+  class_level: ClassLevel,
   target: Percent,
   given: List<Piece>,
 ) {
@@ -83,9 +83,9 @@ test "a story is profiled as its pieces say" (
   var given_names = Given()
   _ = names.add_file(edit given_names, given.map(piece => piece.text).join("\n"))
   text = profile.of(words.split(write(story)), lexicon, given_names)
-  assessed = ranking.assess("story", text, 3, Knowledge { level: class }, target)
+  assessed = ranking.assess("story", text, 3, Knowledge { level: class_level }, target)
   expect text.word_count == total
   expect Map.of(text.usages, usage => (usage.headword(), Int(usage.count))) == counts
-  expect assessed.class_knows.units == known_at[class] * 1000 / total
+  expect assessed.class_knows.units == known_at[class_level] * 1000 / total
   expect assessed.level == known_at.find_where(known => known * 1000 >= target.units * total)
 }

@@ -2,51 +2,51 @@
 import ./coverage { Percent, percent }
 import ./knowledge { Knowledge }
 import ./later { Later }
-import ./short_list
 import ./lists { Level }
 import ./profile { Profile, Usage }
+import ./short_list
 
-// The class knows the lists up to `class`, and should know `target` of a text's words.
-pub data Goal { class: Level, target: Percent }
+// The class knows the lists up to `class_level`, and should know `target` of a text's words.
+pub data Goal { class_level: Level, target: Percent }
 
 pub data Assessment {
   title: Text,
   text: Profile,
   level: Level?,  // none if the text is beyond the lists
-  class: Knowledge,
+  knowledge: Knowledge,
   class_knows: Percent,
   to_teach: List<Usage>,  // the whole short list, before --teach cuts it
 }
 
-// The share and the short list are those of the class that it names.
+// The share and the short list are those of a class with its knowledge.
 pub spec fn is_right_for_class(item: Assessment, target: Percent) -> Bool {
   coverage.is_rounded_down(
     item.class_knows,
-    item.class.words_known(item.text),
+    item.knowledge.words_known(item.text),
     item.text.word_count,
-  ) and short_list.is_shortest(item.to_teach, item.text, item.class, target)
+  ) and short_list.is_shortest(item.to_teach, item.text, item.knowledge, target)
 }
 
 pub fn assess(
   title: Str,
   take text: Profile,
   level_count: Size,
-  take class: Knowledge,
+  take knowledge: Knowledge,
   target: Percent,
 ) -> Assessment {
   require text.word_count > 0
   claim result.title == title
     and identical(result.text, old text)
-    and identical(result.class, old class)
+    and identical(result.knowledge, old knowledge)
   claim coverage.is_level_needed(result.level, result.text, level_count, target)
   claim is_right_for_class(result, target)
 
   Assessment {
     title,
     level: coverage.level_needed(text, level_count, target),
-    class_knows: percent(class.known_count(text), text.word_count),
-    to_teach: short_list.choose(text, class, target),
-    class,
+    class_knows: percent(knowledge.known_count(text), text.word_count),
+    to_teach: short_list.choose(text, knowledge, target),
+    knowledge,
     text,
   }
 }
@@ -54,7 +54,7 @@ pub fn assess(
 // The same text as a lesson of a course, for the class as it stands by then.
 pub fn Assessment.for_class(
   take self,
-  take class: Knowledge,
+  take knowledge: Knowledge,
   target: Percent,
   later: Later,
 ) -> Assessment {
@@ -62,11 +62,11 @@ pub fn Assessment.for_class(
   claim result.title == old @title
     and identical(result.text, old @text)
     and result.level == old @level
-  claim identical(result.class, old class) and is_right_for_class(result, target)
+  claim identical(result.knowledge, old knowledge) and is_right_for_class(result, target)
 
-  @class_knows = percent(class.known_count(@text), @text.word_count)
-  @to_teach = short_list.choose(@text, class, target, later)
-  @class = class
+  @class_knows = percent(knowledge.known_count(@text), @text.word_count)
+  @to_teach = short_list.choose(@text, knowledge, target, later)
+  @knowledge = knowledge
   self
 }
 

@@ -51,7 +51,7 @@ fn Report.section(self, number: Int, assessed: Assessment, short_list: Str) -> T
   ]
   names = assessed.text.usages.filter(usage => usage.is_name())
   if not names.is_empty() { parts.push(indented(word_list("Likely names", names))) }
-  taught = assessed.text.usages.filter(usage => assessed.class.taught.has(usage.group))
+  taught = assessed.text.usages.filter(usage => assessed.knowledge.taught.has(usage.group))
   if not taught.is_empty() { parts.push(indented(word_list("Already taught", taught))) }
   parts.push(indented(short_list))
   if @shows_all_words { parts.push(indented(@all_words(assessed.text))) }
@@ -62,7 +62,7 @@ fn Report.heading(self) -> Text {
   names = @levels.map(grade => shown(grade.name)).join(", ")
   target = @goal.target.text().without_trailing_zeros()
   "Levels, easiest first: {names}\n"
-    + "Goal: know {target}% of a text's words. The class knows up to {@level_name(@goal.class)}.\n"
+    + "Goal: know {target}% of a text's words. The class knows up to {@level_name(@goal.class_level)}.\n"
 }
 
 fn Report.ranking(self, ranked: [Assessment]) -> Text {
@@ -134,7 +134,7 @@ fn Report.label(self, kind: Kind) -> Text {
 // the text. Only a course has `later`.
 fn Report.short_list(self, assessed: Assessment, first: [Usage], later: Later?) -> Text {
   if assessed.to_teach.is_empty() { return "The class can read this now.\n" }
-  reached = figures.progress(assessed.text, assessed.class, first)
+  reached = figures.progress(assessed.text, assessed.knowledge, first)
   var headers: List<Text> = ["Teach first", "Level", "Words", "Reaches"]
   var alignments: List<Align> = [:left, :left, :right, :right]
   if later is not none {

@@ -27,14 +27,14 @@ type TaughtFile = List<Token> where it.size <= 3
 type WordList = List<Animal> where it.size <= 4
 type WordLists = List<WordList> where 1 <= it.size <= 3
 type Contents = List<Content> where it.size <= 4
-type Class = Size where it < 3
+type ClassLevel = Size where it < 3
 type Teach = Int where 1 <= it <= 4
 
 const unlisted = 9
 
 data Model {
   lists: WordLists,
-  class: Int,
+  class_level: Int,
   target: Percent,
   teach: Int,
   is_course: Bool,
@@ -97,7 +97,7 @@ fn Model.needed(self, text: [Token]) -> Int {
 }
 
 fn Model.class_knows(self, text: [Token], chosen: [Animal] = []) -> Int {
-  @known(text, @class, @taught + chosen)
+  @known(text, @class_level, @taught + chosen)
 }
 
 fn uses_of(animal: Animal, text: [Token]) -> Int { text.count(token => token.animal() == animal) }
@@ -111,7 +111,7 @@ fn Model.to_teach(self, text: [Token]) -> List<Animal> {
   while not @is_enough(@class_knows(text, chosen), text) {
     best = text
       .filter_map(token => token.animal())
-      .filter(animal => @level(animal) > @class and not (@taught + chosen).has(animal))
+      .filter(animal => @level(animal) > @class_level and not (@taught + chosen).has(animal))
       .min_by(animal => (-uses_of(animal, text), -@later(animal), @level(animal)))
     chosen.push(best else panic("a class that knows every word has reached any goal"))
   }
@@ -151,7 +151,7 @@ fn Model.breakdown(self, text: [Token]) -> List<Text> {
   if not names.is_empty() { lines.push("Likely names: {names.join(", ")}") }
   taught = Set.of(text.filter_map(token => token.animal()))
     .keys()
-    .filter(animal => @level(animal) > @class and @taught.has(animal))
+    .filter(animal => @level(animal) > @class_level and @taught.has(animal))
     .sorted_by(animal => (-uses_of(animal, text), @level(animal)))
   if not taught.is_empty() {
     lines.push("Already taught: {taught.map(animal => animal.name).join(", ")}")
@@ -226,13 +226,13 @@ test "every file is ranked with the model's figures, or else is named" (
   lists: WordLists,
   first: (Animal, Tokens),
   others: Contents,
-  class: Class,
+  class_level: ClassLevel,
   target: Percent,
   teach: Teach,
   is_course: Bool,
 ) with scenarios {
   scenarios.run(main.main, autostart: false, () => {
-    var model = Model { lists, class: class % lists.size, target, teach, is_course }
+    var model = Model { lists, class_level: class_level % lists.size, target, teach, is_course }
     var options: Text = if is_course { " --course" } else { "" }
     for level, list in lists {
       write_file("lists/L{level}.txt", list.map(animal => animal.name).join("\n"))
@@ -288,7 +288,8 @@ test "every file is ranked with the model's figures, or else is named" (
     }
 
     options += tables.map((option, path) => " {option} {path}").join("")
-    result = run_command("texts -l lists --class L{model.class} -c {target} -t {teach}{options}")
+    result =
+      run_command("texts -l lists --class L{model.class_level} -c {target} -t {teach}{options}")
     expect without_layout(result.stderr) == passed_over + left_out
     expect result.exit_code == if left_out.is_empty() { 0 } else { 1 }
     expect without_layout(result.stdout)[2..] == model.report(texts)

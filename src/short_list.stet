@@ -7,20 +7,25 @@ import ./profile { Group, Profile, Usage }
 part proofs/short_list
 
 // Whether a class would reach the target if it were also taught these families.
-pub spec fn unlocks(chosen: [Group], text: Profile, class: Knowledge, target: Percent) -> Bool {
+pub spec fn unlocks(chosen: [Group], text: Profile, knowledge: Knowledge, target: Percent) -> Bool {
   known = text.usages.sum(usage => {
-    if class.knows(usage.group) or chosen.has(usage.group) { usage.count } else { 0 }
+    if knowledge.knows(usage.group) or chosen.has(usage.group) { usage.count } else { 0 }
   })
 
   reaches(known, text.word_count, target)
 }
 
 // It has nothing that the class knows, it unlocks the text, and no shorter list of any kind would.
-pub spec fn is_shortest(list: [Usage], text: Profile, class: Knowledge, target: Percent) -> Bool {
-  (every usage in list { text.usages.has(usage) and not class.knows(usage.group) })
-    and unlocks(list.map(usage => usage.group), text, class, target)
+pub spec fn is_shortest(
+  list: [Usage],
+  text: Profile,
+  knowledge: Knowledge,
+  target: Percent,
+) -> Bool {
+  (every usage in list { text.usages.has(usage) and not knowledge.knows(usage.group) })
+    and unlocks(list.map(usage => usage.group), text, knowledge, target)
     and every other: List<Group> {
-      if unlocks(other, text, class, target) { other.size >= list.size }
+      if unlocks(other, text, knowledge, target) { other.size >= list.size }
     }
 }
 
@@ -28,21 +33,25 @@ pub spec fn is_shortest(list: [Usage], text: Profile, class: Knowledge, target: 
 // frequent ones gives the shortest list. Only a course has later lessons.
 pub fn choose(
   text: Profile,
-  class: Knowledge,
+  knowledge: Knowledge,
   target: Percent,
   later: Later = Later(),
 ) -> List<Usage> {
   require text.word_count > 0
-  claim is_shortest(result, text, class, target)
+  claim is_shortest(result, text, knowledge, target)
 
   // It repeats no family.
   claim result.all_distinct(usage => usage.group)
 
   // Teaching it unlocks the text, and stopping any sooner wouldn't.
-  claim reaches(class.words_known(text) + result.sum(usage => usage.count), text.word_count, target)
+  claim reaches(
+    knowledge.words_known(text) + result.sum(usage => usage.count),
+    text.word_count,
+    target,
+  )
   claim every size in 0..result.size {
     not reaches(
-      class.words_known(text) + result[..size].sum(usage => usage.count),
+      knowledge.words_known(text) + result[..size].sum(usage => usage.count),
       text.word_count,
       target,
     )
@@ -50,27 +59,27 @@ pub fn choose(
 
   // Nothing that's left out is more frequent than something in it.
   claim every other in text.usages {
-    class.knows(other.group)
+    knowledge.knows(other.group)
       or result.has(other)
       or every usage in result { usage.count >= other.count }
   }
 
-  unknown = most_useful_first(text.usages.filter(usage => not class.is_known(usage)), later)
-  var known = class.known_count(text), size = 0
+  unknown = most_useful_first(text.usages.filter(usage => not knowledge.is_known(usage)), later)
+  var known = knowledge.known_count(text), size = 0
   while percent(known, text.word_count) < target {
     known += unknown[size].count
     size += 1
   }
 
-  proof same_gain(unknown[..size].map(usage => usage.group), unknown, text, class)
+  proof same_gain(unknown[..size].map(usage => usage.group), unknown, text, knowledge)
   proof gain_of_prefix(unknown, size)
-  prove unlocks(unknown[..size].map(usage => usage.group), text, class, target)
+  prove unlocks(unknown[..size].map(usage => usage.group), text, knowledge, target)
 
   // A shorter list gains no more than this one without its last family, and that falls short.
   prove every other: List<Group> {
-    if unlocks(other, text, class, target) { other.size >= size }
+    if unlocks(other, text, knowledge, target) { other.size >= size }
   } by {
-    same_gain(other, unknown, text, class)
+    same_gain(other, unknown, text, knowledge)
     if other.size < size { no_choice_gains_more(other, unknown, size - 1) }
   }
 

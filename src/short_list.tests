@@ -1,10 +1,8 @@
 import ./fixtures { animals }
 import ./lists { Level }
 
-fn to_teach(text: Str, class: Level, target: Percent) -> Text {
-  choose(animals(text), Knowledge { level: class }, target)
-    .map(usage => usage.forms.keys()[0])
-    .join(", ")
+fn to_teach(text: Str, level: Level, target: Percent) -> Text {
+  choose(animals(text), Knowledge { level }, target).map(usage => usage.forms.keys()[0]).join(", ")
 }
 
 test "the most frequent families come first, and the list stops at the target" {
@@ -35,18 +33,18 @@ test "a phrase is worth all its words, and a name isn't taught" {
 
 test "a family that's been taught counts toward the target, and isn't taught again" {
   text = animals("fox fox fox yak yak owl")
-  class = Knowledge { level: 0, taught: Set.of([text.usages[0].group]) }
-  expect choose(text, class, 50).is_empty()
-  expect choose(text, class, 100).map(usage => usage.headword()) == ["yak", "owl"]
+  knowledge = Knowledge { level: 0, taught: Set.of([text.usages[0].group]) }
+  expect choose(text, knowledge, 50).is_empty()
+  expect choose(text, knowledge, 100).map(usage => usage.headword()) == ["yak", "owl"]
 }
 
 type Animal = cat | fox | owl | yak | emu | wombat
-type Class = Size where it < 3
+type ClassLevel = Size where it < 3
 
 test "no other choice of fewer words unlocks the text" (
   first: Animal,
   rest: List<Animal>,
-  level: Class,
+  level: ClassLevel,
   earlier: List<Animal>,
   target: Percent,
 ) {
@@ -61,6 +59,7 @@ test "no other choice of fewer words unlocks the text" (
   }
 
   groups = earlier.map(animal => animals(animal.name).usages[0].group)
-  class = Knowledge { level, taught: Set.of(groups) }
-  expect choose(animals(text.map(animal => animal.name).join(" ")), class, target).size == fewest
+  knowledge = Knowledge { level, taught: Set.of(groups) }
+  expect choose(animals(text.map(animal => animal.name).join(" ")), knowledge, target).size
+    == fewest
 }

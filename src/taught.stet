@@ -102,14 +102,14 @@ pub spec fn is_taught(usage: Usage, taught: [Usage], lexicon: Lexicon) -> Bool {
 
 // Beyond its lists, the class is credited with just the families that something taught teaches.
 pub spec fn is_credited_rightly(
-  class: Knowledge,
+  knowledge: Knowledge,
   text: Profile,
   taught: [Usage],
   lexicon: Lexicon,
 ) -> Bool {
   every usage in text.usages {
-    class.taught.has(usage.group)
-      == (not coverage.knows(class.level, usage.group) and is_taught(usage, taught, lexicon))
+    knowledge.taught.has(usage.group)
+      == (not coverage.knows(knowledge.level, usage.group) and is_taught(usage, taught, lexicon))
   }
 }
 

@@ -13,9 +13,9 @@ fn credited(file: Str, text: Str) -> Text {
   var taught = Taught(lexicon)
   _ = taught.add_file(file)
   counted = profile.of(words.split(text), lexicon)
-  class = taught.knowledge(counted, 0)
+  knowledge = taught.knowledge(counted, 0)
   counted.usages
-    .filter(usage => class.taught.has(usage.group))
+    .filter(usage => knowledge.taught.has(usage.group))
     .map(usage => usage.headword())
     .join(", ")
 }

@@ -12,10 +12,10 @@ spec fn is_most_frequent_first(usages: [Usage]) -> Bool {
   }
 }
 
-proof fn same_gain(chosen: [Group], unknown: [Usage], text: Profile, class: Knowledge) {
-  require is_permutation(unknown, text.usages.filter(usage => not class.knows(usage.group)))
-  claim class.words_known(text) + gain(chosen, unknown) == text.usages.sum(usage => {
-    if class.knows(usage.group) or chosen.has(usage.group) { usage.count } else { 0 }
+proof fn same_gain(chosen: [Group], unknown: [Usage], text: Profile, knowledge: Knowledge) {
+  require is_permutation(unknown, text.usages.filter(usage => not knowledge.knows(usage.group)))
+  claim knowledge.words_known(text) + gain(chosen, unknown) == text.usages.sum(usage => {
+    if knowledge.knows(usage.group) or chosen.has(usage.group) { usage.count } else { 0 }
   })
 }
 
