@@ -98,7 +98,7 @@ pub fn plan(
 
     knowledge = taught.knowledge_by_tags(item.text, tags[at], goal.class_level)
     later_counts = replace(edit counts[at], Later())
-    assessed = item.for_class(knowledge, goal.target, later_counts)
+    assessed = Assessment(item.title, item.text, item.level, knowledge, goal.target, later_counts)
     teaches: List<Usage> = assessed.to_teach.first_items(max_to_teach)
     known = assessed.knowledge.known_count(assessed.text) + profile.word_count(teaches)
     reaches = percent(known, assessed.text.word_count)

@@ -41,33 +41,31 @@ pub fn assess(
   claim coverage.is_level_needed(result.level, result.text, level_count, target)
   claim is_right_for_class(result, target)
 
-  Assessment {
-    title,
-    level: coverage.level_needed(text, level_count, target),
-    class_knows: percent(knowledge.known_count(text), text.word_count),
-    to_teach: short_list.choose(text, knowledge, target),
-    knowledge,
-    text,
-  }
+  level = coverage.level_needed(text, level_count, target)
+  Assessment(title, text, level, knowledge, target, Later())
 }
 
-// The same text as a lesson of a course, for the class as it stands by then.
-pub fn Assessment.for_class(
-  take self,
+// Works out all that depends on the class. A course does that again as each lesson starts.
+pub fn Assessment.new(
+  title: Str,
+  take text: Profile,
+  level: Level?,
   take knowledge: Knowledge,
   target: Percent,
   later: Later,
 ) -> Assessment {
-  require @text.word_count > 0
-  claim result.title == old @title
-    and identical(result.text, old @text)
-    and result.level == old @level
+  require text.word_count > 0
+  claim result.title == title and identical(result.text, old text) and result.level == level
   claim identical(result.knowledge, old knowledge) and is_right_for_class(result, target)
 
-  @class_knows = percent(knowledge.known_count(@text), @text.word_count)
-  @to_teach = short_list.choose(@text, knowledge, target, later)
-  @knowledge = knowledge
-  self
+  Assessment {
+    title,
+    level,
+    class_knows: percent(knowledge.known_count(text), text.word_count),
+    to_teach: short_list.choose(text, knowledge, target, later),
+    knowledge,
+    text,
+  }
 }
 
 pub fn rank(edit texts: List<Assessment>) {

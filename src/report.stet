@@ -23,29 +23,35 @@ const ranking_alignments: List<Align> = [:right, :left, :right, :left, :right, :
 
 pub data Report { levels: [Grade], goal: Goal, max_to_teach: Int, shows_all_words: Bool }
 
+// What a report shows of one text. Only a course has `later`.
+data Section { assessed: read Assessment, teach_first: [Usage], later: read Later? }
+
 pub fn Report.text(self, ranked: [Assessment]) -> Text {
   proved require ranking.is_easiest_first(ranked)
 
-  var parts: List<Text> = [@heading(), @ranking(ranked)]
-  for index, assessed in ranked {
-    short_list = @short_list(assessed, assessed.to_teach.first_items(@max_to_teach), none)
-    parts.push(@section(index + 1, assessed, short_list))
-  }
+  sections = ranked.map(assessed => {
+    Section { assessed, teach_first: assessed.to_teach.first_items(@max_to_teach), later: none }
+  })
 
-  parts.join("\n")
+  @whole([@ranking(ranked)], sections)
 }
 
 pub fn Report.course_text(self, lessons: [Lesson]) -> Text {
-  var parts: List<Text> = [@heading(), @lesson_table(lessons), @totals(lessons)]
-  for index, lesson in lessons {
-    short_list = @short_list(lesson.assessed, lesson.teaches, lesson.later)
-    parts.push(@section(index + 1, lesson.assessed, short_list))
-  }
+  sections = lessons.map(lesson => {
+    Section { assessed: lesson.assessed, teach_first: lesson.teaches, later: lesson.later }
+  })
 
+  @whole([@lesson_table(lessons), @totals(lessons)], sections)
+}
+
+fn Report.whole(self, summary: [Text], sections: [Section]) -> Text {
+  var parts = [@heading()] + summary
+  for index, section in sections { parts.push(@section(index + 1, section)) }
   parts.join("\n")
 }
 
-fn Report.section(self, number: Int, assessed: Assessment, short_list: Str) -> Text {
+fn Report.section(self, number: Int, section: Section) -> Text {
+  assessed = section.assessed
   var parts: List<Text> = [
     "{number}. {shown(assessed.title)}\n{indented(@breakdown(assessed.text))}",
   ]
@@ -53,7 +59,7 @@ fn Report.section(self, number: Int, assessed: Assessment, short_list: Str) -> T
   if not names.is_empty() { parts.push(indented(word_list("Likely names", names))) }
   taught = assessed.text.usages.filter(usage => assessed.knowledge.taught.has(usage.group))
   if not taught.is_empty() { parts.push(indented(word_list("Already taught", taught))) }
-  parts.push(indented(short_list))
+  parts.push(indented(@short_list(assessed, section.teach_first, section.later)))
   if @shows_all_words { parts.push(indented(@all_words(assessed.text))) }
   parts.join("\n")
 }
@@ -131,8 +137,8 @@ fn Report.label(self, kind: Kind) -> Text {
 }
 
 // Shows the `first` families of the list. Says so if that cuts it short, since it then won't unlock
-// the text. Only a course has `later`.
-fn Report.short_list(self, assessed: Assessment, first: [Usage], later: Later?) -> Text {
+// the text.
+fn Report.short_list(self, assessed: Assessment, first: [Usage], later: read Later?) -> Text {
   if assessed.to_teach.is_empty() { return "The class can read this now.\n" }
   reached = figures.progress(assessed.text, assessed.knowledge, first)
   var headers: List<Text> = ["Teach first", "Level", "Words", "Reaches"]
