@@ -8,6 +8,7 @@ import ./lexicon { Lexicon }
 import ./lists { Lists }
 import ./messages { Unusable, complain }
 import ./names { Given }
+import ./names_file
 import ./options { Options }
 import ./roles
 import ./taught { Taught }
@@ -61,7 +62,7 @@ pub fn read_taught(files: [cli.File], lexicon: Lexicon) -> Taught {
 pub fn read_names(files: [cli.File]) -> Given {
   var given = Given()
   add_each(files, "has a space or a hyphen, so it gives no name", text => {
-    names.add_file(edit given, text)
+    names_file.add_names(edit given, text)
   })
 
   given

@@ -3,6 +3,7 @@
 import ./fixtures { graded }
 import ./knowledge { Knowledge }
 import ./names { Given }
+import ./names_file
 import ./profile
 import ./ranking
 import ./coverage { Percent }
@@ -81,7 +82,7 @@ test "a story is profiled as its pieces say" (
 
   lexicon = graded(["corn; give; up; in; of", "corner; give up", "in spite of; happy: unhappy"])
   var given_names = Given()
-  _ = names.add_file(edit given_names, given.map(piece => piece.text).join("\n"))
+  _ = names_file.add_names(edit given_names, given.map(piece => piece.text).join("\n"))
   text = profile.of(words.split(write(story)), lexicon, given_names)
   assessed = ranking.assess("story", text, 3, Knowledge { level: class_level }, target)
   expect text.word_count == total

@@ -1,9 +1,8 @@
 // Decides which words of a text are likely to be names.
-import ./entries { Ignored, Term }
 import ./lexicon { Lexicon }
 import ./lists { Lists }
 import ./phrases { Phrase }
-import ./spelling { is_small_word, without_contraction }
+import ./spelling { is_small_word }
 import ./words { Word }
 
 // English gives these a capital, but a learner still has to learn them.
@@ -15,39 +14,6 @@ const always_capital: Set<Text> = Set.of([
 
 // The spellings of the names that the teacher gives.
 pub type Given = Set<Text>
-
-// Adds each name of a file that's written like a word list. As in a text, "Tom's" is the name
-// "Tom". Returns the entries that have a space or a hyphen, and so give no name.
-pub fn add_file(edit given: Given, text: Str) -> List<Ignored> {
-  // It adds what each entry gives, and nothing else.
-  claim if succeeds {
-    every name: Text {
-      given.has(name)
-        == ((old given).has(name) or any line in entries.lines(text) {
-          any term in line.entry() { gives(term, name) }
-        })
-    }
-  }
-
-  var ignored = List<Ignored>()
-  for line in entries.lines(text) {
-    for term in line.entry() {
-      if term.spelling.has(' ') or term.spelling.has('-') {
-        ignored.push(Ignored { line_number: line.number, written: term.written })
-      } else {
-        given.add(without_contraction(term.spelling))
-      }
-    }
-  }
-
-  ignored
-}
-
-spec fn gives(term: Term, name: Str) -> Bool {
-  not term.spelling.has(' ')
-    and not term.spelling.has('-')
-    and name == without_contraction(term.spelling)
-}
 
 // Returns whether each word is a name, either because the text shows it or because it's given.
 pub fn find(text: [Word], in_phrase: [Phrase?], lexicon: Lexicon, given: Given) -> List<Bool> {

@@ -1,4 +1,5 @@
 import ./fixtures { graded }
+import ./names_file
 
 fn names_in(text: Str, given: Given = Given()) -> Text {
   all = words.split(text)
@@ -247,7 +248,7 @@ test "no comma or number makes a name of a word that's listed, or that's also in
   word = each("Will", "Browner", "Rose's", "Won't", "Let's", "Emus")
   text = commas_and_numbers().map(lead => "we left{lead}{word} emus.\n").join("")
   var given = Given()
-  _ = add_file(edit given, each("", word))
+  _ = names_file.add_names(edit given, each("", word))
   expect names_in(text, given).words().first() is none
 }
 
@@ -348,7 +349,7 @@ test "names that aren't given are found as before" {
 
 fn names_from(file: Str, text: Str) -> Text {
   var given = Given()
-  _ = add_file(edit given, file)
+  _ = names_file.add_names(edit given, file)
   names_in(text, given)
 }
 
@@ -362,21 +363,4 @@ test names_from {
   "o’brien", "O'Brien ran. Brien ran."                 => "O'Brien"
   "ZOE\u{308}", "Zoë ran. Zoe ran."                    => "Zoë"
   "\u{feff}An\u{ad}na", "Anna ran."                    => "Anna"
-}
-
-test "each entry with a space or a hyphen gives no name, and is given back with its line" {
-  var given = Given()
-  file = "# Places\nNew York: NYC, Big\u{a0}Apple\n\nAnne-Marie\nJ-Lo\nJ\u{2011}Lo\n"
-  expect add_file(edit given, file).map(entry => "{entry.line_number} {entry.written}")
-    == ["2 New York", "2 Big\u{a0}Apple", "4 Anne-Marie", "5 J-Lo", "6 J\u{2011}Lo"]
-  expect given.keys() == ["nyc"]
-}
-
-test "a names file is refused where a list would be" {
-  var given = Given()
-  bad = each("Anna (girl)", "Anna, Ben", "St. Louis", "12")
-  expect add_file(edit given, "Tom\n{bad}") fails entries.Mistake {
-    line_number: 2,
-    problem: :bad_term,
-  }
 }
