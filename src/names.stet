@@ -5,15 +5,38 @@ import ./phrases { Phrase }
 import ./spelling { is_small_word }
 import ./words { Word }
 
-// English gives these a capital, but a learner still has to learn them.
-const always_capital: Set<Text> = Set.of([
-  "i", "monday", "tuesday", "wednesday", "thursday", "friday", "saturday", "sunday", "january",
-  "february", "march", "april", "may", "june", "july", "august", "september", "october",
-  "november", "december",
-])
-
 // The spellings of the names that the teacher gives.
 pub type Given = Set<Text>
+
+// The word is in a listed family, or the text also has it in lower case.
+pub spec fn is_ordinary(word: Word, text: [Word], lexicon: Lexicon) -> Bool {
+  lexicon.listed_family(word.spelling) is not none
+    or lexicon.listed_family(word.bare()) is not none
+    or any other in text { other.casing is :lower and other.bare() == word.bare() }
+}
+
+// The capital is in the middle of a sentence and after no label. If that's in doubt, the word is in
+// no listed family.
+pub spec fn has_telling_capital(word: Word, name: Str, lexicon: Lexicon) -> Bool {
+  word.place is :mid_sentence | :in_doubt
+    and word.casing is :capital
+    and word.bare() == name
+    and if word.place is :in_doubt {
+      lexicon.listed_family(word.spelling) is none and lexicon.listed_family(name) is none
+    }
+}
+
+pub spec fn is_given_with_capital(
+  word: Word,
+  text: [Word],
+  given: Given,
+  lexicon: Lexicon,
+) -> Bool {
+  word.casing is :capital | :all_capitals
+    and given.has(word.bare())
+    and can_be_name(word.bare(), lexicon.lists)
+    and not is_ordinary(word, text, lexicon)
+}
 
 // Returns whether each word is a name, either because the text shows it or because it's given.
 pub fn find(text: [Word], in_phrase: [Phrase?], lexicon: Lexicon, given: Given) -> List<Bool> {
@@ -60,34 +83,6 @@ fn lower_case_words(text: [Word]) -> Set<Text> {
   }
 
   found
-}
-
-// The word is in a listed family, or the text also has it in lower case.
-pub spec fn is_ordinary(word: Word, text: [Word], lexicon: Lexicon) -> Bool {
-  lexicon.listed_family(word.spelling) is not none
-    or lexicon.listed_family(word.bare()) is not none
-    or any other in text { other.casing is :lower and other.bare() == word.bare() }
-}
-
-pub spec fn is_given_with_capital(
-  word: Word,
-  text: [Word],
-  given: Given,
-  lexicon: Lexicon,
-) -> Bool {
-  word.casing is :capital | :all_capitals
-    and given.has(word.bare())
-    and can_be_name(word.bare(), lexicon.lists)
-    and not is_ordinary(word, text, lexicon)
-}
-
-// A name that's also an ordinary word, as "Will" is, has to be shown by the text.
-fn is_given(word: Word, given: Given, in_lower_case: Set<Text>, lexicon: Lexicon) -> Bool {
-  word.casing is not :lower
-    and given.has(word.bare())
-    and can_be_name(word.bare(), lexicon.lists)
-    and not in_lower_case.has(word.bare())
-    and not is_listed(word, lexicon)
 }
 
 // Returns whether the text itself shows each word to be a name. A capital in the middle of a
@@ -144,28 +139,33 @@ fn find_shown(
   })
 }
 
-// The capital is in the middle of a sentence and after no label. If that's in doubt, the word is in
-// no listed family.
-pub spec fn has_telling_capital(word: Word, name: Str, lexicon: Lexicon) -> Bool {
-  word.place is :mid_sentence | :in_doubt
-    and word.casing is :capital
-    and word.bare() == name
-    and if word.place is :in_doubt {
-      lexicon.listed_family(word.spelling) is none and lexicon.listed_family(name) is none
-    }
-}
-
 // A word in all capitals may only be stressed, so it shows nothing. Nor does any word after a
 // label, or an ordinary word where a sentence may have begun.
 fn shows_name(word: Word, in_lower_case: Set<Text>, lexicon: Lexicon) -> Bool {
   if word.casing is not :capital { return false }
   is_telling = match word.place {
     :opening | :after_label => false
-    :in_doubt => not (in_lower_case.has(word.bare()) or is_listed(word, lexicon))
+    :in_doubt => not is_ordinary_word(word, in_lower_case, lexicon)
     :mid_sentence => true
   }
 
   is_telling and can_be_name(word.bare(), lexicon.lists)
+}
+
+// A name that's also an ordinary word, as "Will" is, has to be shown by the text.
+fn is_given(word: Word, given: Given, in_lower_case: Set<Text>, lexicon: Lexicon) -> Bool {
+  word.casing is not :lower
+    and given.has(word.bare())
+    and can_be_name(word.bare(), lexicon.lists)
+    and not is_ordinary_word(word, in_lower_case, lexicon)
+}
+
+// Claims use `is_ordinary` and the code uses this, so that a slip in one can't change both. A list
+// may have "let's" without "let", and a table of endings may leave out 's.
+fn is_ordinary_word(word: Word, in_lower_case: Set<Text>, lexicon: Lexicon) -> Bool {
+  in_lower_case.has(word.bare())
+    or lexicon.listed_family(word.spelling) is not none
+    or lexicon.listed_family(word.bare()) is not none
 }
 
 // Words such as "T-shirt", "The" and "May" are never names.
@@ -173,10 +173,12 @@ fn can_be_name(bare: Str, lists: Lists) -> Bool {
   not bare.has('-') and not is_small_word(bare) and not takes_capital(bare, lists)
 }
 
-// A list may have "let's" without "let", and a table of endings may leave out 's.
-fn is_listed(word: Word, lexicon: Lexicon) -> Bool {
-  lexicon.listed_family(word.spelling) is not none or lexicon.listed_family(word.bare()) is not none
-}
+// English gives these a capital, but a learner still has to learn them.
+const always_capital: Set<Text> = Set.of([
+  "i", "monday", "tuesday", "wednesday", "thursday", "friday", "saturday", "sunday", "january",
+  "february", "march", "april", "may", "june", "july", "august", "september", "october",
+  "november", "december",
+])
 
 // A plural takes one if its singular does. No other ending comes off, or "Mayer" would be "May".
 fn takes_capital(spelling: Str, lists: Lists) -> Bool {
