@@ -1,6 +1,5 @@
-import ./fixtures { graded }
+import ./fixtures { graded, profiled }
 import ./lexicon { Lexicon }
-import ./words
 
 // Plans a course for a class that knows the first list, and should know every word.
 fn planned(texts: [Text], taught_file: Str, max_to_teach: Size) -> List<Lesson> {
@@ -8,7 +7,7 @@ fn planned(texts: [Text], taught_file: Str, max_to_teach: Size) -> List<Lesson> 
   var taught = Taught(lexicon)
   _ = taught.add_file(taught_file)
   assessed = texts.map(text => {
-    counted = profile.of(words.split(text), lexicon)
+    counted = profiled(text, lexicon)
     ranking.assess(text, counted, 2, taught.knowledge(counted, 0), 100)
   })
 
@@ -49,7 +48,7 @@ type Texts = List<Words> where it.size <= 5
 type Teach = Size where 1 <= it <= 3
 
 fn are_one_family(first: Str, second: Str, lexicon: Lexicon) -> Bool {
-  profile.of(words.split("{first}, {second}"), lexicon).usages.size == 1
+  profiled("{first}, {second}", lexicon).usages.size == 1
 }
 
 test "a lesson's forms teach just the words that would be one family with them" (

@@ -3,6 +3,7 @@ import ./endings
 import ./irregular
 import ./lexicon { Lexicon }
 import ./lists { Lists }
+import ./names { Given }
 import ./profile { Profile }
 import ./words
 
@@ -20,7 +21,12 @@ pub fn graded(levels: [Str]) -> Lexicon {
   }
 }
 
+// Profiles a text with no names given.
+pub fn profiled(text: Str, lexicon: Lexicon) -> Profile {
+  profile.of(words.split(text), lexicon, Given())
+}
+
 // Profiles a text against three small lists.
 pub fn animals(text: Str) -> Profile {
-  profile.of(words.split(text), graded(["cat; dog", "fox; owl; sea lion", "yak"]))
+  profiled(text, graded(["cat; dog", "fox; owl; sea lion", "yak"]))
 }

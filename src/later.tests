@@ -1,10 +1,9 @@
-import ./fixtures { graded }
-import ./words
+import ./fixtures { graded, profiled }
 
 // Gives the count for each name and family of the lesson at `at`.
 fn later_at(at: Int, lessons: [Text]) -> List<Int> {
   lexicon = graded(["the; give", "mark; give up"])
-  texts = lessons.map(text => profile.of(words.split(text), lexicon))
+  texts = lessons.map(text => profiled(text, lexicon))
   tags = texts.map(text => teaching.text_tags(text, lexicon))
   later = counts(texts.map(text => text), tags)[at]
   texts[at].usages.map(usage => later[usage.group])

@@ -111,7 +111,7 @@ pub spec fn is_graded_rightly(
   }
 }
 
-pub fn of(text: [Word], lexicon: Lexicon, given: Given = Given()) -> Profile {
+pub fn of(text: [Word], lexicon: Lexicon, given: Given) -> Profile {
   claim result.word_count == text.size
   claim every at in 0..text.size {
     is_counted_rightly(result.counted_as, at, text, lexicon, given)

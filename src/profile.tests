@@ -1,4 +1,4 @@
-import ./fixtures { graded }
+import ./fixtures { graded, profiled }
 
 fn counts(text: Str, given: Given = Given()) -> Text {
   lexicon = graded(["give; up; the; corn; to", "corner; give up; up to; United Kingdom"])
@@ -30,7 +30,7 @@ test "a listed phrase wins over a given name" {
 test "a text may have no words" { expect counts("1, 2, 3!") == "" }
 
 fn rows(text: Str) -> List<(Text, Int, Set<Text>)> {
-  of(words.split(text), graded(["do; fish"])).usages
+  profiled(text, graded(["do; fish"])).usages
     .map(usage => (usage.headword(), Int(usage.count), usage.forms))
 }
 
@@ -52,7 +52,7 @@ test "with any letter and hyphen before it, a word has one family for its forms,
   for letter in "bcdefghjklmnopqrstuvwxyz".chars {
     capital = "{letter}".upper_ascii()
     text = "the {capital}-ray the {capital}-Rays the {capital}-ray's the {letter}-rayed."
-    usages = of(words.split(text.replace("-", hyphen)), lexicon).usages
+    usages = profiled(text.replace("-", hyphen), lexicon).usages
     expect usages.map(usage => usage.count) == [4, 4]
     usage = usages[1]
     expect not usage.is_name()
@@ -62,7 +62,7 @@ test "with any letter and hyphen before it, a word has one family for its forms,
 }
 
 fn counts_with(list: Str, text: Str) -> Text {
-  of(words.split(text), graded([list])).usages.map(describe).join(", ")
+  profiled(text, graded([list])).usages.map(describe).join(", ")
 }
 
 // Such a word follows the rules for a list's hyphens and spaces, alone or in a phrase.

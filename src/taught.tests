@@ -1,4 +1,4 @@
-import ./fixtures { graded }
+import ./fixtures { graded, profiled }
 
 fn school() -> Lexicon {
   graded([
@@ -12,7 +12,7 @@ fn credited(file: Str, text: Str) -> Text {
   lexicon = school()
   var taught = Taught(lexicon)
   _ = taught.add_file(file)
-  counted = profile.of(words.split(text), lexicon)
+  counted = profiled(text, lexicon)
   knowledge = taught.knowledge(counted, 0)
   counted.usages
     .filter(usage => knowledge.taught.has(usage.group))

@@ -1,10 +1,7 @@
 import ./endings
-import ./fixtures { graded }
-import ./words
+import ./fixtures { graded, profiled }
 
-fn usages(text: Str, lexicon: Lexicon) -> List<Usage> {
-  profile.of(words.split(text), lexicon).usages
-}
+fn usages(text: Str, lexicon: Lexicon) -> List<Usage> { profiled(text, lexicon).usages }
 
 fn last_tags(text: Str, lexicon: Lexicon) -> List<Tag> {
   tags(usages(text, lexicon).last() else panic("each text has a word"), lexicon)
