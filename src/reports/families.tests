@@ -129,3 +129,81 @@ test "a listed word keeps its family, and an unlisted one joins the nearest" wit
        swim       unlisted      2  swam, swimming
     """)
 }
+
+test "a list's hyphen matches only a hyphen, and its space matches either" with scenarios {
+  result = run("texts --lists lists --words", [
+    ("lists/A1.txt", "a\nwould\nbe\nactor\nstory\nin\nmake\nup\nbus stop\n"),
+    ("lists/A2.txt", "make up\nwell-known: well known\n"),
+    ("lists/C1.txt", "would-be\nmake-up\n"),
+    (
+      "texts/story.txt",
+      "A would-be actor would be well known. Actors make up a bus-stop story in make-\nup.\n",
+    ),
+  ])
+
+  expect result == printed("""
+    Levels, easiest first: A1, A2, C1
+    Goal: know 95% of a text's words. The class knows up to A1.
+
+    Rank  Text       Words  Level needed  Vocabulary  Class knows  To teach
+       1  story.txt     18  C1                    13        55.5%         4
+
+    1. story.txt
+       Level  Families  Words  Share  So far
+       A1            7     10  55.5%   55.5%
+       A2            2      4  22.2%   77.7%
+       C1            2      4  22.2%  100.0%
+
+       Teach first  Level  Words  Reaches  In the text
+       well-known   A2         2    66.6%  well known
+       make up      A2         2    77.7%  make up
+       would-be     C1         2    88.8%  would-be
+       make-up      C1         2   100.0%  make-up
+
+       All words   Level  Words  In the text
+       a           A1         2  a
+       actor       A1         2  actor, actors
+       bus stop    A1         2  bus-stop
+       would       A1         1  would
+       be          A1         1  be
+       story       A1         1  story
+       in          A1         1  in
+       well-known  A2         2  well known
+       make up     A2         2  make up
+       would-be    C1         2  would-be
+       make-up     C1         2  make-up
+    """)
+}
+
+test "a verb's forms stay one family when its table repeats the base" with scenarios {
+  result = run("texts --lists lists --taught taught.txt --irregular irregular.txt", [
+    ("lists/A1.txt", "they\nhe\nit\nbe\ntree\n"),
+    ("lists/B1.txt", "cut down\n"),
+    (
+      "texts/story.txt",
+      "They cut it. He cuts it. He is cutting it. He cuts down trees. They overcame it. He overcomes it.\n",
+    ),
+    ("taught.txt", "cut\n"),
+    ("irregular.txt", "be: is\ncut: cut, cut\novercome: overcame, overcome\n"),
+  ])
+
+  expect result == printed("""
+    Levels, easiest first: A1, B1
+    Goal: know 95% of a text's words. The class knows up to A1.
+
+    Rank  Text       Words  Level needed  Vocabulary  Class knows  To teach
+       1  story.txt     20  beyond B1         over 6        80.0%         2
+
+    1. story.txt
+       Level     Families  Words  Share  So far
+       A1               5     13  65.0%   65.0%
+       B1               1      2  10.0%   75.0%
+       unlisted         2      5  25.0%  100.0%
+
+       Already taught: cut
+
+       Teach first  Level     Words  Reaches  In the text
+       cut down     B1            2    90.0%  cuts down
+       overcome     unlisted      2   100.0%  overcame, overcomes
+    """)
+}
