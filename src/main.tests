@@ -299,27 +299,6 @@ test "--teach may be any size in a course too" with scenarios {
   })
 }
 
-test "a list that's given as a taught file is refused" with scenarios {
-  scenarios.run(main, autostart: false, () => {
-    write_file("lists/A1.txt", "the\nsit\n")
-    write_file("lists/A2.txt", "dog\n")
-    write_file("lists/B1.txt", "storm\n")
-    write_file("texts/story.txt", "The dog sat.\n")
-    expect run_command("texts --lists lists --taught lists/A2.txt")
-      == refusal("lists/A2.txt: it's both a word list and a taught file")
-  })
-}
-
-test "a list that's named directly, and given as a names file, is refused" with scenarios {
-  scenarios.run(main, autostart: false, () => {
-    write_file("lists/A1.txt", "the\nsit\n")
-    write_file("lists/A2.txt", "dog\n")
-    write_file("texts/story.txt", "The dog sat.\n")
-    expect run_command("texts --lists lists/A1.txt --lists lists/A2.txt --names lists/A2.txt")
-      == refusal("lists/A2.txt: it's both a word list and a names file")
-  })
-}
-
 table Role | option: Str | noun: Str {
   taught   | "--taught"  | "a taught file"
   names    | "--names"   | "a names file"

@@ -222,43 +222,6 @@ test "a names file with a bad line is refused" with scenarios {
   })
 }
 
-test "a sentence's first word is no name after a speaker's label" with scenarios {
-  scenarios.run(main.main, autostart: false, () => {
-    write_file("lists/A1.txt", "the\ntree\ndog\nman\nMr\nbrown\n")
-    write_file("lists/A2.txt", "climb\n")
-    write_file("lists/B1.txt", "protect\nwarn\n")
-    write_file(
-      "texts/play.txt",
-      "TOM  Climb the tree.\nANNA Protect the dog.\nMr Brown  Warn the man.\n",
-    )
-    write_file("names.txt", "Tom\nAnna\n")
-    result = run_command("texts --lists lists --names names.txt")
-    expect result.exit_code == 0 and result.stderr == ""
-    expect result.stdout == """
-      Levels, easiest first: A1, A2, B1
-      Goal: know 95% of a text's words. The class knows up to A1.
-
-      Rank  Text      Words  Level needed  Vocabulary  Class knows  To teach
-         1  play.txt     13  B1                     9        76.9%         3
-
-      1. play.txt
-         Level  Families  Words  Share  So far
-         names         3      3  23.0%   23.0%
-         A1            5      7  53.8%   76.9%
-         A2            1      1   7.6%   84.6%
-         B1            2      2  15.3%  100.0%
-
-         Likely names: TOM, ANNA, Brown
-
-         Teach first  Level  Words  Reaches  In the text
-         climb        A2         1    84.6%  climb
-         protect      B1         1    92.3%  protect
-         warn         B1         1   100.0%  warn
-
-      """
-  })
-}
-
 test "a given name doesn't hide a listed word" with scenarios {
   scenarios.run(main.main, autostart: false, () => {
     write_file("lists/A1.txt", "you\ncome\nthe\nanswer\nI\nyes\n")

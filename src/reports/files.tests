@@ -43,3 +43,67 @@ test "a folder whose only .txt file is a taught file has no texts" with scenario
   expect result
     == refusal("texts: it has no .txt files besides tables, taught files and names files")
 }
+
+test "the texts on both sides of a table are ranked" with scenarios {
+  result = run("texts --lists lists --words --irregular texts/irregular.txt", [
+    ("lists/A1.txt", "the\ncat\nsit\n"),
+    ("lists/A2.txt", "dog\n"),
+    ("texts/a.txt", "The cat sat.\n"),
+    ("texts/z.txt", "The dog sat.\n"),
+    ("texts/irregular.txt", "sit: sat\n"),
+  ])
+
+  expect result == printed("""
+    Levels, easiest first: A1, A2
+    Goal: know 95% of a text's words. The class knows up to A1.
+
+    Rank  Text   Words  Level needed  Vocabulary  Class knows  To teach
+       1  a.txt      3  A1                     3       100.0%         0
+       2  z.txt      3  A2                     4        66.6%         1
+
+    1. a.txt
+       Level  Families  Words   Share  So far
+       A1            3      3  100.0%  100.0%
+
+       The class can read this now.
+
+       All words  Level  Words  In the text
+       the        A1         1  the
+       cat        A1         1  cat
+       sit        A1         1  sat
+
+    2. z.txt
+       Level  Families  Words  Share  So far
+       A1            2      2  66.6%   66.6%
+       A2            1      1  33.3%  100.0%
+
+       Teach first  Level  Words  Reaches  In the text
+       dog          A2         1   100.0%  dog
+
+       All words  Level  Words  In the text
+       the        A1         1  the
+       sit        A1         1  sat
+       dog        A2         1  dog
+    """)
+}
+
+test "a list that's given as a taught file is refused" with scenarios {
+  result = run("texts --lists lists --taught lists/A2.txt", [
+    ("lists/A1.txt", "the\nsit\n"),
+    ("lists/A2.txt", "dog\n"),
+    ("lists/B1.txt", "storm\n"),
+    ("texts/story.txt", "The dog sat.\n"),
+  ])
+
+  expect result == refusal("lists/A2.txt: it's both a word list and a taught file")
+}
+
+test "a list that's named directly, and given as a names file, is refused" with scenarios {
+  result = run("texts --lists lists/A1.txt --lists lists/A2.txt --names lists/A2.txt", [
+    ("lists/A1.txt", "the\nsit\n"),
+    ("lists/A2.txt", "dog\n"),
+    ("texts/story.txt", "The dog sat.\n"),
+  ])
+
+  expect result == refusal("lists/A2.txt: it's both a word list and a names file")
+}
