@@ -1,6 +1,7 @@
 // These tests run the real main on a simulated machine.
 import server/scenarios { CommandResult, run_command, start_command, write_file }
 import ./entries
+import ./reports/command { refusal }
 
 fn with_tool(scene: fn()) {
   files: List<(Str, [u8])> = [
@@ -19,10 +20,6 @@ fn with_tool(scene: fn()) {
 fn ranked(arguments: Str) -> List<Text> {
   table_text = run_command(arguments).stdout.split_text("\n\n").get(1) else return []
   table_text.lines()[1..].map(line => line.words().list().join(" "))
-}
-
-fn refusal(message: Str) -> CommandResult {
-  CommandResult { exit_code: 2, stderr: "vocab-load: {message}\n" }
 }
 
 test "a folder of texts is ranked" with scenarios {
@@ -225,50 +222,34 @@ test "wherever the tables are kept, every list is read and every text is ranked"
   })
 }
 
-test "a taught file is no text, wherever it's kept among them, and may be empty" with scenarios {
+// A file of entries that isn't a list, and where the report shows an entry of it.
+table Role | option: Str | noun: Str       | entry: Str | shown_under: Str {
+  taught   | "--taught"  | "a taught file" | "wombat"   | "Already taught"
+  names    | "--names"   | "a names file"  | "Wombats"  | "Likely names"
+}
+
+test "a taught file or a names file is no text, wherever it's kept among them, and may be empty"
+    with scenarios {
   with_tool(() => {
-    write_file("week.txt", "wombat")
-    apart = run_command("texts -l lists --taught week.txt")
-    expect apart.stdout.contains("Already taught: wombat")
+    role = each(Role.all)
+    write_file("week.txt", role.entry)
+    apart = run_command("texts -l lists {role.option} week.txt")
+    expect apart.stdout.contains("{role.shown_under}: {role.entry}")
 
     places = ["texts/0", "texts/b", "texts/z"]
     (week, empty) = ("{each(places)}w.txt", "{each(places)}e.txt")
-    write_file(week, "wombat")
+    write_file(week, role.entry)
     write_file(empty, "")
-    expect run_command("texts -l lists --taught ./{week} --taught {empty}") == apart
+    expect run_command("texts -l lists {role.option} ./{week} {role.option} {empty}") == apart
   })
 }
 
-test "a taught file that can't be read is refused as a list is" with scenarios {
+test "a taught file or a names file that can't be read is refused as a list is" with scenarios {
   with_tool(() => {
     write_file("latin.txt", [0x63, 0xe9])
     write_file("wide.txt", [0x63, 0, 0x61, 0])
     file = each("missing.txt", "latin.txt", "wide.txt")
-    result = run_command("texts -l lists --taught {file}")
-    expect result.exit_code == 2 and result == run_command("texts -l {file}")
-  })
-}
-
-test "a names file is no text, wherever it's kept among them, and may be empty" with scenarios {
-  with_tool(() => {
-    write_file("pets.txt", "Wombats")
-    apart = run_command("texts -l lists --names pets.txt")
-    expect apart.stdout.contains("Likely names: Wombats")
-
-    places = ["texts/0", "texts/b", "texts/z"]
-    (pets, empty) = ("{each(places)}p.txt", "{each(places)}e.txt")
-    write_file(pets, "Wombats")
-    write_file(empty, "")
-    expect run_command("texts -l lists --names ./{pets} --names {empty}") == apart
-  })
-}
-
-test "a names file that can't be read is refused as a list is" with scenarios {
-  with_tool(() => {
-    write_file("latin.txt", [0x63, 0xe9])
-    write_file("wide.txt", [0x63, 0, 0x61, 0])
-    file = each("missing.txt", "latin.txt", "wide.txt")
-    result = run_command("texts -l lists --names {file}")
+    result = run_command("texts -l lists {each(Role.all).option} {file}")
     expect result.exit_code == 2 and result == run_command("texts -l {file}")
   })
 }
@@ -297,11 +278,6 @@ test "--teach may be any size in a course too" with scenarios {
     expect run_command("texts -l lists --course --teach {Int.max_value()}")
       == run_command("texts -l lists --course")
   })
-}
-
-table Role | option: Str | noun: Str {
-  taught   | "--taught"  | "a taught file"
-  names    | "--names"   | "a names file"
 }
 
 // A file that may be given in a role, and whether giving the folder of lists makes it a list.

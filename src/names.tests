@@ -343,7 +343,7 @@ test "words that are never names stay so when they're given" {
   expect names_in(text, Set.of([word.lower_ascii()])) == ""
 }
 
-test "names that aren't given are found as before" {
+test "a name that isn't given still has to be shown by the text" {
   expect names_in("Anna ran. Tom met Anna. Pedro hid.", Set.of(["tom"])) == "Anna Tom Anna"
 }
 

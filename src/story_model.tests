@@ -1,5 +1,5 @@
-// Compares the whole pipeline with a model. A story is generated as pieces whose meaning is known,
-// so the model needs none of the code's parsing.
+// Compares a story's counts and level with a model. The story is generated as pieces whose meaning
+// is known, so the model needs none of the code's parsing.
 import ./fixtures { graded }
 import ./knowledge { Knowledge }
 import ./names { Given }
