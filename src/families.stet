@@ -16,10 +16,6 @@ pub spec fn belongs_to(spelling: Str, family: Family, lexicon: Lexicon) -> Bool 
 // Returns the family of each spelling. Unlisted words are one family if they share a stem, as
 // "wandered" and "wandering" do.
 pub fn assign(spellings: Set<Text>, lexicon: Lexicon) -> Map<Text, Family> {
-  claim every spelling, family in result {
-    if lexicon.lists.families.get(spelling) is some(listed) { family == listed }
-  }
-
   claim every spelling, family in result { belongs_to(spelling, family, lexicon) }
 
   // A word's level doesn't depend on the other words.

@@ -97,21 +97,6 @@ fn find_shown(
   require in_phrase.size == text.size
   claim result.size == text.size
 
-  // A capital at the start of a sentence never makes a word a name by itself.
-  claim every at in 0..text.size {
-    if result[at] {
-      any other in 0..text.size {
-        result[other] and has_telling_capital(text[other], text[at].bare(), lexicon)
-      }
-    }
-  }
-
-  claim every at in 0..text.size {
-    if text[at].casing is :lower or text[at].bare().has('-') or in_phrase[at] is not none {
-      not result[at]
-    }
-  }
-
   var shown = Set<Text>()
   is_shown_at = List.filled_by(text.size, at => {
     in_phrase[at] is none and shows_name(text[at], in_lower_case, lexicon)

@@ -182,6 +182,7 @@ fn tally(readings: [Reading]) -> Profile {
 
 // A phrase comes before a name, so that a listed "United Kingdom" is vocabulary.
 fn read_each(text: [Word], lexicon: Lexicon, given: Given) -> List<Reading> {
+  // These repeat the claims of `of`, which can't be proved without them.
   claim result.size == text.size
   claim every at in 0..text.size {
     is_counted_rightly(result.map(reading => reading.group), at, text, lexicon, given)
