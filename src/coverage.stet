@@ -115,6 +115,7 @@ pub proof fn names_never_make_it_harder(
           stays_known(text, lexicon, given, at, level)
         }
 
+        // No known word becomes unknown, so there are no fewer of them.
         knows_no_fewer(without.counted_as, named.counted_as, level)
 
         // Each profile's total is just the count of its known words.

@@ -36,9 +36,7 @@ pub fn files_in(place: cli.File, skipped: [cli.File]) -> List<File> {
 fn report_passed_over(names: [Text], place: cli.File) {
   claim complain.calls.size == names.size
 
-  for at, name in names {
-    invariant complain.calls.size == at
-
+  for name in names {
     complain("passed over {name} in {place.text()}: not a .txt file")
   }
 }
@@ -48,10 +46,7 @@ fn without(files: [File], skipped: [cli.File]) -> List<File> {
   claim every file in files { result.has(file) or is_found_skipped(file, skipped) }
 
   var kept = List<File>()
-  for at, file in files {
-    invariant kept.size == at or is_same(_, _) returned true
-    invariant every done in files[..at] { kept.has(done) or is_found_skipped(done, skipped) }
-
+  for file in files {
     if not is_among(file.path, skipped) { kept.push(file) }
   }
 

@@ -73,12 +73,15 @@ pub fn choose(
 
   proof same_gain(unknown[..size].map(usage => usage.group), unknown, text, knowledge)
   proof gain_of_prefix(unknown, size)
+
+  // This list gains just what the loop added up, and that reaches the target.
   prove unlocks(unknown[..size].map(usage => usage.group), text, knowledge, target)
 
   // A shorter list gains no more than this one without its last family, and that falls short.
   prove every other: List<Group> {
     if unlocks(other, text, knowledge, target) { other.size >= size }
   } by {
+    // Any other list can only gain from the same unknown families.
     same_gain(other, unknown, text, knowledge)
     if other.size < size { no_choice_gains_more(other, unknown, size - 1) }
   }
